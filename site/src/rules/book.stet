@@ -1,0 +1,194 @@
+// Everything that the page keeps, and the only ways to change it.
+import json { Json }
+import ./clock { Minute }
+import ./records { Activity, ActivityId, Case, Home, HomeId, Report, Run, RunId }
+import ./wind { Reading }
+
+pub table Refusal | message: Str {
+  gone            | "That's no longer in the book. It may have been undone, or changed in another tab."
+  outside_window  | "That run is outside the report's time window."
+  clash           | "The log already has this activity running at that time."
+  home_in_use     | "This home has made reports, and those always stay in the book."
+  activity_in_use | "This activity has runs in the log. Remove those first."
+}
+
+// A case is known by its position, since none is ever removed.
+pub type Book {
+  pub readonly site: Text = "",
+  pub readonly liaison: Text = "",
+  pub readonly homes: Map<HomeId, Home> = Map(),
+  pub readonly activities: Map<ActivityId, Activity> = Map(),
+  pub readonly runs: Map<RunId, Run> = Map(),
+  pub readonly readings: List<Reading> = [],
+  pub readonly cases: List<Case> = [],
+  next_id: Int = 1,
+}
+  // A confirmed pairing is always with a logged run inside the report's window, whichever of the
+  // two is corrected later.
+  claim every case in @cases { is_pairing_in_window(case, @runs) }
+  claim every case in @cases { @homes.has(case.report.home) }
+  claim every _, run in @runs { @activities.has(run.activity) }
+  // A new record never takes the place of an old one.
+  claim every id, _ in @homes { Int(id) < @next_id }
+  claim every id, _ in @activities { Int(id) < @next_id }
+  claim every id, _ in @runs { Int(id) < @next_id }
+
+pub Book is Json
+
+fn is_pairing_in_window(case: Case, runs: Map<RunId, Run>) -> Bool {
+  id = case.confirmed else return true
+  run = runs.get(id) else return false
+  run.span.from <= case.report.window.to and case.report.window.from <= run.span.to
+}
+
+pub fn Book.new() -> Book { Book {} }
+
+pub fn Book.home(self, id: HomeId) -> read Home {
+  @homes.get(id) else panic("a report's home is always in the book")
+}
+
+pub fn Book.activity(self, id: ActivityId) -> read Activity {
+  @activities.get(id) else panic("a run's activity is always in the book")
+}
+
+pub fn Book.set_names(edit self, site: Str, liaison: Str) {
+  @site = site
+  @liaison = liaison
+}
+
+// Each `save_` method corrects the record that has this id, or adds one if there's no id.
+pub fn Book.save_home(edit self, id: HomeId?, home: Home) -> ignorable HomeId {
+  if id is some(known) and not @homes.has(known) { fail Refusal.gone }
+  saved = id else HomeId(@next_id)
+  if id is none { @next_id += 1 }
+  @homes[saved] = home
+  saved
+}
+
+pub fn Book.remove_home(edit self, id: HomeId) {
+  claim identical(@cases, old @cases)
+
+  if @cases.any(case => case.report.home == id) { fail Refusal.home_in_use }
+  @homes.retain((other, _) => other != id)
+}
+
+pub fn Book.save_activity(edit self, id: ActivityId?, activity: Activity) -> ignorable ActivityId {
+  if id is some(known) and not @activities.has(known) { fail Refusal.gone }
+  saved = id else ActivityId(@next_id)
+  if id is none { @next_id += 1 }
+  @activities[saved] = activity
+  saved
+}
+
+pub fn Book.remove_activity(edit self, id: ActivityId) {
+  claim identical(@cases, old @cases)
+
+  if @runs.any((_, run) => run.activity == id) { fail Refusal.activity_in_use }
+  @activities.retain((other, _) => other != id)
+}
+
+// An event that was logged twice could be counted twice. One shift may begin as the last one ends.
+fn are_clashing(a: Run, b: Run) -> Bool {
+  a.activity == b.activity
+    and (a.span.from == b.span.from or (a.span.from < b.span.to and b.span.from < a.span.to))
+}
+
+spec fn have_same_reports(a: [Case], b: [Case]) -> Bool {
+  a.size == b.size and every i in 0..a.size { a[i].report == b[i].report }
+}
+
+// A correction that moves a run out of a report's window takes back their pairing.
+pub fn Book.save_run(edit self, id: RunId?, run: Run) -> ignorable RunId {
+  claim have_same_reports(@cases, old @cases)
+
+  if id is some(known) and not @runs.has(known) { fail Refusal.gone }
+  if not @activities.has(run.activity) { fail Refusal.gone }
+  saved = id else RunId(@next_id)
+  if @runs.any((other, logged) => other != saved and are_clashing(logged, run)) {
+    fail Refusal.clash
+  }
+
+  if id is none { @next_id += 1 }
+  @runs[saved] = run
+  for edit case in @cases {
+    if case.confirmed == saved and not run.span.overlaps(case.report.window) {
+      case.confirmed = none
+    }
+  }
+
+  saved
+}
+
+pub fn Book.remove_run(edit self, id: RunId) {
+  claim have_same_reports(@cases, old @cases)
+
+  @runs.retain((other, _) => other != id)
+  for edit case in @cases {
+    if case.confirmed == id { case.confirmed = none }
+  }
+}
+
+// A reading replaces any earlier one for the same minute.
+pub fn Book.add_readings(edit self, readings: [Reading]) {
+  var by_minute = Map.of(@readings, reading => (reading.at, reading))
+  for reading in readings { by_minute[reading.at] = reading }
+  @readings = by_minute.values()
+}
+
+pub fn Book.remove_reading(edit self, at: Minute) { @readings.retain(reading => reading.at != at) }
+
+// Returns the new case's position.
+pub fn Book.add_report(edit self, report: Report) -> ignorable Size {
+  claim succeeds == (old @homes).has(report.home)
+  claim if succeeds { @cases == old @cases + [Case { report }] }
+
+  if not @homes.has(report.home) { fail Refusal.gone }
+  @cases.push(Case { report })
+  @cases.size - 1
+}
+
+// A correction that moves the window off the confirmed run takes back their pairing.
+pub fn Book.correct_report(edit self, position: Size, report: Report) {
+  claim @cases.size == old @cases.size
+  claim every i, case in old @cases { i == position or @cases[i] == case }
+
+  if position >= @cases.size or not @homes.has(report.home) { fail Refusal.gone }
+  @cases[position].report = report
+  if not is_pairing_in_window(@cases[position], @runs) { @cases[position].confirmed = none }
+}
+
+// A report has one source, so this replaces any that was confirmed before.
+pub fn Book.confirm(edit self, position: Size, id: RunId) {
+  // Only the time can stand in the liaison's way. The wind, the sound and the distance can't.
+  claim succeeds
+    == (position < old @cases.size
+      and (old @runs).get(id) is some(logged)
+      and logged.span.overlaps(old @cases[position].report.window))
+  claim if succeeds { @cases[position].confirmed == id }
+  claim have_same_reports(@cases, old @cases)
+
+  run = @runs.get(id) else fail Refusal.gone
+  if position >= @cases.size { fail Refusal.gone }
+  if not run.span.overlaps(@cases[position].report.window) { fail Refusal.outside_window }
+  @cases[position].confirmed = id
+  @cases[position].rejected.retain(other => other != id)
+}
+
+pub fn Book.reject(edit self, position: Size, id: RunId) {
+  claim have_same_reports(@cases, old @cases)
+
+  if position >= @cases.size { fail Refusal.gone }
+  edit case = @cases[position]
+  if case.confirmed == id { case.confirmed = none }
+  if not case.rejected.has(id) { case.rejected.push(id) }
+}
+
+// Takes back a confirmation or a rejection.
+pub fn Book.reconsider(edit self, position: Size, id: RunId) {
+  claim have_same_reports(@cases, old @cases)
+
+  if position >= @cases.size { fail Refusal.gone }
+  edit case = @cases[position]
+  if case.confirmed == id { case.confirmed = none }
+  case.rejected.retain(other => other != id)
+}

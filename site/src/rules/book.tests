@@ -1,0 +1,85 @@
+import ./helpers { at, span }
+import ./quarry { ann, blasting, bo, dozer, dozer_night, first_blast, heard, trucks_evening }
+import ./wind { Wind }
+
+fn with_a_pairing() -> Book {
+  var book = quarry.new_book()
+  book.add_report(heard(ann, :beeps, span(1, "22:00", "23:00")))
+  book.confirm(0, dozer_night)
+  book
+}
+
+test "a run outside the window can't be confirmed" {
+  var book = with_a_pairing()
+  expect book.confirm(0, first_blast) fails Refusal.outside_window
+  expect book.cases[0].confirmed == dozer_night
+}
+
+test "the latest decision about a run is the one that stands" {
+  var book = with_a_pairing()
+  book.reject(0, trucks_evening)
+  expect book.cases[0].confirmed == dozer_night
+  book.confirm(0, trucks_evening)
+  expect book.cases[0].confirmed == trucks_evening and book.cases[0].rejected.is_empty()
+  book.reject(0, trucks_evening)
+  expect book.cases[0].confirmed is none and book.cases[0].rejected == [trucks_evening]
+  book.reconsider(0, trucks_evening)
+  expect book.cases[0].rejected.is_empty()
+}
+
+test "a pairing outlasts a correction only while the times still overlap" {
+  var book = with_a_pairing()
+  book.correct_report(0, heard(ann, :beeps, span(1, "21:00", "22:00")))
+  book.save_run(dozer_night, Run { activity: dozer, span: span(1, "21:30", "04:00") })
+  expect book.cases[0].confirmed == dozer_night
+  book.correct_report(0, heard(ann, :beeps, span(1, "21:00", "21:29")))
+  expect book.cases[0].confirmed is none
+
+  book = with_a_pairing()
+  book.save_run(dozer_night, Run { activity: dozer, span: span(1, "23:01", "04:00") })
+  expect book.cases[0].confirmed is none
+}
+
+test "removing a run keeps the reports that were paired with it" {
+  var book = with_a_pairing()
+  book.remove_run(dozer_night)
+  expect book.cases.size == 1 and book.cases[0].confirmed is none
+}
+
+test "a home or an activity can only be removed while nothing names it" {
+  var book = with_a_pairing()
+  expect book.remove_home(ann) fails Refusal.home_in_use
+  expect book.remove_activity(dozer) fails Refusal.activity_in_use
+  book.remove_home(bo)
+  expect book.homes.keys() == [ann]
+}
+
+test "one event can't be logged twice, but shifts can follow each other" {
+  var book = quarry.new_book()
+  expect book.save_run(none, Run {
+    activity: blasting,
+    span: span(2, "12:00", "12:00"),
+  }) fails Refusal.clash
+
+  expect book.save_run(none, Run {
+    activity: dozer,
+    span: span(2, "03:59", "06:00"),
+  }) fails Refusal.clash
+
+  book.save_run(none, Run { activity: dozer, span: span(2, "04:00", "06:00") })
+  expect book.runs.size == 5
+}
+
+test "a reading replaces the one for the same minute" {
+  var book = Book()
+  corrected = Reading { at: at(1, "10:00"), wind: Wind { from: 90, speed: 8 } }
+  book.add_readings([Reading { ..corrected, wind: Wind { from: 0, speed: 5 } }])
+  book.add_readings([corrected])
+  expect book.readings == [corrected]
+}
+
+test "a saved book reads back, unless it pairs a report with a run outside its window" {
+  saved = json.encode(with_a_pairing())
+  expect json.try_decode<Book>(saved) == with_a_pairing()
+  expect json.try_decode<Book>(saved.replace(`"confirmed":6`, `"confirmed":8`)) is none
+}

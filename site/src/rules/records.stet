@@ -1,0 +1,25 @@
+// The things that the liaison keeps.
+import ./clock { Span }
+import ./compass { Metres, Place }
+import ./sounds { Sound }
+
+pub type HomeId = distinct Int
+pub type ActivityId = distinct Int
+pub type RunId = distinct Int
+
+pub data Home { resident: Text, address: Text, place: Place }
+
+// How far away an activity can usually be heard.
+pub type Reach = Metres where it > 0
+
+// One kind of work at one place, such as the dozer on the north dump.
+pub data Activity { name: Text, place: Place, sounds: List<Sound>, reach: Reach }
+
+// One line of the site's log: a blast, or a stretch of time when a machine was working.
+pub data Run { activity: ActivityId, span: Span, note: Text = "" }
+
+// What a resident said. The sound came at some time in `window`.
+pub data Report { home: HomeId, window: Span, sound: Sound, words: Text = "" }
+
+// A report, and what the liaison has done about it.
+pub data Case { report: Report, confirmed: RunId? = none, rejected: List<RunId> = [] }
