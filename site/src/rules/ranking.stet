@@ -1,0 +1,104 @@
+// Ranks the possible sources of a report. The time alone decides which runs are candidates. The
+// sound, the distance and the wind only put them in order.
+import ./book { Book }
+import ./clock { Span }
+import ./compass { Metres, Place }
+import ./records { Activity, Reach, Report, Run, RunId }
+import ./sounds { Likeness }
+import ./wind { Reading }
+
+pub const most_for_time = 30
+pub const most_for_sound = 40
+pub const most_for_distance = 30
+
+const least_for_time = 15
+const least_for_distance = 5
+
+pub data Points { time: Int, sound: Int, distance: Int, lost_to_wind: Int }
+  where least_for_time <= time <= most_for_time
+    and 0 <= sound <= most_for_sound
+    and least_for_distance <= distance <= most_for_distance
+    and 0 <= lost_to_wind <= wind.most_penalty
+
+pub fn Points.score(self) -> Int {
+  // The wind can lower a score, but it can't raise one or wipe one out.
+  claim 0 < result <= @time + @sound + @distance <= 100
+
+  @time + @sound + @distance - @lost_to_wind
+}
+
+// A run that was going on during a report's window, and all that its rank rests on.
+pub data Candidate {
+  key id: RunId,
+  run: Run,
+  activity: Activity,
+  from_home: Place,
+  likeness: Likeness,
+  reading: Reading?,
+  points: Points,
+}
+
+// A blast either is in the window or isn't. Longer work earns more the more of the window it fills.
+fn time_points(run: Span, window: Span) -> Int {
+  require run.overlaps(window)
+
+  if run.minutes() == 0 or window.minutes() == 0 { return most_for_time }
+  shared = run.shared_with(window).minutes()
+  least_for_time + (most_for_time - least_for_time) * shared / window.minutes()
+}
+
+table sound_points(likeness: Likeness) -> Int {
+  :same                => most_for_sound
+  :similar or :unknown => most_for_sound / 2
+  :different           => 0
+}
+
+// Sound sometimes carries much further than usual, so a source beyond its reach still earns a few.
+fn distance_points(metres: Metres, reach: Reach) -> Int {
+  most_for_distance - (most_for_distance - least_for_distance) * min(metres, reach) / reach
+}
+
+fn weigh(book: Book, report: Report, id: RunId, run: Run) -> Candidate {
+  require run.span.overlaps(report.window)
+  claim result.id == id and result.run == run
+
+  activity = book.activity(run.activity)
+  from_home = activity.place.seen_from(book.home(report.home).place)
+  likeness = sounds.likeness(report.sound, activity.sounds)
+  reading = wind.reading_for(book.readings, run.span.shared_with(report.window), from_home.bearing)
+  points = Points {
+    time: time_points(run.span, report.window),
+    sound: sound_points(likeness),
+    distance: distance_points(from_home.metres, activity.reach),
+    lost_to_wind: reading?.wind.penalty(from_home.bearing) else 0,
+  }
+
+  Candidate { id, run, activity, from_home, likeness, reading, points }
+}
+
+// Anything that could have made the sound goes before everything that sounds different.
+fn Candidate.order(self) -> (Bool, Int) { (@likeness == :different, -@points.score()) }
+
+pub fn candidates(book: Book, report: Report) -> List<Candidate> {
+  // An activity outside the report's window is never proposed.
+  claim every candidate in result {
+    book.runs.get(candidate.id) == candidate.run
+      and candidate.run.span.to >= report.window.from
+      and candidate.run.span.from <= report.window.to
+  }
+
+  // Everything inside the window is listed, whatever the wind was doing.
+  claim every id, run in book.runs {
+    if run.span.overlaps(report.window) { result.any(candidate => candidate.id == id) }
+  }
+
+  claim every i in 1..result.size { result[i - 1].order() <= result[i].order() }
+
+  var found = List<Candidate>()
+  for id, run in book.runs {
+    if run.span.overlaps(report.window) { found.push(weigh(book, report, id, run)) }
+  }
+
+  found.sort_by(candidate => candidate.order())
+  found
+}
