@@ -1,0 +1,67 @@
+// Where each report stands. There's no standing for a dismissed report, so none can be dismissed.
+import ./book { Book }
+import ./records { Case, Run, RunId }
+import ./sounds
+
+// In the order that the page lists them, so that what's unexplained is seen first.
+pub table Standing | label: Str {
+  unexplained      | "Unexplained"
+  to_review        | "To review"
+  paired           | "Paired"
+}
+
+// A lead is a run that could have made the sound, and that the liaison hasn't rejected.
+fn is_lead(book: Book, case: Case, id: RunId, run: Run) -> Bool {
+  run.span.overlaps(case.report.window)
+    and not case.rejected.has(id)
+    and sounds.likeness(case.report.sound, book.activity(run.activity).sounds) != :different
+}
+
+pub fn of(book: Book, case: Case) -> Standing {
+  // Only the liaison can explain a report.
+  claim (result == :paired) == (case.confirmed is not none)
+
+  // An unpaired report is unexplained if she has rejected all that was running, or nothing was.
+  spec has_nothing_left = every id, run in book.runs {
+    case.rejected.has(id) or not run.span.overlaps(case.report.window)
+  }
+
+  claim if case.confirmed is none and has_nothing_left { result == :unexplained }
+
+  if case.confirmed is not none { return :paired }
+  if book.runs.any((id, run) => is_lead(book, case, id, run)) { :to_review } else { :unexplained }
+}
+
+// The two books may have any wind readings at all.
+pub proof fn wind_never_changes_a_standing(book: Book, windy: Book, case: Case) {
+  require identical(windy.runs, book.runs) and identical(windy.activities, book.activities)
+  claim of(windy, case) == of(book, case)
+}
+
+// The positions of the book's cases, sorted into a pile for each standing.
+pub data Piles { unexplained: List<Size> = [], to_review: List<Size> = [], paired: List<Size> = [] }
+
+pub fn Piles.of(self, standing: Standing) -> [Size] {
+  match standing {
+    :unexplained => @unexplained
+    :to_review => @to_review
+    :paired => @paired
+  }
+}
+
+pub fn sort_into_piles(book: Book) -> Piles {
+  // Every report is in the pile for its standing, and the piles add up to all the reports.
+  claim every position, case in book.cases { result.of(of(book, case)).has(position) }
+  claim result.unexplained.size + result.to_review.size + result.paired.size == book.cases.size
+
+  var piles = Piles {}
+  for position, case in book.cases {
+    match of(book, case) {
+      :unexplained => piles.unexplained.push(position)
+      :to_review => piles.to_review.push(position)
+      :paired => piles.paired.push(position)
+    }
+  }
+
+  piles
+}
