@@ -1,0 +1,52 @@
+// Gathers reports into events, so that one blast that three homes felt is counted once.
+import ./book { Book }
+import ./clock { Span }
+import ./records { Case, RunId }
+import ./sounds { Sound }
+
+// A logged run that drew complaints. `cases` has the positions of the reports about it.
+pub data Traced { key run: RunId, cases: List<Size> }
+
+pub fn traced(cases: [Case]) -> List<Traced> {
+  // No run is two events, and every event has a report.
+  claim every j in 0..result.size {
+    every i in 0..j { result[i].run != result[j].run }
+  }
+
+  claim every event in result { cases.any(case => case.confirmed == event.run) }
+
+  // Every paired report is in the event for its run.
+  claim every position, case in cases {
+    if case.confirmed is some(run) {
+      result.any(event => event.run == run and event.cases.has(position))
+    }
+  }
+
+  var by_run = Map<RunId, List<Size>>()
+  for position, case in cases {
+    if case.confirmed is some(run) { by_run.get_or_insert(run, []).push(position) }
+  }
+
+  by_run.map((run, positions) => Traced { run, cases: positions })
+}
+
+// Unexplained reports that seem to be about one thing. `when` is the time that they all share.
+pub data Mystery { sound: Sound, when: Span, cases: List<Size> }
+
+// There's no run to tie unexplained reports together, so they count as one event if they name the
+// same sound and could all have been heard in the same minute. Taking the windows in the order that
+// they end stops one vague report from chaining two separate events into one.
+pub fn mysteries(book: Book, unexplained: [Size]) -> List<Mystery> {
+  var found = List<Mystery>()
+  for position in unexplained.sorted_by(it => book.cases[it].report.window.to) {
+    (sound, window) = (book.cases[position].report.sound, book.cases[position].report.window)
+    if found.find_where(it => it.sound == sound and it.when.overlaps(window)) is some(index) {
+      found[index].when = found[index].when.shared_with(window)
+      found[index].cases.push(position)
+    } else {
+      found.push(Mystery { sound, when: window, cases: [position] })
+    }
+  }
+
+  found
+}
