@@ -1,0 +1,41 @@
+// The list of every report. It has no filter, so nothing can hide an unexplained one.
+import ../desk
+import ../rules/clock
+import ../rules/standing { Standing }
+import ../sound_icon { SoundIcon }
+
+table when_empty(standing: Standing) -> Str {
+  :unexplained => "Nothing is unexplained."
+  :to_review   => "Nothing is waiting for you."
+  :paired      => "Nothing is paired yet."
+}
+
+pub fn newest_first(standing: Standing) -> List<Size> {
+  desk.piles.of(standing).sorted_by(it => -desk.book.cases[it].report.window.from)
+}
+
+pub view Inbox() {
+  <nav class="inbox" aria-label="All reports">
+    for standing in Standing.all {
+      positions = newest_first(standing)
+      <section class="is-{standing.name}">
+        <h2>{standing.label}<span>{positions.size}</span></h2>
+        if positions.is_empty() { <p class="muted">{when_empty(standing)}</p> }
+        for position in positions { <Entry position={position}/> }
+      </section>
+    }
+  </nav>
+}
+
+view Entry(position: Size) {
+  case = desk.book.cases.get(position) else return
+  report = case.report
+
+  <a class="entry" href="/?report={position + 1}">
+    <span class="sound"><SoundIcon sound={report.sound}/></span>
+    <strong>{desk.book.home(report.home).resident}</strong>
+    <small>
+      "{report.sound.label} · {clock.day_text(report.window.from)}, {report.window.times_text()}"
+    </small>
+  </a>
+}
