@@ -30,3 +30,18 @@ body { background: var(--paper); }
   padding: 1.25rem clamp(0.75rem, 2vw, 1.75rem) 3rem;
   overflow-wrap: break-word;
 }
+
+.masthead { display: flex; flex-wrap: wrap; gap: 1rem 2.5rem; align-items: center; }
+.masthead hgroup { flex: 1 1 18rem; margin: 0; }
+.masthead h1 { font-size: 1.9rem; }
+
+.sheet-of-paper {
+  display: grid;
+  grid-template-columns: minmax(0, 1fr);
+  gap: 1.1rem;
+  align-content: start;
+  padding: clamp(0.9rem, 2vw, 1.5rem);
+  border: 1px solid var(--border);
+  border-radius: var(--radius);
+  background: var(--card);
+}

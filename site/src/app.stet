@@ -1,19 +1,16 @@
 import icons { Icon }
 import site
-import ./desk
-import ./reports/inbox { Inbox }
-import ./totals { Totals }
+import ./reports/screen { ReportsScreen }
 
 const config = site.Config { base: "./" }
 
-view Page() {
+view Page(report: Int? = none) at "/" {
   <div class="shell">
     <header>
       <a class="brand" href="/"><Icon name={icons.ear}/>"Earshot"</a>
     </header>
     <main class="desk">
-      <Totals/>
-      <Inbox/>
+      <ReportsScreen number={report}/>
     </main>
   </div>
 }

@@ -1,0 +1,43 @@
+import test_tabs { css }
+import ../browsing { busy_book, open_book }
+import ../rules/helpers { span }
+import ../rules/quarry { ann, heard }
+
+with test_tabs
+
+test "each candidate shows the working behind its score" {
+  tab = open_book(busy_book(), address: "/?report=1")
+  expect tab.texts(css(".case h2")) == ["Ann heard beeping"]
+  expect tab.texts(css(".candidate h4")) == ["Dozer", "Trucks"]
+  expect tab.texts(css(".score b")) == ["73", "68"]
+  expect tab.texts(css(".points")).join(" ") == "+30 +40 +15 −12 +20 +40 +20 −12"
+  expect tab.texts(css(".reason"))[4..] == [
+    "Running for 20 min of the 1 h window",
+    "Known for beeping",
+    "2.0 km N, within its usual 5.0 km",
+    "12 km/h from the S at 10 pm, away from the home",
+  ]
+  expect tab.count(css(".divider")) == 0
+}
+
+test "work that sounds different is set apart" {
+  var book = busy_book()
+  book.add_report(heard(ann, :hum, span(1, "22:00", "23:00")))
+  tab = open_book(book, address: "/?report=6")
+  expect tab.texts(css(".candidates h4"))
+    == ["Trucks", "Running too, but doesn't sound like it", "Dozer"]
+}
+
+test "the list opens a report, and one with an empty window proposes nothing" {
+  tab = open_book(busy_book())
+  expect tab.texts(css(".case h2")) == ["Bo heard a rumble"]
+  tab.click(css(`a[href$="report=4"]`))
+  expect tab.texts(css(".case h2")) == ["Ann heard a hum"]
+  expect tab.count(css(".candidate")) == 0
+  expect tab.is_visible("The log has nothing running in this window.")
+}
+
+test "an address that names no report says so" {
+  tab = open_book(busy_book(), address: "/?report={each(0, 6, -3)}")
+  expect tab.is_visible("See all reports")
+}

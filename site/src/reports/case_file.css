@@ -1,0 +1,35 @@
+.case { container-type: inline-size; border-top: 4px solid var(--tone); }
+header { display: grid; grid-template-columns: minmax(0, 1fr); gap: 0.35rem; }
+header > * { margin: 0; }
+h2 { font-size: 1.7rem; }
+h3 { margin: 0 0 0.6rem; }
+
+.standing {
+  padding: 0.1rem 0.6rem;
+  border-radius: 1rem;
+  font-size: 0.8rem;
+  font-weight: 600;
+  color: var(--card);
+  background: var(--tone);
+}
+
+.facts { display: flex; flex-wrap: wrap; gap: 0.2rem 1.25rem; color: var(--muted-foreground); }
+.facts span, .back { display: inline-flex; gap: 0.35rem; align-items: center; }
+
+blockquote {
+  padding: 0.2rem 0 0;
+  border: 0;
+  font: italic 1.15rem/1.45 var(--font-heading);
+  color: inherit;
+  white-space: pre-line;
+}
+
+.evidence { display: grid; grid-template-columns: minmax(0, 1fr); gap: 1.75rem; align-items: start; }
+
+@container (min-width: 44rem) {
+  .evidence { grid-template-columns: minmax(0, 5fr) minmax(0, 6fr); }
+}
+
+@media (min-width: 56rem) {
+  .back { display: none; }
+}

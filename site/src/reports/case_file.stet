@@ -1,0 +1,33 @@
+// One report: what was said, what could have caused it, and why.
+import icons { Icon }
+import ../desk
+import ../rules/ranking
+import ../rules/records { Case }
+import ../rules/standing
+import ./candidates { Candidates }
+
+pub view CaseFile(position: Size, case: Case) {
+  live ranked = ranking.candidates(desk.book, case.report)
+  live stands = standing.of(desk.book, case)
+
+  home = desk.book.home(case.report.home)
+
+  <article class="case sheet-of-paper is-{@stands.name}">
+    <header>
+      <a class="back" href="/"><Icon name={icons.arrow_left}/>"All reports"</a>
+      <p class="row muted"><span class="standing">{@stands.label}</span>"Report {position + 1}"</p>
+      <h2>"{home.resident} heard {case.report.sound.in_a_sentence}"</h2>
+      <p class="facts">
+        <span><Icon name={icons.clock}/>{case.report.window.full_text()}</span>
+        if not home.address.is_empty() { <span><Icon name={icons.house}/>{home.address}</span> }
+      </p>
+      if not case.report.words.is_empty() { <blockquote>"“{case.report.words}”"</blockquote> }
+    </header>
+    <div class="evidence">
+      <section>
+        <h3>"Possible sources"</h3>
+        <Candidates case={case} candidates={@ranked}/>
+      </section>
+    </div>
+  </article>
+}

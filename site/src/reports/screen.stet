@@ -1,0 +1,39 @@
+// The list of reports, beside the one that's open. A phone shows one or the other.
+import ../desk
+import ../rules/standing { Standing }
+import ../totals { Totals }
+import ./case_file { CaseFile }
+import ./inbox { Inbox }
+
+fn most_pressing() -> Size? {
+  [Standing.to_review, :unexplained, :paired].flat_map(it => inbox.newest_first(it)).first()
+}
+
+// `number` counts from 1, as the address and the page do.
+pub view ReportsScreen(number: Int?) {
+  // This is chosen once, so that a report stays open after a decision moves it down the list.
+  var suggested = most_pressing() else 0
+  live open = if number is some(chosen) {
+    Size.of(max(chosen, 0) - 1)
+  } else {
+    min(@suggested, max(desk.book.cases.size - 1, 0))
+  }
+
+  <header class="masthead">
+    <hgroup>
+      <h1>"Noise reports"</h1>
+      <p>"What residents heard, beside what the site was doing."</p>
+    </hgroup>
+    <Totals/>
+  </header>
+  <div class="reports" class.has-choice={number is not none}>
+    <div class="list-side"><Inbox open={@open}/></div>
+    <div class="case-side">
+      if @open is some(position) and desk.book.cases.get(position) is some(case) {
+        <CaseFile key={position} position={position} case={case}/>
+      } else {
+        <p class="empty">"There's no such report. " <a href="/">"See all reports"</a></p>
+      }
+    </div>
+  </div>
+}
