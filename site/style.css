@@ -19,6 +19,13 @@ body { background: var(--paper); }
 .is-to_review { --tone: var(--slate); }
 .is-paired { --tone: var(--gum); }
 
+/* So does each kind of candidate. */
+.mark-lead { --mark: var(--slate); }
+.mark-confirmed { --mark: var(--gum); }
+.mark-unlike, .mark-rejected { --mark: var(--stone); }
+
+.shell > header { padding-inline: max(clamp(0.75rem, 2vw, 1.75rem), (100% - 84.5rem) / 2); }
+
 .desk {
   display: grid;
   grid-template-columns: minmax(0, 1fr);

@@ -1,12 +1,45 @@
 // The book that's open, as this browser has saved it, and the figures that every screen shares.
 import storage
+import extra/undo
+import widgets/toasts
+import ./rules/book { Book, Refusal }
 import ./rules/events
 import ./rules/standing
 import ./sample
 
-live saved = storage.slot("book", sample.new_book(), area: :unsent)
+var history = undo.History<Book>.new(max_steps: 50)
+
+// Undoing past another tab's change would erase that change, so the history ends there.
+live saved =
+  storage.slot("book", sample.new_book(), area: :unsent, on.outside_change: @history.clear())
 
 pub live book = @saved.value
 pub live piles = standing.sort_into_piles(@book)
 pub live traced = events.traced(@book.cases)
 pub live mysteries = events.mysteries(@book, @piles.unexplained)
+pub live can_undo = @history.can_undo()
+pub live can_redo = @history.can_redo()
+
+// Saves a change as one step that can be undone.
+pub fn change<R: Owned>(make_change: pure fn(edit Book) -> R fails Refusal) -> ignorable R
+    fails Refusal {
+  before = copy @book
+  outcome = @saved.change(make_change)
+  if @book != before { @history.record(before) }
+  outcome
+}
+
+// The same, for a button that has no form to show a refusal in.
+pub fn attempt(make_change: pure fn(edit Book) fails Refusal) {
+  change(make_change) catch refusal { toasts.show(refusal.message, kind: :warning) }
+}
+
+pub fn step_back() {
+  var restored = copy @book
+  if @history.undo(edit restored) { @saved.set(restored) }
+}
+
+pub fn step_forward() {
+  var restored = copy @book
+  if @history.redo(edit restored) { @saved.set(restored) }
+}

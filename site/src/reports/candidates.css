@@ -39,3 +39,9 @@ dt { color: var(--muted-foreground); font-size: inherit; }
 dd { margin: 0; }
 .points { text-align: end; font-variant-numeric: tabular-nums; font-weight: 600; }
 .lost { color: var(--sky); }
+
+.mark-confirmed { border-color: var(--gum); background: color-mix(in srgb, var(--gum) 6%, transparent); }
+.mark-rejected h4 { text-decoration: line-through; color: var(--muted-foreground); }
+.verdict { font-size: 0.85rem; color: var(--mark); }
+.shared { display: flex; gap: 0.4rem; align-items: center; margin: 0; font-size: 0.82rem; color: var(--gum); }
+footer { outline: none; }

@@ -1,9 +1,20 @@
 // A report's candidates in order, each with the working behind its score.
+import icons { Icon }
+import ../desk
 import ../rules/ranking { Candidate }
 import ../rules/reasons
 import ../rules/records { Case, Report }
 
-pub view Candidates(case: Case, candidates: [Candidate]) {
+// The class that colours a candidate, wherever it's drawn.
+pub fn mark(case: Case, candidate: Candidate) -> Literal {
+  match case.decision_on(candidate.id) {
+    :confirmed => "mark-confirmed"
+    :rejected => "mark-rejected"
+    :undecided => if candidate.likeness == :different { "mark-unlike" } else { "mark-lead" }
+  }
+}
+
+pub view Candidates(position: Size, case: Case, candidates: [Candidate]) {
   <div class="candidates">
     if candidates.is_empty() {
       <p class="muted">"The log has nothing running in this window."</p>
@@ -12,13 +23,13 @@ pub view Candidates(case: Case, candidates: [Candidate]) {
       if candidates.find_where(it => it.likeness == :different) == index {
         <h4 class="divider">"Running too, but doesn't sound like it"</h4>
       }
-      <Card case={case} candidate={candidate} rank={index + 1}/>
+      <Card position={position} case={case} candidate={candidate} rank={index + 1}/>
     }
   </div>
 }
 
-view Card(case: Case, candidate: Candidate, rank: Int) {
-  <article class="candidate">
+view Card(position: Size, case: Case, candidate: Candidate, rank: Int) {
+  <article class="candidate {mark(case, candidate)}">
     <header>
       <span class="rank">{rank}</span>
       <div>
@@ -29,6 +40,7 @@ view Card(case: Case, candidate: Candidate, rank: Int) {
       <p class="score"><b>{candidate.points.score()}</b><small>"of 100"</small></p>
     </header>
     <Working candidate={candidate} report={case.report}/>
+    <Verdict position={position} case={case} candidate={candidate} rank={rank}/>
   </article>
 }
 
@@ -49,4 +61,49 @@ view Reason(label: Str, text: Str, points: Int) {
   <dd class="points" class.lost={points < 0}>
     if points > 0 { "+{points}" } else if points < 0 { "−{-points}" } else { "0" }
   </dd>
+}
+
+// "Take back" is at the far end of the row, where the second half of a double click can't hit it.
+view Verdict(position: Size, case: Case, candidate: Candidate, rank: Int) {
+  id = candidate.id
+  name = "{rank}, {candidate.activity.name}"
+  decision = case.decision_on(id)
+  others = desk.book.cases.count(other => other.confirmed == id) - Int(decision == :confirmed)
+
+  if others > 0 {
+    <p class="shared">
+      <Icon name={icons.users}/>
+      "Paired with {others.with_noun("other report", "other reports")}. This run counts as one event."
+    </p>
+  }
+  <footer class="row" tabindex="-1">
+    if decision == :undecided {
+      <button
+        class="small"
+        class.primary={rank == 1 and case.confirmed is none and candidate.likeness != :different}
+        aria-label="Confirm {name}"
+        on.click={desk.attempt(book => book.confirm(position, id))}
+      >
+        <Icon name={icons.check}/>"Confirm"
+      </button>
+      <button
+        class="small"
+        aria-label="Reject {name}"
+        on.click={desk.attempt(book => book.reject(position, id))}
+      >
+        <Icon name={icons.x}/>"Reject"
+      </button>
+    } else {
+      <strong class="verdict">
+        if decision == :confirmed { "Confirmed as the source" } else { "Rejected" }
+      </strong>
+      <button
+        class="small ghost end"
+        aria-label="Take back {name}"
+        on.click={desk.attempt(book => book.reconsider(position, id))}
+      >
+        "Take back"
+      </button>
+    }
+  </footer>
 }

@@ -1,5 +1,5 @@
 import test_tabs { css }
-import ../browsing { busy_book, open_book }
+import ../browsing { busy_book, open_book, totals }
 import ../rules/helpers { span }
 import ../rules/quarry { ann, heard }
 
@@ -40,4 +40,29 @@ test "the list opens a report, and one with an empty window proposes nothing" {
 test "an address that names no report says so" {
   tab = open_book(busy_book(), address: "/?report={each(0, 6, -3)}")
   expect tab.is_visible("See all reports")
+}
+
+test "rejecting every candidate leaves the report in the totals, as unexplained" {
+  tab = open_book(busy_book(), address: "/?report=1")
+  tab.click("Reject 1, Dozer")
+  expect totals(tab) == "5 2 3 0"
+  tab.click("Reject 2, Trucks")
+  expect totals(tab) == "5 3 2 0" and tab.texts(css(".standing")) == ["Unexplained"]
+  tab.click("Take back 1, Dozer")
+  expect totals(tab) == "5 2 3 0"
+}
+
+test "confirming a second source replaces the first" {
+  tab = open_book(busy_book(), address: "/?report=1")
+  tab.click("Confirm 1, Dozer")
+  tab.click("Confirm 2, Trucks")
+  expect tab.texts(css(".mark-confirmed h4")) == ["Trucks"] and totals(tab) == "5 2 2 1"
+}
+
+test "a report stays open once it's paired, and others about the same run say so" {
+  tab = open_book(busy_book())
+  tab.click("Confirm 1, Blast")
+  expect tab.texts(css(".case h2")) == ["Bo heard a rumble"] and tab.count(css(".shared")) == 0
+  tab.visit("/?report=2")
+  expect tab.texts(css(".shared")) == ["Paired with 1 other report. This run counts as one event."]
 }

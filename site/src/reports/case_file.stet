@@ -26,7 +26,7 @@ pub view CaseFile(position: Size, case: Case) {
     <div class="evidence">
       <section>
         <h3>"Possible sources"</h3>
-        <Candidates case={case} candidates={@ranked}/>
+        <Candidates position={position} case={case} candidates={@ranked}/>
       </section>
     </div>
   </article>

@@ -23,3 +23,9 @@ pub data Report { home: HomeId, window: Span, sound: Sound, words: Text = "" }
 
 // A report, and what the liaison has done about it.
 pub data Case { report: Report, confirmed: RunId? = none, rejected: List<RunId> = [] }
+
+pub type Decision = undecided | confirmed | rejected
+
+pub fn Case.decision_on(self, run: RunId) -> Decision {
+  if @confirmed == run { :confirmed } else if @rejected.has(run) { :rejected } else { :undecided }
+}

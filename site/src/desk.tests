@@ -1,0 +1,26 @@
+import test_tabs { open_tab }
+import ./browsing { busy_book, open_book, totals }
+
+with test_tabs
+
+test "a decision can be undone and redone, and outlasts a reload" {
+  tab = open_book(busy_book(), address: "/?report=1")
+  expect tab.is_disabled("Undo")
+  tab.click("Confirm 1, Dozer")
+  tab.click("Undo")
+  expect totals(tab) == "5 2 3 0"
+  tab.click("Redo")
+  tab.reload()
+  expect totals(tab) == "5 2 2 1"
+}
+
+test "two tabs keep each other's decisions, and neither can undo the other's" {
+  first = open_book(busy_book(), address: "/?report=1")
+  second = open_tab("/?report=2")
+  first.click("Confirm 1, Dozer")
+  second.click("Confirm 1, Blast")
+  expect totals(first) == "5 2 1 2" and totals(second) == "5 2 1 2"
+  expect first.is_disabled("Undo")
+  second.click("Undo")
+  expect totals(first) == "5 2 2 1"
+}
