@@ -45,3 +45,4 @@ dd { margin: 0; }
 .verdict { font-size: 0.85rem; color: var(--mark); }
 .shared { display: flex; gap: 0.4rem; align-items: center; margin: 0; font-size: 0.82rem; color: var(--gum); }
 footer { outline: none; }
+.studied { border-color: var(--mark); box-shadow: 0 0 0 1px var(--mark); }

@@ -3,7 +3,7 @@ import icons { Icon }
 import ../desk
 import ../rules/ranking { Candidate }
 import ../rules/reasons
-import ../rules/records { Case, Report }
+import ../rules/records { Case, Report, RunId }
 
 // The class that colours a candidate, wherever it's drawn.
 pub fn mark(case: Case, candidate: Candidate) -> Literal {
@@ -14,7 +14,13 @@ pub fn mark(case: Case, candidate: Candidate) -> Literal {
   }
 }
 
-pub view Candidates(position: Size, case: Case, candidates: [Candidate]) {
+pub view Candidates(
+  position: Size,
+  case: Case,
+  candidates: [Candidate],
+  studied: RunId?,
+  on.study: RunId,
+) {
   <div class="candidates">
     if candidates.is_empty() {
       <p class="muted">"The log has nothing running in this window."</p>
@@ -23,13 +29,25 @@ pub view Candidates(position: Size, case: Case, candidates: [Candidate]) {
       if candidates.find_where(it => it.likeness == :different) == index {
         <h4 class="divider">"Running too, but doesn't sound like it"</h4>
       }
-      <Card position={position} case={case} candidate={candidate} rank={index + 1}/>
+      <Card
+        position={position}
+        case={case}
+        candidate={candidate}
+        rank={index + 1}
+        is_studied={studied == candidate.id}
+        on.study={on.study(candidate.id)}
+      />
     }
   </div>
 }
 
-view Card(position: Size, case: Case, candidate: Candidate, rank: Int) {
-  <article class="candidate {mark(case, candidate)}">
+view Card(position: Size, case: Case, candidate: Candidate, rank: Int, is_studied: Bool, on.study) {
+  <article
+    class="candidate {mark(case, candidate)}"
+    class.studied={is_studied}
+    on.pointerenter={on.study()}
+    on.focusin={on.study()}
+  >
     <header>
       <span class="rank">{rank}</span>
       <div>

@@ -28,6 +28,7 @@ blockquote {
 
 @container (min-width: 44rem) {
   .evidence { grid-template-columns: minmax(0, 5fr) minmax(0, 6fr); }
+  .drawings { position: sticky; top: 4.5rem; }
 }
 
 @media (min-width: 56rem) {

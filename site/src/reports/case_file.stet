@@ -2,13 +2,17 @@
 import icons { Icon }
 import ../desk
 import ../rules/ranking
-import ../rules/records { Case }
+import ../rules/records { Case, RunId }
 import ../rules/standing
+import ./bearings { Bearings }
 import ./candidates { Candidates }
 
 pub view CaseFile(position: Size, case: Case) {
+  var pointed_at: RunId? = none
   live ranked = ranking.candidates(desk.book, case.report)
   live stands = standing.of(desk.book, case)
+  live studied =
+    @ranked.min_by(it => (it.id != @pointed_at, it.id != case.confirmed, case.rejected.has(it.id)))
 
   home = desk.book.home(case.report.home)
 
@@ -24,9 +28,19 @@ pub view CaseFile(position: Size, case: Case) {
       if not case.report.words.is_empty() { <blockquote>"“{case.report.words}”"</blockquote> }
     </header>
     <div class="evidence">
+      <section class="drawings">
+        <h3>"As it lies from the home"</h3>
+        <Bearings case={case} ranked={@ranked} studied={@studied} on.study={@pointed_at = value}/>
+      </section>
       <section>
         <h3>"Possible sources"</h3>
-        <Candidates position={position} case={case} candidates={@ranked}/>
+        <Candidates
+          position={position}
+          case={case}
+          candidates={@ranked}
+          studied={@studied?.id}
+          on.study={@pointed_at = value}
+        />
       </section>
     </div>
   </article>
