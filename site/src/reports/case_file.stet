@@ -6,6 +6,7 @@ import ../rules/records { Case, RunId }
 import ../rules/standing
 import ./bearings { Bearings }
 import ./candidates { Candidates }
+import ./timeline { Timeline }
 
 pub view CaseFile(position: Size, case: Case) {
   var pointed_at: RunId? = none
@@ -31,6 +32,7 @@ pub view CaseFile(position: Size, case: Case) {
       <section class="drawings">
         <h3>"As it lies from the home"</h3>
         <Bearings case={case} ranked={@ranked} studied={@studied} on.study={@pointed_at = value}/>
+        <Timeline case={case} ranked={@ranked} studied={@studied?.id}/>
       </section>
       <section>
         <h3>"Possible sources"</h3>
