@@ -51,6 +51,8 @@ pub fn Book.activity(self, id: ActivityId) -> read Activity {
   @activities.get(id) else panic("a run's activity is always in the book")
 }
 
+pub fn Book.source_of(self, case: Case) -> Run? { @runs.get(try case.confirmed) }
+
 pub fn Book.set_names(edit self, site: Str, liaison: Str) {
   @site = site
   @liaison = liaison

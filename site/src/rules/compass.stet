@@ -5,6 +5,10 @@ const points: [Str; 16] = [
   "NNW",
 ]
 
+const directions: [Str; 8] = [
+  "north", "north-east", "east", "south-east", "south", "south-west", "west", "north-west",
+]
+
 // Nowhere on Earth is further away than this.
 const furthest = 20_000_000
 
@@ -41,6 +45,9 @@ pub fn angle_between(a: Bearing, b: Bearing) -> Int {
 
 // The nearest of the sixteen points, such as "NNE".
 pub fn point_name(bearing: Bearing) -> Text { points[(bearing * 16 + 180) / 360 % 16] }
+
+// The nearest of eight directions, such as "north-east".
+pub fn in_words(bearing: Bearing) -> Text { directions[(bearing * 8 + 180) / 360 % 8] }
 
 // Reads degrees or a point of the compass. Weather stations write north as 360.
 pub fn read_bearing(text: Str) -> Bearing? {

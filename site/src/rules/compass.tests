@@ -17,3 +17,4 @@ expect point_name(11) == "N" and point_name(12) == "NNE" and point_name(349) == 
 expect read_bearing("sw") == 225 and read_bearing("360") == 0 and read_bearing("47.6") == 48
 expect read_bearing("361") is none and read_bearing("-5") is none and read_bearing("up") is none
 expect km_text(1949) == "1.9 km" and km_text(1950) == "2.0 km"
+expect in_words(338) == "north" and in_words(337) == "north-west" and in_words(113) == "south-east"

@@ -1,0 +1,59 @@
+// Drafts the reply to a resident. A draft names a source only once the liaison has confirmed it,
+// and never names another resident.
+import ./book { Book }
+import ./clock { Span }
+import ./compass
+import ./records { Case, Run }
+import ./standing
+
+pub fn draft(book: Book, case: Case) -> Text {
+  report = case.report
+  paragraphs: List<Text> = [
+    "Dear {book.home(report.home).resident},",
+    "Thank you for telling us that you heard {report.sound.in_a_sentence} {when(report.window)}. I'm sorry that you were disturbed.",
+    finding(book, case),
+    "If you hear it again, please let me know. Even a rough time helps.",
+    "Kind regards,\n{"{book.liaison}\n{book.site}".trim()}",
+  ]
+
+  paragraphs.join("\n\n").trim()
+}
+
+// The wind is never offered to a resident as an excuse.
+pub proof fn wind_never_changes_a_draft(book: Book, windy: Book, case: Case) {
+  require identical(windy.runs, book.runs) and identical(windy.activities, book.activities)
+  require identical(windy.homes, book.homes)
+    and windy.site == book.site
+    and windy.liaison == book.liaison
+  claim draft(windy, case) == draft(book, case)
+}
+
+fn finding(book: Book, case: Case) -> Text {
+  if book.source_of(case) is some(run) { return explanation(book, case, run) }
+  if standing.of(book, case) == :to_review {
+    return "I'm checking your report against our site log, and will write again when I know more."
+  }
+
+  "I've checked our site log for that time, and haven't found anything that explains it. "
+    + "That doesn't mean that it wasn't us. Your report stays open on our records as unexplained."
+}
+
+fn explanation(book: Book, case: Case, run: Run) -> Text {
+  activity = book.activity(run.activity)
+  lies = activity.place.seen_from(book.home(case.report.home).place)
+  "I've checked our site log, and believe that the noise came from our operations. "
+    + "The log shows “{activity.name}” {when(run.span)}, "
+    + "about {compass.km_text(lies.metres)} {compass.in_words(lies.bearing)} of your home. "
+    + "I've recorded your report against that activity."
+}
+
+fn when(span: Span) -> Text {
+  (start, end) = (clock.time_text(span.from), clock.time_text(span.to))
+  date = clock.date_text(span.to)
+  if span.from == span.to { return "at {start} on {date}" }
+  if clock.date_of(span.from) == clock.date_of(span.to) {
+    return "between {start} and {end} on {date}"
+  }
+
+  "between {start} on {clock.day_text(span.from)} and {end} on {date}"
+}

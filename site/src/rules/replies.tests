@@ -1,0 +1,38 @@
+import ./helpers { span }
+import ./quarry { bo, dozer_night, heard, trucks_evening }
+
+fn with_beeps() -> Book {
+  var book = quarry.new_book()
+  book.add_report(heard(bo, :beeps, span(1, "22:00", "23:00")))
+  book
+}
+
+test "a paired report's draft says what was working, when and where" {
+  var book = with_beeps()
+  book.confirm(0, dozer_night)
+  expect draft(book, book.cases[0]) == """
+    Dear Bo,
+
+    Thank you for telling us that you heard beeping between 10 pm and 11 pm on Tue 1 Dec 2026. I'm sorry that you were disturbed.
+
+    I've checked our site log, and believe that the noise came from our operations. The log shows “Dozer” between 10 pm on Tue 1 Dec and 4 am on Wed 2 Dec 2026, about 4.0 km west of your home. I've recorded your report against that activity.
+
+    If you hear it again, please let me know. Even a rough time helps.
+
+    Kind regards,
+    Kim
+    Test Quarry
+    """
+}
+
+test "a draft names no source that hasn't been confirmed" {
+  var book = with_beeps()
+  holding = draft(book, book.cases[0])
+  book.reject(0, dozer_night)
+  book.reject(0, trucks_evening)
+  unexplained = draft(book, book.cases[0])
+  expect holding.contains("will write again") and unexplained.contains("stays open")
+  for text in [holding, unexplained] {
+    expect not text.contains("Dozer") and not text.contains("Trucks")
+  }
+}
