@@ -4,14 +4,18 @@ import extra/undo
 import widgets/toasts
 import ./rules/book { Book, Refusal }
 import ./rules/events
+import ./rules/records { Letter }
 import ./rules/standing
 import ./sample
 
 var history = undo.History<Book>.new(max_steps: 50)
 
+// The case whose reply the latest step was typed in, if that's what the step was.
+var typing_in: Size? = none
+
 // Undoing past another tab's change would erase that change, so the history ends there.
 live saved =
-  storage.slot("book", sample.new_book(), area: :unsent, on.outside_change: @history.clear())
+  storage.slot("book", sample.new_book(), area: :unsent, on.outside_change: forget_history())
 
 pub live book = @saved.value
 pub live piles = standing.sort_into_piles(@book)
@@ -23,6 +27,7 @@ pub live can_redo = @history.can_redo()
 // Saves a change as one step that can be undone.
 pub fn change<R: Owned>(make_change: pure fn(edit Book) -> R fails Refusal) -> ignorable R
     fails Refusal {
+  @typing_in = none
   before = copy @book
   outcome = @saved.change(make_change)
   if @book != before { @history.record(before) }
@@ -31,15 +36,31 @@ pub fn change<R: Owned>(make_change: pure fn(edit Book) -> R fails Refusal) -> i
 
 // The same, for a button that has no form to show a refusal in.
 pub fn attempt(make_change: pure fn(edit Book) fails Refusal) {
-  change(make_change) catch refusal { toasts.show(refusal.message, kind: :warning) }
+  change(make_change) catch refusal { warn(refusal) }
+}
+
+// Every key is saved, but a stretch of typing is undone as one step.
+pub fn type_reply(position: Size, letter: Letter) {
+  if @typing_in != position { @history.record(@book) }
+  @typing_in = position
+  @saved.change(it => it.edit_reply(position, letter)) catch refusal { warn(refusal) }
+}
+
+fn warn(refusal: Refusal) { toasts.show(refusal.message, kind: :warning) }
+
+fn forget_history() {
+  @typing_in = none
+  @history.clear()
 }
 
 pub fn step_back() {
+  @typing_in = none
   var restored = copy @book
   if @history.undo(edit restored) { @saved.set(restored) }
 }
 
 pub fn step_forward() {
+  @typing_in = none
   var restored = copy @book
   if @history.redo(edit restored) { @saved.set(restored) }
 }

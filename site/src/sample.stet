@@ -5,6 +5,7 @@ import ./rules/clock { Minute, Span }
 import ./rules/compass { Bearing, Metres, Place }
 import ./rules/ranking
 import ./rules/records { Activity, Home, HomeId, Report, Run }
+import ./rules/replies
 import ./rules/sounds { Sound }
 import ./rules/wind { Reading, Wind }
 
@@ -28,6 +29,9 @@ fn fill(edit book: Book) {
   add_operations(edit book)
   book.add_readings(List.filled_by(winds.size * 24, hour => reading(hour / 24, hour % 24)))
   add_reports(edit book)
+  for position in 0..7 {
+    book.mark_sent(position, replies.draft(book, book.cases[position]))
+  }
 }
 
 fn at(day: Int, time_of_day: Int) -> Minute {

@@ -1,8 +1,7 @@
 .case { container-type: inline-size; border-top: 4px solid var(--tone); }
 header { display: grid; grid-template-columns: minmax(0, 1fr); gap: 0.35rem; }
 header > * { margin: 0; }
-h2 { font-size: 1.7rem; }
-h3 { margin: 0 0 0.6rem; }
+h2 { font: 700 1.8rem/1.2 var(--font-heading); }
 
 .standing {
   padding: 0.1rem 0.6rem;
@@ -24,10 +23,14 @@ blockquote {
   white-space: pre-line;
 }
 
+.parts { position: relative; }
+.next-step { margin: 0.6rem 0 0; font-size: 0.88rem; font-weight: 600; color: var(--tone); }
+
 .evidence { display: grid; grid-template-columns: minmax(0, 1fr); gap: 1.75rem; align-items: start; }
 
 @container (min-width: 44rem) {
   .evidence { grid-template-columns: minmax(0, 5fr) minmax(0, 6fr); }
+  .next-step { position: absolute; inset: 0 0 auto auto; }
   .drawings { position: sticky; top: 4.5rem; }
 }
 

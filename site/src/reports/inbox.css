@@ -41,3 +41,6 @@ p { margin: 0.6rem; font-size: 0.85rem; }
   color: var(--tone);
   background: color-mix(in srgb, var(--tone) 13%, transparent);
 }
+
+.progress { display: flex; gap: 0.2rem; align-items: center; font-size: 0.72rem; color: var(--muted-foreground); }
+.due { color: var(--ochre); font-weight: 600; }

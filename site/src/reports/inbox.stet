@@ -1,6 +1,8 @@
 // The list of every report. It has no filter, so nothing can hide an unexplained one.
+import icons { Icon }
 import ../desk
 import ../rules/clock
+import ../rules/replies
 import ../rules/standing { Standing }
 import ../sound_icon { SoundIcon }
 
@@ -34,6 +36,11 @@ view Entry(position: Size, is_open: Bool) {
   <a class="entry" href="/?report={position + 1}" aria-current={if is_open { "true" }}>
     <span class="sound"><SoundIcon sound={report.sound}/></span>
     <strong>{desk.book.home(report.home).resident}</strong>
+    match replies.progress(desk.book, case) {
+      :unanswered => {}
+      :answered => <span class="progress"><Icon name={icons.check}/>"Replied"</span>
+      :outdated => <span class="progress due">"Follow up"</span>
+    }
     <small>
       "{report.sound.label} · {clock.day_text(report.window.from)}, {report.window.times_text()}"
     </small>

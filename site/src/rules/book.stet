@@ -1,7 +1,7 @@
 // Everything that the page keeps, and the only ways to change it.
 import json { Json }
 import ./clock { Minute }
-import ./records { Activity, ActivityId, Case, Home, HomeId, Report, Run, RunId }
+import ./records { Activity, ActivityId, Case, Home, HomeId, Letter, Report, Run, RunId }
 import ./wind { Reading }
 
 pub table Refusal | message: Str {
@@ -193,4 +193,28 @@ pub fn Book.reconsider(edit self, position: Size, id: RunId) {
   edit case = @cases[position]
   if case.confirmed == id { case.confirmed = none }
   case.rejected.retain(other => other != id)
+}
+
+// With no letter, the reply goes back to being the page's own draft.
+pub fn Book.edit_reply(edit self, position: Size, letter: Letter?) {
+  claim have_same_reports(@cases, old @cases)
+
+  if position >= @cases.size { fail Refusal.gone }
+  @cases[position].edited = letter
+}
+
+pub fn Book.mark_sent(edit self, position: Size, letter: Letter) {
+  claim have_same_reports(@cases, old @cases)
+
+  @edit_reply(position, none)
+  @cases[position].sent.push(letter)
+}
+
+// Reopens the last reply for editing.
+pub fn Book.mark_unsent(edit self, position: Size) {
+  claim have_same_reports(@cases, old @cases)
+
+  if position >= @cases.size { fail Refusal.gone }
+  letter = @cases[position].sent.pop() else fail Refusal.gone
+  @cases[position].edited = letter
 }

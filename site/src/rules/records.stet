@@ -21,8 +21,17 @@ pub data Run { activity: ActivityId, span: Span, note: Text = "" }
 // What a resident said. The sound came at some time in `window`.
 pub data Report { home: HomeId, window: Span, sound: Sound, words: Text = "" }
 
+// A reply, with the facts as they stood when it was written, so that it's plain if they've changed.
+pub data Letter { text: Text, facts: Text }
+
 // A report, and what the liaison has done about it.
-pub data Case { report: Report, confirmed: RunId? = none, rejected: List<RunId> = [] }
+pub data Case {
+  report: Report,
+  confirmed: RunId? = none,
+  rejected: List<RunId> = [],
+  edited: Letter? = none,
+  sent: List<Letter> = [],
+}
 
 pub type Decision = undecided | confirmed | rejected
 

@@ -3,20 +3,25 @@
 import ./book { Book }
 import ./clock { Span }
 import ./compass
-import ./records { Case, Run }
+import ./records { Case, Letter, Run }
 import ./standing
 
-pub fn draft(book: Book, case: Case) -> Text {
+pub fn draft(book: Book, case: Case) -> Letter {
   report = case.report
-  paragraphs: List<Text> = [
-    "Dear {book.home(report.home).resident},",
-    "Thank you for telling us that you heard {report.sound.in_a_sentence} {when(report.window)}. I'm sorry that you were disturbed.",
-    finding(book, case),
-    "If you hear it again, please let me know. Even a rough time helps.",
-    "Kind regards,\n{"{book.liaison}\n{book.site}".trim()}",
-  ]
+  facts = "Dear {book.home(report.home).resident},\n\n"
+    + "Thank you for telling us that you heard {report.sound.in_a_sentence} {when(report.window)}. "
+    + "I'm sorry that you were disturbed.\n\n{finding(book, case)}"
+  closing = "If you hear it again, please let me know. Even a rough time helps."
+  signature = "{book.liaison}\n{book.site}"
+  Letter { text: "{facts}\n\n{closing}\n\nKind regards,\n{signature.trim()}", facts }
+}
 
-  paragraphs.join("\n\n").trim()
+// A reply is outdated if the facts have changed since it was sent.
+pub type Progress = unanswered | answered | outdated
+
+pub fn progress(book: Book, case: Case) -> Progress {
+  last = case.sent.last() else return :unanswered
+  if last.facts == draft(book, case).facts { :answered } else { :outdated }
 }
 
 // The wind is never offered to a resident as an excuse.

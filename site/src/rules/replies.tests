@@ -10,7 +10,7 @@ fn with_beeps() -> Book {
 test "a paired report's draft says what was working, when and where" {
   var book = with_beeps()
   book.confirm(0, dozer_night)
-  expect draft(book, book.cases[0]) == """
+  expect draft(book, book.cases[0]).text == """
     Dear Bo,
 
     Thank you for telling us that you heard beeping between 10 pm and 11 pm on Tue 1 Dec 2026. I'm sorry that you were disturbed.
@@ -27,10 +27,10 @@ test "a paired report's draft says what was working, when and where" {
 
 test "a draft names no source that hasn't been confirmed" {
   var book = with_beeps()
-  holding = draft(book, book.cases[0])
+  holding = draft(book, book.cases[0]).text
   book.reject(0, dozer_night)
   book.reject(0, trucks_evening)
-  unexplained = draft(book, book.cases[0])
+  unexplained = draft(book, book.cases[0]).text
   expect holding.contains("will write again") and unexplained.contains("stays open")
   for text in [holding, unexplained] {
     expect not text.contains("Dozer") and not text.contains("Trucks")

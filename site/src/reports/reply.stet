@@ -1,0 +1,87 @@
+// The reply to a report. The page only drafts it, and the liaison sends it by her own mail.
+import icons { Icon }
+import widgets/toasts
+import ../desk
+import ../rules/records { Case, Letter }
+import ../rules/replies
+
+pub view Reply(position: Size, case: Case) {
+  progress = replies.progress(desk.book, case)
+
+  <div class="reply stack" tabindex="-1">
+    if progress == :outdated {
+      <p class="alert warning">"The facts have changed since you replied. Here's a follow-up."</p>
+    }
+    if progress != :answered or case.edited is not none {
+      <Editor position={position} case={case}/>
+    }
+    for index, letter in reverse case.sent key index {
+      <section class="sent">
+        <header class="row">
+          <h3><Icon name={icons.mail_check}/>"Sent"</h3>
+          if index == case.sent.size - 1 and case.edited is none {
+            <button
+              class="small ghost end"
+              on.click={desk.attempt(book => book.mark_unsent(position))}
+            >
+              "Mark as not sent"
+            </button>
+          }
+        </header>
+        <p>{letter.text}</p>
+      </section>
+    }
+  </div>
+}
+
+view Editor(position: Size, case: Case) {
+  fresh = replies.draft(desk.book, case)
+  letter = case.edited else fresh
+
+  if letter.facts != fresh.facts {
+    <p class="alert warning">
+      "The facts have changed since you edited this. Check it before you send it."
+    </p>
+  }
+  <textarea
+    aria-label="Reply draft"
+    value={letter.text}
+    on.input={desk.type_reply(position, Letter { ..letter, text: value })}
+  ></textarea>
+  <div class="row">
+    <button class="primary" on.click={copy_text(letter.text)}>
+      <Icon name={icons.clipboard}/>"Copy reply"
+    </button>
+    <button
+      disabled={letter.text.is_blank()}
+      on.click={desk.attempt(book => book.mark_sent(position, letter))}
+    >
+      "Mark as sent"
+    </button>
+    if letter.facts != fresh.facts {
+      <button
+        on.click={desk.attempt(book => book.edit_reply(position, Letter {
+          ..letter,
+          facts: fresh.facts,
+        }))}
+      >
+        "I've checked it"
+      </button>
+    }
+    if case.edited is not none {
+      <button class="ghost end" on.click={desk.attempt(book => book.edit_reply(position, none))}>
+        "Use a fresh draft"
+      </button>
+    }
+  </div>
+}
+
+action copy_text(text: Text) {
+  skip if running
+
+  if await Clipboard.write(text) {
+    toasts.show("Copied. Paste it into an email or a text.", kind: :success)
+  } else {
+    toasts.show("This browser wouldn't copy it. Select the text and copy that.", kind: :warning)
+  }
+}

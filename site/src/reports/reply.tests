@@ -1,0 +1,64 @@
+import test_tabs { BrowserTab, css }
+import ../browsing { busy_book, open_book }
+
+with test_tabs
+
+const stale = "The facts have changed since you edited this. Check it before you send it."
+
+fn open_reply() -> BrowserTab {
+  tab = open_book(busy_book(), address: "/?report=1")
+  tab.click("Reply")
+  tab
+}
+
+fn confirm_dozer(tab: BrowserTab) {
+  tab.click("Sources")
+  tab.click("Confirm 1, Dozer")
+  tab.click("Reply")
+}
+
+test "the draft follows the decision, and is copied as it's shown" {
+  tab = open_reply()
+  expect not tab.value("Reply draft").contains("Dozer")
+  confirm_dozer(tab)
+  expect tab.value("Reply draft").contains("“Dozer”")
+  tab.type("Reply draft", "Hi Ann")
+  tab.click("Copy reply")
+  expect tab.copied() == "Hi Ann"
+}
+
+test "her own wording is kept, with a warning once the facts change" {
+  tab = open_reply()
+  tab.type("Reply draft", "Hi Ann")
+  expect not tab.is_visible(stale)
+  tab.reload()
+  confirm_dozer(tab)
+  expect tab.value("Reply draft") == "Hi Ann" and tab.is_visible(stale)
+  tab.click("I've checked it")
+  expect tab.value("Reply draft") == "Hi Ann" and not tab.is_visible(stale)
+  tab.click("Use a fresh draft")
+  expect tab.value("Reply draft").contains("“Dozer”")
+}
+
+test "a stretch of typing is one step to undo" {
+  tab = open_reply()
+  tab.type("Reply draft", "Hi")
+  tab.type("Reply draft", "Hi Ann")
+  tab.click("Undo")
+  expect tab.value("Reply draft").starts_with("Dear Ann,") and tab.is_disabled("Undo")
+}
+
+test "a reply that was sent asks for a follow-up when the finding changes" {
+  tab = open_reply()
+  tab.type("Reply draft", "Looking into it")
+  tab.click("Mark as sent")
+  expect tab.texts(css(".progress")) == ["Replied"]
+  confirm_dozer(tab)
+  expect tab.texts(css(".progress")) == ["Follow up"]
+  tab.type("Reply draft", "It was us")
+  tab.click("Mark as sent")
+  expect tab.texts(css(".sent p")) == ["It was us", "Looking into it"]
+  expect tab.texts(css(".progress")) == ["Replied"]
+  tab.click("Mark as not sent")
+  expect tab.value("Reply draft") == "It was us"
+}
