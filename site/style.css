@@ -52,3 +52,11 @@ body { background: var(--paper); }
   border-radius: var(--radius);
   background: var(--card);
 }
+
+.form-dialog { width: min(38rem, 100vw - 1.5rem); max-width: none; }
+.fields { display: grid; grid-template-columns: repeat(auto-fit, minmax(9rem, 1fr)); gap: 0.75rem; align-items: start; }
+.preview { margin: 0; font-size: 0.85rem; color: var(--muted-foreground); }
+
+.choices { display: flex; flex-flow: row wrap; gap: 0.35rem; }
+.choices label { gap: 0.35rem; padding: 0.3rem 0.6rem; border: 1px solid var(--border); border-radius: 1rem; }
+.choices label:has(:checked) { border-color: var(--slate); background: color-mix(in srgb, var(--slate) 10%, transparent); }

@@ -39,6 +39,16 @@ pub fn attempt(make_change: pure fn(edit Book) fails Refusal) {
   change(make_change) catch refusal { warn(refusal) }
 }
 
+// The same, for a change to a report or a run, which may cost some reports their pairing.
+pub fn correct(make_change: pure fn(edit Book) fails Refusal) {
+  paired_before = @piles.paired.size
+  change(make_change)
+  lost = paired_before - @piles.paired.size
+  if lost > 0 {
+    toasts.show("{lost.with_noun("report is", "reports are")} no longer paired.", kind: :warning)
+  }
+}
+
 // Every key is saved, but a stretch of typing is undone as one step.
 pub fn type_reply(position: Size, letter: Letter) {
   if @typing_in != position { @history.record(@book) }

@@ -8,6 +8,7 @@ import ../rules/standing { Standing }
 import ./bearings { Bearings }
 import ./candidates { Candidates }
 import ./reply { Reply }
+import ./report_form { ReportForm }
 import ./timeline { Timeline }
 
 table Part | label: Str {
@@ -57,11 +58,23 @@ fn next_step(position: Size, case: Case, stands: Standing) -> Text {
 }
 
 view Heading(position: Size, case: Case, stands: Standing) {
+  var is_correcting = false
+
   home = desk.book.home(case.report.home)
+
+  if @is_correcting {
+    <ReportForm position={position} original={case.report} on.close={@is_correcting = false}/>
+  }
 
   <header>
     <a class="back" href="/"><Icon name={icons.arrow_left}/>"All reports"</a>
-    <p class="row muted"><span class="standing">{stands.label}</span>"Report {position + 1}"</p>
+    <p class="row muted">
+      <span class="standing">{stands.label}</span>
+      "Report {position + 1}"
+      <button class="small ghost end" on.click={@is_correcting = true}>
+        <Icon name={icons.pencil}/>"Correct"
+      </button>
+    </p>
     <h2>"{home.resident} heard {case.report.sound.in_a_sentence}"</h2>
     <p class="facts">
       <span><Icon name={icons.clock}/>{case.report.window.full_text()}</span>

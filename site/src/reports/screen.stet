@@ -1,9 +1,11 @@
 // The list of reports, beside the one that's open. A phone shows one or the other.
+import icons { Icon }
 import ../desk
 import ../rules/standing { Standing }
 import ../totals { Totals }
 import ./case_file { CaseFile }
 import ./inbox { Inbox }
+import ./report_form { ReportForm }
 
 fn most_pressing() -> Size? {
   [Standing.to_review, :unexplained, :paired].flat_map(it => inbox.newest_first(it)).first()
@@ -11,6 +13,8 @@ fn most_pressing() -> Size? {
 
 // `number` counts from 1, as the address and the page do.
 pub view ReportsScreen(number: Int?) {
+  var is_adding = false
+
   // This is chosen once, so that a report stays open after a decision moves it down the list.
   var suggested = most_pressing() else 0
   live open = if number is some(chosen) {
@@ -25,7 +29,11 @@ pub view ReportsScreen(number: Int?) {
       <p>"What residents heard, beside what the site was doing."</p>
     </hgroup>
     <Totals/>
+    <button class="primary" on.click={@is_adding = true}>
+      <Icon name={icons.plus}/>"New report"
+    </button>
   </header>
+  if @is_adding { <ReportForm on.close={@is_adding = false}/> }
   <div class="reports" class.has-choice={number is not none}>
     <div class="list-side"><Inbox open={@open}/></div>
     <div class="case-side">

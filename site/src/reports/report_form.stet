@@ -1,0 +1,78 @@
+// Takes down a new report, or corrects the one at `position`.
+import router
+import ../desk
+import ../form_dialog { FormDialog }
+import ../rules/records { HomeId, Report }
+import ../rules/sounds { Sound }
+import ./when_fields { When, WhenFields }
+import ../today
+
+pub view ReportForm(position: Size? = none, original: Report? = none, on.close) {
+  var home: HomeId? = original?.home
+  var words: Text = original?.words else ""
+  var chosen_sound: Sound? = original?.sound
+  var when = if original is some(report) {
+    When.describing(report.window)
+  } else {
+    When { date: today.date() }
+  }
+
+  var problem = ""
+
+  // The sound follows the resident's words until the liaison chooses one herself.
+  live sound = @chosen_sound else sounds.suggested_by(@words) else :other
+
+  fn save() {
+    from = @home else return refuse("Choose who reported it.")
+    window = @when.window() else return refuse("Give a date and a time, however rough.")
+    report = Report { home: from, window, sound: @sound, words: @words.trim() }
+    store(position, report) catch refusal { return refuse(refusal.message) }
+    on.close()
+  }
+
+  fn refuse(message: Str) { @problem = message }
+
+  <FormDialog
+    title={if position is some(at) { "Correct report {at + 1}" } else { "Take down a report" }}
+    problem={@problem}
+    on.save={save()}
+    on.close={on.close()}
+  >
+    <label>
+      "Who reported it?"
+      <select value={edit @home}>
+        <option value="">"Choose a resident"</option>
+        for id, known in desk.book.homes {
+          <option value="{id}">
+            {known.resident} if not known.address.is_empty() { ", {known.address}" }
+          </option>
+        }
+      </select>
+    </label>
+    <label>"In their words" <textarea rows="2" value={edit @words}></textarea></label>
+    <fieldset class="choices">
+      <legend>"What kind of sound?"</legend>
+      for choice in Sound.all {
+        <label>
+          <input
+            type="radio"
+            name="sound"
+            checked={@sound == choice}
+            on.change={@chosen_sound = choice}
+          />
+          {choice.label}
+        </label>
+      }
+    </fieldset>
+    <WhenFields when={edit @when}/>
+  </FormDialog>
+}
+
+fn store(position: Size?, report: Report) {
+  corrected = position else {
+    added = desk.change(book => book.add_report(report))
+    return router.push("/?report={added + 1}")
+  }
+
+  desk.correct(book => book.correct_report(corrected, report))
+}

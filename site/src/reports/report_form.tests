@@ -1,0 +1,65 @@
+import test_tabs { BrowserTab, css, role }
+import ../browsing { busy_book, open_book, totals }
+
+with test_tabs
+
+fn start_report() -> BrowserTab {
+  tab = open_book(busy_book())
+  tab.click("New report")
+  tab
+}
+
+test "a report with a rough time is taken down, and opens with its candidates" {
+  tab = start_report()
+  tab.type("Who reported it?", "Bo, 2 East Rd")
+  tab.type("In their words", "Reversing all night")
+  expect tab.is_checked("Beeps")
+  tab.type("Date", "2026-12-02")
+  tab.type(role(:field, "Time"), "00:15")
+  tab.type("Give or take", "Two hours")
+  expect tab.has_text(css(".preview"), "Tue 1 Dec 2026, 10:15 pm to Wed 2 Dec, 2:15 am.")
+  tab.double_click("Save")
+  expect totals(tab) == "6 2 4 0"
+  expect tab.texts(css(".case h2")) == ["Bo heard beeping"]
+  expect tab.texts(css(".candidate h4")) == ["Dozer", "Trucks"]
+}
+
+test "a half-filled report says what's missing, and cancelling it saves nothing" {
+  tab = start_report()
+  tab.click("Save")
+  expect tab.is_visible("Choose who reported it.")
+  tab.type("Who reported it?", "Bo, 2 East Rd")
+  tab.click("Save")
+  expect tab.is_visible("Give a date and a time, however rough.")
+  tab.click("Cancel")
+  expect totals(tab) == "5 2 3 0"
+}
+
+test "her own choice of sound isn't overruled by the words" {
+  tab = start_report()
+  tab.click("Hum")
+  tab.type("In their words", "Not a thump")
+  expect tab.is_checked("Hum")
+}
+
+test "a time that hasn't come yet is queried" {
+  tab = start_report()
+  tab.click("Part of the day")
+  tab.type("Date", "2099-01-01")
+  expect tab.has_text(css(".preview"), "still to come")
+  tab.type("Date", "1969-01-01")
+  expect tab.texts(css(".preview")) == ["Window: Wed 1 Jan 1969, 6 pm to 10 pm."]
+}
+
+test "correcting a report's time off its source takes back the pairing, and says so" {
+  tab = open_book(busy_book(), address: "/?report=1")
+  tab.click("Confirm 1, Dozer")
+  tab.click("Correct")
+  expect tab.value(role(:field, "Time")) == "22:30" and tab.is_checked("Beeps")
+  tab.click("Between two times")
+  tab.type("From", "19:00")
+  tab.type("Until", "21:59")
+  tab.click("Save")
+  expect totals(tab) == "5 2 3 0" and tab.texts(css(".candidate h4")) == ["Trucks"]
+  expect tab.is_visible("1 report is no longer paired.")
+}
