@@ -3,22 +3,47 @@ import site
 import widgets/toasts
 import widgets/tooltips
 import ./desk
-import ./reports/screen { ReportsScreen }
+import ./patterns/patterns_screen { PatternsScreen }
+import ./reports/reports_screen { ReportsScreen }
 
 const config = site.Config { base: "./" }
 
-view Page(report: Int? = none) at "/" {
+table Screen | label: Str {
+  reports    | "Reports"
+  patterns   | "Patterns"
+}
+
+// The screen is in the query and not the path, so that any host of plain files can serve the page.
+view Page(screen: Screen = :reports, report: Int? = none) at "/" {
+  <title>"{screen.label} · Earshot"</title>
   <div class="shell">
     <header>
       <a class="brand" href="/"><Icon name={icons.ear}/>"Earshot"</a>
+      <nav>
+        for item in Screen.all {
+          <a href="/?screen={item.name}" aria-current={if item == screen { "page" }}>
+            <ScreenIcon screen={item}/>{item.label}
+          </a>
+        }
+      </nav>
       <div class="row"><UndoButtons/></div>
     </header>
     <main class="desk">
-      <ReportsScreen number={report}/>
+      match screen {
+        :reports => <ReportsScreen number={report}/>
+        :patterns => <PatternsScreen/>
+      }
     </main>
     <toasts.ToastList/>
     <tooltips.Tooltips/>
   </div>
+}
+
+view ScreenIcon(screen: Screen) {
+  match screen {
+    :reports => <Icon name={icons.inbox}/>
+    :patterns => <Icon name={icons.chart_bar}/>
+  }
 }
 
 view UndoButtons() {

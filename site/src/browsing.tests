@@ -29,3 +29,10 @@ pub fn open_book(book: Book, address: Str = "/") -> BrowserTab {
 
 // All the reports, and then those that are unexplained, to review and paired.
 pub fn totals(tab: BrowserTab) -> Text { tab.texts(css(".totals dd")).join(" ") }
+
+// The rows of the screen's table, which has this many columns.
+pub fn rows(tab: BrowserTab, columns: Size) -> List<Text> {
+  tab.texts(css("tbody td:not([colspan])"))
+    .chunks(columns)
+    .map(cells => cells.filter(it => not it.is_empty()).join(" | "))
+}

@@ -21,6 +21,7 @@ pub live book = @saved.value
 pub live piles = standing.sort_into_piles(@book)
 pub live traced = events.traced(@book.cases)
 pub live mysteries = events.mysteries(@book, @piles.unexplained)
+pub live event_count = @traced.size + @mysteries.size
 pub live can_undo = @history.can_undo()
 pub live can_redo = @history.can_redo()
 

@@ -1,0 +1,102 @@
+// The table of how often each activity drew complaints.
+import browser
+import csv
+import fields
+import icons { Icon }
+import extra/data_table { column }
+import ../desk
+import ../rules/clock
+import ../rules/tally { Tally }
+
+pub data Rate { id: Int, name: Text, share: F64?, counts: Tally }
+pub Rate is fields.Fields
+
+fn all_rates() -> List<Rate> {
+  desk.book.activities.map((id, activity) => {
+    counts = tally.of(desk.book, id)
+    Rate { id: Int(id), name: activity.name, share: counts.share(), counts }
+  })
+}
+
+pub view Rates() {
+  live columns = [
+    column("name", "Activity", cell_class: "wrap"),
+    column("share", "Share of its runs"),
+    column("counts.events", "Runs with complaints"),
+    column("counts.runs", "All runs"),
+    column("counts.minutes", "Time running"),
+    column("counts.reports", "Reports"),
+  ]
+  live rates = all_rates()
+  live table =
+    data_table.table(@rates, rate => "{rate.id}", @columns, default_sort: "-share", is_paged: false)
+
+  <section class="sheet-of-paper rates">
+    <header class="row">
+      <h2>"How often each activity drew complaints"</h2>
+      <button class="end" on.click={download(@table.matching_rows())}>
+        <Icon name={icons.download}/>"Download CSV"
+      </button>
+    </header>
+    <data_table.Table
+      table={@table}
+      label="Complaints by activity"
+      empty="There are no activities yet."
+      style.max-height="200rem"
+    >
+      view cell(rate, field) {
+        match field {
+          "share" => <Share counts={rate.counts}/>
+          "counts.minutes" => if rate.counts.minutes == 0 {
+            "–"
+          } else {
+            {clock.length_text(rate.counts.minutes)}
+          }
+          else => "{@table.cell_text(rate, field)}"
+        }
+      }
+    </data_table.Table>
+    <p class="muted account">
+      "This table has {@rates.sum(rate => rate.counts.reports)} of {desk.book.cases.size.with_noun("report", "reports")}. "
+      "That leaves {desk.piles.unexplained.size} unexplained and {desk.piles.to_review.size} to review. "
+      "A run is one line of the log, and counts once however many people report it."
+    </p>
+  </section>
+}
+
+view Share(counts: Tally) {
+  <span class="share">
+    <span class="track"><span style.width="{100.0 * (counts.share() else 0.0)}%"></span></span>
+    <b>{counts.share_text()}</b>
+  </span>
+}
+
+// The file goes on past the activities, so that it too accounts for every report.
+fn download(rates: [Rate]) {
+  var out = csv.Writer.for_people(',')
+  out.write_row(["Activity", "Runs", "Hours running", "Events", "Share of runs", "Reports"])
+  for rate in rates {
+    counts = rate.counts
+    hours = (F64(counts.minutes) / 60.0).to_fixed(1)
+    out.write_row([
+      rate.name,
+      "{counts.runs}",
+      hours,
+      "{counts.events}",
+      counts.share_text(),
+      "{counts.reports}",
+    ])
+  }
+
+  out.write_row([
+    "Unexplained",
+    "",
+    "",
+    "{desk.mysteries.size}",
+    "",
+    "{desk.piles.unexplained.size}",
+  ])
+  out.write_row(["Still to review", "", "", "", "", "{desk.piles.to_review.size}"])
+  out.write_row(["Total", "", "", "{desk.event_count}", "", "{desk.book.cases.size}"])
+  Files.download(File(["\u{feff}{out.take_text()}"], "complaints-by-activity.csv"))
+}
