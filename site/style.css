@@ -51,13 +51,14 @@ body { background: var(--paper); }
   border: 1px solid var(--border);
   border-radius: var(--radius);
   background: var(--card);
+  --background: var(--card);
 }
 
 .sheet-of-paper h2 { margin: 0; font-family: var(--font-heading); }
 section.sheet-of-paper h2 { font-size: 1.3rem; }
 .halves { display: grid; grid-template-columns: repeat(auto-fit, minmax(min(26rem, 100%), 1fr)); gap: 1.25rem; align-items: start; }
 
-.form-dialog { width: min(38rem, 100vw - 1.5rem); max-width: none; }
+.form-dialog { width: min(42rem, 100vw - 1.5rem); max-width: none; }
 .fields { display: grid; grid-template-columns: repeat(auto-fit, minmax(9rem, 1fr)); gap: 0.75rem; align-items: start; }
 .preview { margin: 0; font-size: 0.85rem; color: var(--muted-foreground); }
 

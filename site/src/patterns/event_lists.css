@@ -2,7 +2,7 @@ section.sheet-of-paper { border-top: 4px solid var(--tone); gap: 0.5rem; }
 h2 { color: var(--tone); }
 li { flex-wrap: wrap; }
 li > div { flex: 1 1 14rem; }
-.reporters { display: flex; flex-wrap: wrap; gap: 0.3rem; margin: 0; }
+.reporters { display: flex; flex: 0 1 auto; max-width: none; flex-wrap: wrap; gap: 0.3rem; margin: 0; }
 
 .reporters a {
   padding: 0.15rem 0.6rem;

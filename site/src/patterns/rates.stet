@@ -20,8 +20,8 @@ fn all_rates() -> List<Rate> {
 
 pub view Rates() {
   live columns = [
-    column("name", "Activity", cell_class: "wrap"),
-    column("share", "Share of its runs"),
+    column("name", "Activity", width: 240, cell_class: "wrap"),
+    column("share", "Share of its runs", width: 280),
     column("counts.events", "Runs with complaints"),
     column("counts.runs", "All runs"),
     column("counts.minutes", "Time running"),

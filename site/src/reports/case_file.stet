@@ -72,7 +72,7 @@ view Heading(position: Size, case: Case, stands: Standing) {
       <span class="standing">{stands.label}</span>
       "Report {position + 1}"
       <button class="small ghost end" on.click={@is_correcting = true}>
-        <Icon name={icons.pencil}/>"Correct"
+        <Icon name={icons.pencil}/>"Edit report"
       </button>
     </p>
     <h2>"{home.resident} heard {case.report.sound.in_a_sentence}"</h2>

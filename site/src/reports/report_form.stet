@@ -33,7 +33,7 @@ pub view ReportForm(position: Size? = none, original: Report? = none, on.close) 
   fn refuse(message: Str) { @problem = message }
 
   <FormDialog
-    title={if position is some(at) { "Correct report {at + 1}" } else { "Take down a report" }}
+    title={if position is some(at) { "Edit report {at + 1}" } else { "Take down a report" }}
     problem={@problem}
     on.save={save()}
     on.close={on.close()}

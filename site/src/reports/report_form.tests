@@ -54,7 +54,7 @@ test "a time that hasn't come yet is queried" {
 test "correcting a report's time off its source takes back the pairing, and says so" {
   tab = open_book(busy_book(), address: "/?report=1")
   tab.click("Confirm 1, Dozer")
-  tab.click("Correct")
+  tab.click("Edit report")
   expect tab.value(role(:field, "Time")) == "22:30" and tab.is_checked("Beeps")
   tab.click("Between two times")
   tab.type("From", "19:00")
