@@ -4,6 +4,7 @@ import widgets/toasts
 import widgets/tooltips
 import ./desk
 import ./patterns/patterns_screen { PatternsScreen }
+import ./places/places_screen { PlacesScreen }
 import ./reports/reports_screen { ReportsScreen }
 
 const config = site.Config { base: "./" }
@@ -11,6 +12,7 @@ const config = site.Config { base: "./" }
 table Screen | label: Str {
   reports    | "Reports"
   patterns   | "Patterns"
+  map        | "Map"
 }
 
 // The screen is in the query and not the path, so that any host of plain files can serve the page.
@@ -32,6 +34,7 @@ view Page(screen: Screen = :reports, report: Int? = none) at "/" {
       match screen {
         :reports => <ReportsScreen number={report}/>
         :patterns => <PatternsScreen/>
+        :map => <PlacesScreen/>
       }
     </main>
     <toasts.ToastList/>
@@ -43,6 +46,7 @@ view ScreenIcon(screen: Screen) {
   match screen {
     :reports => <Icon name={icons.inbox}/>
     :patterns => <Icon name={icons.chart_bar}/>
+    :map => <Icon name={icons.compass}/>
   }
 }
 
