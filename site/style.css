@@ -60,6 +60,7 @@ section.sheet-of-paper h2 { font-size: 1.3rem; }
 
 .form-dialog { width: min(42rem, 100vw - 1.5rem); max-width: none; }
 .fields { display: grid; grid-template-columns: repeat(auto-fit, minmax(9rem, 1fr)); gap: 0.75rem; align-items: start; }
+.with-button { display: grid; grid-template-columns: minmax(0, 1fr) auto; gap: 0.75rem; align-items: end; }
 .preview { margin: 0; font-size: 0.85rem; color: var(--muted-foreground); }
 
 .choices { display: flex; flex-flow: row wrap; gap: 0.35rem; }

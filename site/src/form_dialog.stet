@@ -1,3 +1,4 @@
+import icons { Icon }
 import widgets/dialog
 
 // A form in a dialog. A stray click outside doesn't close it, since that would lose what was typed.
@@ -22,4 +23,14 @@ pub view FormDialog(
       </footer>
     </form>
   </dialog.AlertDialog>
+}
+
+pub view AddButton(label: Str, on.click) {
+  <button class="end" on.click={on.click()}><Icon name={icons.plus}/>{label}</button>
+}
+
+pub view EditButton(name: Str, on.click) {
+  <button class="ghost icon small" aria-label="Edit {name}" on.click={on.click()}>
+    <Icon name={icons.pencil}/>
+  </button>
 }

@@ -22,6 +22,12 @@ pub fn Scale.point(self, place: Place) -> Point {
   toward(place.bearing, F64(place.metres) / @metres_per_unit())
 }
 
+// The place under a point, to the nearest 10 metres.
+pub fn Scale.place(self, point: Point) -> Place {
+  exact = Place.at(point.x * @metres_per_unit(), -point.y * @metres_per_unit())
+  Place { ..exact, metres: (exact.metres + 5) / 10 * 10 }
+}
+
 pub fn toward(bearing: Bearing, length: F64) -> Point {
   angle = F64(bearing).to_radians()
   Point { x: (length * angle.sin()).round_to(1), y: (-length * angle.cos()).round_to(1) }

@@ -23,3 +23,50 @@ test "the map joins a home to what it heard, by events and not by reports" {
   expect tab.texts(css(".homes li span")) == ["3.0 km S", "4.0 km E"]
   expect tab.texts(css(".activities small"))[0] == "Clatter, Beeps · carries 5.0 km"
 }
+
+test "a home is placed by a click on the map" {
+  tab = open_book(busy_book(), address: "/?screen=map")
+  tab.click("Add a home")
+  tab.type("Resident", "Cy")
+  tab.click("Save")
+  expect tab.is_visible("Click the map, or give a bearing and a distance.")
+
+  // Five rings leave 32 units for a kilometre, so this is 3 km west and 1.1 km north. A click lands
+  // on a whole pixel, which is 40 m, so the distance has to be well clear of where it would round
+  // up.
+  tab.point_at(css(".picker"), -96.0, -35.2)
+  tab.pointer_down()
+  tab.pointer_up()
+  tab.click("Save")
+  expect tab.texts(css(".homes li span")) == ["3.0 km S", "4.0 km E", "3.2 km WNW"]
+}
+
+test "a home that has made reports can be moved but not removed" {
+  tab = open_book(busy_book(), address: "/?screen=map")
+  tab.click("Edit Ann")
+  tab.click("Remove")
+  expect tab.is_visible("This home has made reports, and those always stay in the book.")
+  tab.type("Distance in km", "2.5")
+  tab.click("Save")
+  expect tab.texts(css(".homes li span")) == ["2.5 km S", "4.0 km E"]
+}
+
+test "an activity needs a sound and a name of its own, and can be removed until it has run" {
+  tab = open_book(busy_book(), address: "/?screen=map")
+  tab.click("Add an activity")
+  tab.type("Name", "dozer ")
+  tab.type("Bearing from the site", "sw")
+  tab.type("Distance in km", "0.8")
+  tab.click("Save")
+  expect tab.is_visible("Tick at least one sound.")
+  tab.click("Hum")
+  tab.click("Save")
+  expect tab.is_visible("Another activity has that name.")
+  tab.type("Name", "Pump")
+  tab.click("Save")
+  expect tab.texts(css(".activities small"))[3] == "Hum · carries 4.0 km"
+  expect tab.texts(css(".activities li span"))[3] == "0.8 km SW"
+  tab.click("Edit Pump")
+  tab.click("Remove")
+  expect tab.count(css(".activities li")) == 3
+}

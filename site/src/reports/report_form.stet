@@ -2,6 +2,7 @@
 import router
 import ../desk
 import ../form_dialog { FormDialog }
+import ../places/home_form { HomeForm }
 import ../rules/records { HomeId, Report }
 import ../rules/sounds { Sound }
 import ./when_fields { When, WhenFields }
@@ -17,6 +18,7 @@ pub view ReportForm(position: Size? = none, original: Report? = none, on.close) 
     When { date: today.date() }
   }
 
+  var is_adding_home = false
   var problem = ""
 
   // The sound follows the resident's words until the liaison chooses one herself.
@@ -38,17 +40,20 @@ pub view ReportForm(position: Size? = none, original: Report? = none, on.close) 
     on.save={save()}
     on.close={on.close()}
   >
-    <label>
-      "Who reported it?"
-      <select value={edit @home}>
-        <option value="">"Choose a resident"</option>
-        for id, known in desk.book.homes {
-          <option value="{id}">
-            {known.resident} if not known.address.is_empty() { ", {known.address}" }
-          </option>
-        }
-      </select>
-    </label>
+    <div class="with-button">
+      <label>
+        "Who reported it?"
+        <select value={edit @home}>
+          <option value="">"Choose a resident"</option>
+          for id, known in desk.book.homes {
+            <option value="{id}">
+              {known.resident} if not known.address.is_empty() { ", {known.address}" }
+            </option>
+          }
+        </select>
+      </label>
+      <button type="button" on.click={@is_adding_home = true}>"Someone new"</button>
+    </div>
     <label>"In their words" <textarea rows="2" value={edit @words}></textarea></label>
     <fieldset class="choices">
       <legend>"What kind of sound?"</legend>
@@ -66,6 +71,9 @@ pub view ReportForm(position: Size? = none, original: Report? = none, on.close) 
     </fieldset>
     <WhenFields when={edit @when}/>
   </FormDialog>
+  if @is_adding_home {
+    <HomeForm on.saved={@home = value} on.close={@is_adding_home = false}/>
+  }
 }
 
 fn store(position: Size?, report: Report) {

@@ -63,3 +63,16 @@ test "correcting a report's time off its source takes back the pairing, and says
   expect totals(tab) == "5 2 3 0" and tab.texts(css(".candidate h4")) == ["Trucks"]
   expect tab.is_visible("1 report is no longer paired.")
 }
+
+test "a new resident can be added without losing the report" {
+  tab = start_report()
+  tab.type("In their words", "A drone")
+  tab.click("Someone new")
+  tab.type("Resident", "Cy")
+  tab.type("Bearing from the site", "W")
+  tab.type("Distance in km", "2")
+  tab.press("enter")
+  tab.click("Part of the day")
+  tab.click("Save")
+  expect tab.texts(css(".case h2")) == ["Cy heard a hum"]
+}

@@ -1,5 +1,6 @@
 // Everything that the page keeps, and the only ways to change it.
 import json { Json }
+import unicode
 import ./clock { Minute }
 import ./records { Activity, ActivityId, Case, Home, HomeId, Letter, Report, Run, RunId }
 import ./wind { Reading }
@@ -8,6 +9,7 @@ pub table Refusal | message: Str {
   gone            | "That's no longer in the book. It may have been undone, or changed in another tab."
   outside_window  | "That run is outside the report's time window."
   clash           | "The log already has this activity running at that time."
+  name_taken      | "Another activity has that name."
   home_in_use     | "This home has made reports, and those always stay in the book."
   activity_in_use | "This activity has runs in the log. Remove those first."
 }
@@ -74,9 +76,19 @@ pub fn Book.remove_home(edit self, id: HomeId) {
   @homes.retain((other, _) => other != id)
 }
 
+pub fn Book.activity_named(self, name: Str) -> ActivityId? {
+  wanted = unicode.name_key(name)
+  for id, activity in @activities {
+    if unicode.name_key(activity.name) == wanted { return id }
+  }
+
+  none
+}
+
 pub fn Book.save_activity(edit self, id: ActivityId?, activity: Activity) -> ignorable ActivityId {
   if id is some(known) and not @activities.has(known) { fail Refusal.gone }
   saved = id else ActivityId(@next_id)
+  if @activity_named(activity.name) is some(named) and named != saved { fail Refusal.name_taken }
   if id is none { @next_id += 1 }
   @activities[saved] = activity
   saved
