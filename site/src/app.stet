@@ -3,6 +3,7 @@ import site
 import widgets/toasts
 import widgets/tooltips
 import ./desk
+import ./log/log_screen { LogScreen }
 import ./patterns/patterns_screen { PatternsScreen }
 import ./places/places_screen { PlacesScreen }
 import ./reports/reports_screen { ReportsScreen }
@@ -12,6 +13,7 @@ const config = site.Config { base: "./" }
 table Screen | label: Str {
   reports    | "Reports"
   patterns   | "Patterns"
+  log        | "Site log"
   map        | "Map"
 }
 
@@ -34,6 +36,7 @@ view Page(screen: Screen = :reports, report: Int? = none) at "/" {
       match screen {
         :reports => <ReportsScreen number={report}/>
         :patterns => <PatternsScreen/>
+        :log => <LogScreen/>
         :map => <PlacesScreen/>
       }
     </main>
@@ -46,6 +49,7 @@ view ScreenIcon(screen: Screen) {
   match screen {
     :reports => <Icon name={icons.inbox}/>
     :patterns => <Icon name={icons.chart_bar}/>
+    :log => <Icon name={icons.clipboard_list}/>
     :map => <Icon name={icons.compass}/>
   }
 }

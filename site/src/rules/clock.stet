@@ -79,6 +79,9 @@ pub fn day_text(minute: Minute) -> Text {
 // As in "Tue 1 Dec 2026".
 pub fn date_text(minute: Minute) -> Text { "{day_text(minute)} {date_of(minute).year}" }
 
+// As in "2026-12-01 22:00:00", which sorts as the times do.
+pub fn sortable_text(minute: Minute) -> Text { "{date_of(minute)} {time_of(minute)}" }
+
 // As in "10 pm to 6 am".
 pub fn Span.times_text(self) -> Text {
   if @from == @to { return time_text(@from) }

@@ -1,0 +1,69 @@
+// The log of machinery and blasts.
+import fields
+import extra/data_table { DataTable, column }
+import ../desk
+import ../form_dialog { AddButton, EditButton }
+import ../rules/clock
+import ../rules/records { RunId }
+import ./run_form { RunForm }
+
+pub data Line {
+  id: Int,
+  activity: Text,
+  start: Text,
+  when: Text,
+  minutes: Int,
+  reports: Int,
+  note: Text,
+}
+
+pub Line is fields.Fields
+
+fn all_lines() -> List<Line> {
+  reports = Map.of(desk.traced, event => (event.run, event.cases.size))
+  desk.book.runs.map((id, run) => Line {
+    id: Int(id),
+    activity: desk.book.activity(run.activity).name,
+    start: clock.sortable_text(run.span.from),
+    when: run.span.full_text(),
+    minutes: run.span.minutes(),
+    reports: reports.get(id) else 0,
+    note: run.note,
+  })
+}
+
+pub view Runs() {
+  var is_adding = false
+  var editing: RunId? = none
+  live columns = [
+    column("activity", "Activity", filter: true),
+    column("start", "When", also_shows: ["when"]),
+    column("minutes", "Length"),
+    column("reports", "Paired reports"),
+    column("note", "Note", cell_class: "wrap"),
+    data_table.actions_column("Edit"),
+  ]
+  live lines = all_lines()
+  live table = data_table.table(@lines, line => "{line.id}", @columns, default_sort: "-start")
+
+  <DataTable table={@table} label="Runs" empty="Nothing is logged yet.">
+    view buttons() {
+      <AddButton label="Log a run" on.click={@is_adding = true}/>
+    }
+    view cell(line, field) {
+      match field {
+        "start" => "{line.when}"
+        "minutes" => if line.minutes == 0 { "–" } else { {clock.length_text(line.minutes)} }
+        "actions" => <EditButton
+          name="{line.activity}, {line.when}"
+          on.click={@editing = RunId(line.id)}
+        />
+        else => "{@table.cell_text(line, field)}"
+      }
+    }
+  </DataTable>
+  if @is_adding { <RunForm on.close={@is_adding = false}/> }
+  if @editing is some(id) {
+    <RunForm id={id} original={desk.book.runs.get(id)} on.close={@editing = none}/>
+  }
+}

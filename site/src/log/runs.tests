@@ -1,0 +1,47 @@
+import test_tabs
+import ../browsing { busy_book, open_book, rows, totals }
+import ../rules/quarry
+
+with test_tabs
+
+test "the log lists its runs from the newest, with their paired reports" {
+  var book = busy_book()
+  book.confirm(1, quarry.first_blast)
+  book.confirm(2, quarry.first_blast)
+  expect rows(open_book(book, address: "/?screen=log"), 6) == [
+    "Blast | Thu 3 Dec 2026, 12 pm | – | 0",
+    "Blast | Wed 2 Dec 2026, 12 pm | – | 2",
+    "Dozer | Tue 1 Dec 2026, 10 pm to Wed 2 Dec, 4 am | 6 h | 0",
+    "Trucks | Tue 1 Dec 2026, 6 pm to 10:20 pm | 4 h 20 min | 0",
+  ]
+}
+
+test "a run that's logged late gives unexplained reports something to review" {
+  tab = open_book(busy_book(), address: "/?screen=log")
+  tab.click("Log a run")
+  tab.type("What ran?", "Trucks")
+  tab.click("Save")
+  expect tab.is_visible("Give a date and a start time.")
+  tab.type("Date", "2026-12-04")
+  tab.type("Start", "22:00")
+  tab.type("End", "01:15")
+  tab.click("Save")
+  tab.click("Reports")
+  expect totals(tab) == "5 1 4 0"
+}
+
+test "a run keeps its times when it's given a note, and its report when it's removed" {
+  var book = busy_book()
+  book.confirm(0, quarry.dozer_night)
+  tab = open_book(book, address: "/?screen=log")
+  edit_dozer = "Edit Dozer, Tue 1 Dec 2026, 10 pm to Wed 2 Dec, 4 am"
+  tab.click(edit_dozer)
+  tab.type("Note, if any", "Old alarm")
+  tab.click("Save")
+  expect rows(tab, 6)[2].ends_with("6 h | 1 | Old alarm")
+  tab.click(edit_dozer)
+  tab.click("Remove")
+  expect tab.is_visible("1 report is no longer paired.")
+  tab.click("Reports")
+  expect totals(tab) == "5 2 3 0"
+}
