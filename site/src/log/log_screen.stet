@@ -1,6 +1,15 @@
+import widgets/tabs
+import ./readings { Readings }
 import ./runs { Runs }
 
+table Part | label: Str {
+  runs     | "Machinery and blasts"
+  wind     | "Wind"
+}
+
 pub view LogScreen() {
+  var part = Part.runs
+
   <header class="masthead">
     <hgroup>
       <h1>"Site log"</h1>
@@ -8,6 +17,20 @@ pub view LogScreen() {
     </hgroup>
   </header>
   <section class="sheet-of-paper">
-    <Runs/>
+    <tabs.Tabs
+      id="log"
+      aria-label="Logs"
+      items={Part.all}
+      selected={@part}
+      on.select={@part = value}
+    >
+      view label(item) { {item.label} }
+    </tabs.Tabs>
+    <tabs.Panel id="log">
+      match @part {
+        :runs => <Runs/>
+        :wind => <Readings/>
+      }
+    </tabs.Panel>
   </section>
 }

@@ -13,7 +13,7 @@ const directions: [Str; 8] = [
 const furthest = 20_000_000
 
 // Degrees clockwise from north.
-pub type Bearing = Int where 0 <= it < 360, "Give a bearing from 0 to 359 degrees."
+pub type Bearing = Int where 0 <= it < 360
 pub type Metres = Int where 0 <= it <= furthest
 
 // Where something lies from a viewpoint. For a saved place, that's the centre of the site.

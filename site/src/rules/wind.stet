@@ -10,7 +10,10 @@ pub const longest_gap = 90
 
 const calm_below = 4
 
-pub type Speed = Int where 0 <= it <= 500, "Give a speed from 0 to 500 km/h."
+// No wind on record has reached this limit.
+pub type Speed = Int where 0 <= it <= 500
+
+pub fn read_speed(text: Str) -> Speed? { Speed.of(try (try text.to_float()).round().to_int()) }
 
 // `from` is where the wind blows from, as a weather station gives it, and `speed` is in km/h.
 pub data Wind { from: Bearing, speed: Speed }

@@ -1,0 +1,51 @@
+// Adds a wind reading, or edits one.
+import time
+import ../desk
+import ../form_dialog { FormDialog }
+import ../rules/clock
+import ../rules/compass
+import ../rules/wind { Reading, Wind }
+import ../today
+
+pub view ReadingForm(original: Reading? = none, on.close) {
+  var date: time.Date? = clock.date_of(original?.at else today.now())
+  var of_day = original.map(reading => clock.time_of(reading.at))
+  var direction = original.map(reading => "{reading.wind.from}") else ""
+  var km_an_hour = original.map(reading => "{reading.wind.speed}") else ""
+  var problem = ""
+
+  fn save() {
+    (some(day), some(at)) = (@date, @of_day) else return refuse("Give a date and a time.")
+    from = compass.read_bearing(@direction.trim())
+      else return refuse("Give degrees, or a point such as NW.")
+    speed =
+      wind.read_speed(@km_an_hour.trim()) else return refuse("Give a speed from 0 to 500 km/h.")
+    replace_with([Reading { at: clock.minute_at(day, at), wind: Wind { from, speed } }])
+  }
+
+  fn replace_with(readings: List<Reading>) {
+    replaced = original?.at
+    desk.attempt(book => {
+      if replaced is some(at) { book.remove_reading(at) }
+      book.add_readings(readings)
+    })
+
+    on.close()
+  }
+
+  fn refuse(message: Str) { @problem = message }
+
+  <FormDialog title="Wind reading" problem={@problem} on.save={save()} on.close={on.close()}>
+    <div class="fields">
+      <label>"Date" <input type="date" value={edit @date}/></label>
+      <label>"Time" <input type="time" value={edit @of_day}/></label>
+      <label>"Blowing from" <input placeholder="315 or NW" value={edit @direction}/></label>
+      <label>"Speed in km/h" <input inputmode="decimal" value={edit @km_an_hour}/></label>
+    </div>
+    view buttons() {
+      if original is not none {
+        <button type="button" class="danger" on.click={replace_with([])}>"Remove"</button>
+      }
+    }
+  </FormDialog>
+}

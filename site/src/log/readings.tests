@@ -1,0 +1,17 @@
+import test_tabs { css }
+import ../browsing { busy_book, open_book, rows, totals }
+
+test "a stronger wind lowers the scores, and leaves every report as it stood" with test_tabs {
+  tab = open_book(busy_book(), address: "/?screen=log")
+  tab.click("Wind")
+  tab.click("Edit Tue 1 Dec 2026, 10 pm")
+  tab.type("Time", "22:10")
+  tab.type("Speed in km/h", "fast")
+  tab.click("Save")
+  expect tab.is_visible("Give a speed from 0 to 500 km/h.")
+  tab.type("Speed in km/h", "90")
+  tab.click("Save")
+  expect rows(tab, 4) == ["Tue 1 Dec 2026, 10:10 pm | S, 180° | 90 km/h"]
+  tab.visit("/?report=1")
+  expect tab.texts(css(".score b")) == ["70", "65"] and totals(tab) == "5 2 3 0"
+}
