@@ -1,0 +1,17 @@
+import ./helpers { clock_time, december }
+
+test "a date has its day first" {
+  expect date(each("2026-12-01", "1/12/2026", "01/12/26")) == december(1)
+  expect date(each("12/31/2026", "31/11/2026", "1/12/202", "1/12", "")) is none
+}
+
+test "a time is read by either clock" {
+  expect time_of_day(each("21:05", "21:05:30", "9:05 PM", "9:05:00pm")) == clock_time("21:05")
+  expect time_of_day(each("0:00", "12am", "12:00 am")) == clock_time("00:00")
+  expect time_of_day("12 pm") == clock_time("12:00")
+}
+
+test "what isn't plainly a time is refused" {
+  expect time_of_day(each("", "9", "pm", "24:00", "9:5", "9:60", "13 pm", "9:00:xx", "-1:00"))
+    is none
+}

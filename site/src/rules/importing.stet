@@ -1,0 +1,131 @@
+// Brings the site's logs into the book, from a CSV file or from cells that were pasted.
+import csv
+import ./book { Book }
+import ./cells
+import ./clock
+import ./compass
+import ./log_times
+import ./records { ActivityId, Run }
+import ./wind { Reading, Wind }
+
+pub table Sheet | label: Str             | needed_columns: Str {
+  runs          | "Machinery and blasts" | "activity, date, start, end"
+  wind          | "Wind"                 | "date, time, from, speed"
+}
+
+// Every line is taken, was in the book already, or has a problem.
+pub data Outcome { taken: Int = 0, known: Int = 0, problems: List<Text> = [] }
+
+data Problem { message: Text }
+
+// One line's cells, by their column's name in lower case.
+data Row { line: Int, values: Map<Text, Text> }
+
+pub fn bring_in(edit book: Book, sheet: Sheet, text: Str) -> Outcome {
+  rows = read_rows(text, sheet) catch problem { return Outcome { problems: [problem.message] } }
+  match sheet {
+    :runs => add_runs(edit book, rows)
+    :wind => add_readings(edit book, rows)
+  }
+}
+
+fn add_runs(edit book: Book, rows: [Row]) -> Outcome {
+  var outcome = Outcome {}
+  var logged = Set.of(book.runs.map((_, run) => (run.activity, run.span)))
+  for row in rows {
+    outcome.record(row, () => {
+      run = row.run(book)
+      if logged.has((run.activity, run.span)) { return false }
+      _ = book.save_run(none, run) catch refusal { fail Problem { message: refusal.message } }
+      logged.add((run.activity, run.span))
+      true
+    })
+  }
+
+  outcome
+}
+
+fn add_readings(edit book: Book, rows: [Row]) -> Outcome {
+  var outcome = Outcome {}
+  var by_minute = Map.of(book.readings, reading => (reading.at, reading))
+  for row in rows {
+    outcome.record(row, () => {
+      reading = row.reading()
+      is_new = by_minute.get(reading.at) != reading
+      by_minute[reading.at] = reading
+      is_new
+    })
+  }
+
+  book.add_readings(by_minute.values())
+  outcome
+}
+
+// `add` returns false if the book had the row already.
+fn Outcome.record(edit self, row: Row, add: fn() -> Bool fails Problem) {
+  is_new = add() catch problem { return @problems.push("Line {row.line}: {problem.message}") }
+  if is_new { @taken += 1 } else { @known += 1 }
+}
+
+fn read_rows(text: Str, sheet: Sheet) -> List<Row> {
+  lines = split_lines(text) catch error {
+    fail Problem { message: "That isn't valid CSV: {error}" }
+  }
+
+  names = (lines.first() else return []).1.map(name => name.lower_ascii())
+  if not sheet.needed_columns.split_text(", ").all(needed => names.count(it => it == needed) == 1) {
+    fail Problem { message: "The first line has to name these columns: {sheet.needed_columns}." }
+  }
+
+  lines[1..].map(((line, texts)) => {
+    var values = Map<Text, Text>()
+    for index, name in names { values[name] = texts.get(index) else "" }
+    Row { line, values }
+  })
+}
+
+// The number and the cells of each line that isn't blank.
+fn split_lines(text: Str) -> List<(Int, List<Text>)> {
+  separator = csv.guess_separator(text)
+  repaired = csv.repair(text, separator, leniency: csv.Leniency { quotes: :allow_bare })
+  var reader = csv.reader(repaired, separator), lines = List<(Int, List<Text>)>()
+  while reader.next() {
+    texts = reader.row.map(cell => "{cell.trim()}")
+    if texts.any(cell => not cell.is_empty()) { lines.push((reader.line, texts)) }
+  }
+
+  lines
+}
+
+fn Row.run(self, book: Book) -> Run {
+  activity = @needed("activity", "on the map", name => book.activity_named(name))
+  date = @needed("date", "a date", cells.date)
+  start = @needed("start", "a time", cells.time_of_day)
+  end = @optional("end", "a time", cells.time_of_day)
+  end_date = @optional("end date", "a date", cells.date)
+  span = log_times.span(date, start, end, end_date) catch muddle {
+    fail Problem { message: muddle.message }
+  }
+
+  Run { activity, span, note: @values.get("note") else "" }
+}
+
+fn Row.reading(self) -> Reading {
+  date = @needed("date", "a date", cells.date)
+  at = clock.minute_at(date, @needed("time", "a time", cells.time_of_day))
+  speed = @needed("speed", "a speed", wind.read_speed)
+
+  // Still air has no direction, and a station writes "CALM" or nothing there.
+  from = if speed == 0 { 0 } else { @needed("from", "a direction", compass.read_bearing) }
+  Reading { at, wind: Wind { from, speed } }
+}
+
+fn Row.optional<T: Owned>(self, column: Str, kind: Str, parse: fn(Str) -> T?) -> T? {
+  text = @values.get(column) else return none
+  if text.is_empty() { return none }
+  parse(text) else fail Problem { message: "“{text}” isn't {kind}." }
+}
+
+fn Row.needed<T: Owned>(self, column: Str, kind: Str, parse: fn(Str) -> T?) -> T {
+  @optional(column, kind, parse) else fail Problem { message: "Its “{column}” is blank." }
+}

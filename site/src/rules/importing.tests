@@ -1,0 +1,60 @@
+import ./helpers { at, span }
+import ./quarry { blasting, dozer }
+
+const shifts = """
+  Date,Activity,Start,End,Note
+  5/12/2026, dozer ,9:00 PM,03:30,"Tipping, top lift"
+  ,,,,
+  2026-12-06,Blast,13:05
+  """
+
+test "runs are read by their columns' names, and bringing them in twice adds nothing" {
+  var book = quarry.new_book()
+  expect bring_in(edit book, :runs, shifts) == Outcome { taken: 2 }
+  expect bring_in(edit book, :runs, shifts) == Outcome { known: 2 }
+  expect book.runs.values()[4..] == [
+    Run { activity: dozer, span: span(5, "21:00", "03:30"), note: "Tipping, top lift" },
+    Run { activity: blasting, span: span(6, "13:05", "13:05") },
+  ]
+}
+
+test "each line that can't be taken says why" {
+  var book = quarry.new_book()
+  text = """
+    activity,date,start,end
+    Crusher,5/12/2026,09:00,10:00
+    Dozer,5/13/2026,09:00,10:00
+    Dozer,5/12/2026,,10:00
+    Dozer,5/12/2026,09:00,late
+    Dozer,1/12/2026,23:00,23:30
+    """
+  expect bring_in(edit book, :runs, text).problems == [
+    "Line 2: “Crusher” isn't on the map.",
+    "Line 3: “5/13/2026” isn't a date.",
+    "Line 4: Its “start” is blank.",
+    "Line 5: “late” isn't a time.",
+    "Line 6: The log already has this activity running at that time.",
+  ]
+  expect book == quarry.new_book()
+}
+
+test "wind is read from pasted cells" {
+  var book = Book()
+  text = "Date\tTime\tFrom\tSpeed\r\n1/12/26\t9:00\tNW\t12.6\r\n1/12/26\t10:00\tCALM\t0\r\n"
+  expect bring_in(edit book, :wind, text) == Outcome { taken: 2 }
+  expect bring_in(edit book, :wind, text) == Outcome { known: 2 }
+  expect book.readings[0] == Reading { at: at(1, "09:00"), wind: Wind { from: 315, speed: 13 } }
+}
+
+test "the wrong sheet is refused by its first line" {
+  var book = Book()
+  expect bring_in(edit book, :wind, shifts).problems
+    == ["The first line has to name these columns: date, time, from, speed."]
+}
+
+test "a damaged sheet never loses a logged run" (cut: u8, junk: Text) {
+  var book = quarry.new_book()
+  place = Int(cut) % shifts.size
+  outcome = bring_in(edit book, :runs, "{shifts[..place]}{junk}{shifts[place..]}")
+  expect book.runs.size == 4 + outcome.taken
+}
