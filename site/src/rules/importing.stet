@@ -19,7 +19,7 @@ pub data Outcome { taken: Int = 0, known: Int = 0, problems: List<Text> = [] }
 data Problem { message: Text }
 
 // One line's cells, by their column's name in lower case.
-data Row { line: Int, values: Map<Text, Text> }
+data Row { line: Int, values: Map<Text, Text>, has_extra_cells: Bool }
 
 pub fn bring_in(edit book: Book, sheet: Sheet, text: Str) -> Outcome {
   rows = read_rows(text, sheet) catch problem { return Outcome { problems: [problem.message] } }
@@ -63,6 +63,12 @@ fn add_readings(edit book: Book, rows: [Row]) -> Outcome {
 
 // `add` returns false if the book had the row already.
 fn Outcome.record(edit self, row: Row, add: fn() -> Bool fails Problem) {
+  if row.has_extra_cells {
+    return @problems.push(
+      "Line {row.line}: It has too many cells. Put quotes round any that has a comma."
+    )
+  }
+
   is_new = add() catch problem { return @problems.push("Line {row.line}: {problem.message}") }
   if is_new { @taken += 1 } else { @known += 1 }
 }
@@ -72,7 +78,7 @@ fn read_rows(text: Str, sheet: Sheet) -> List<Row> {
     fail Problem { message: "That isn't valid CSV: {error}" }
   }
 
-  names = (lines.first() else return []).1.map(name => name.lower_ascii())
+  names = (lines.first() else return []).1.map(name => name.lower_ascii().replace("_", " "))
   if not sheet.needed_columns.split_text(", ").all(needed => names.count(it => it == needed) == 1) {
     fail Problem { message: "The first line has to name these columns: {sheet.needed_columns}." }
   }
@@ -80,7 +86,11 @@ fn read_rows(text: Str, sheet: Sheet) -> List<Row> {
   lines[1..].map(((line, texts)) => {
     var values = Map<Text, Text>()
     for index, name in names { values[name] = texts.get(index) else "" }
-    Row { line, values }
+    Row {
+      line,
+      values,
+      has_extra_cells: texts[min(names.size, texts.size)..].any(it => not it.is_empty()),
+    }
   })
 }
 

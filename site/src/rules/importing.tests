@@ -27,6 +27,7 @@ test "each line that can't be taken says why" {
     Dozer,5/12/2026,,10:00
     Dozer,5/12/2026,09:00,late
     Dozer,1/12/2026,23:00,23:30
+    Dozer,5/12/2026,09:00,10:00,7/12/2026
     """
   expect bring_in(edit book, :runs, text).problems == [
     "Line 2: “Crusher” isn't on the map.",
@@ -34,6 +35,7 @@ test "each line that can't be taken says why" {
     "Line 4: Its “start” is blank.",
     "Line 5: “late” isn't a time.",
     "Line 6: The log already has this activity running at that time.",
+    "Line 7: It has too many cells. Put quotes round any that has a comma.",
   ]
   expect book == quarry.new_book()
 }
