@@ -1,0 +1,114 @@
+// Takes a log from a spreadsheet, and shows what it would add before anything is saved.
+import browser
+import uploads
+import widgets/toasts
+import ../desk
+import ../form_dialog { FormDialog }
+import ../rules/importing { Outcome, Sheet }
+
+const most_problems_shown = 8
+
+table example(sheet: Sheet) -> Str {
+  :runs => "activity,date,start,end,note\nDozer,7/12/2026,21:00,04:00,Top lift\nBlasting,8/12/2026,13:05"
+  :wind => "date,time,from,speed\n7/12/2026,21:00,NW,12\n7/12/2026,22:00,305,9"
+}
+
+table hint(sheet: Sheet) -> Str {
+  :runs => "It may also name “end date” and “note”. Each activity has to be on the map already."
+  :wind => "Speeds are in km/h. A reading replaces any that's logged for the same minute."
+}
+
+fn trial(sheet: Sheet, text: Str) -> Outcome {
+  var scratch = copy desk.book
+  importing.bring_in(edit scratch, sheet, text)
+}
+
+pub view ImportForm(sheet: Sheet, on.close) {
+  var text = ""
+  var skips_problems = false
+  var problem = ""
+  live outcome = trial(sheet, @text)
+
+  fn set_text(entered: Str) {
+    @text = entered
+    @skips_problems = false
+    @problem = ""
+  }
+
+  action open(files: List<File>) {
+    restart if running
+
+    contents = await Files.read_text(files.first() else return)
+    if contents is some(found) {
+      set_text(found)
+    } else {
+      @problem = "That file can't be read. Save it as “CSV UTF-8”."
+    }
+  }
+
+  fn save() {
+    if @outcome.taken == 0 {
+      @problem = "There's nothing new to bring in."
+    } else if not @outcome.problems.is_empty() and not @skips_problems {
+      @problem = "Mend those lines, or choose to leave them out."
+    } else {
+      bring_in(sheet, @text)
+      on.close()
+    }
+  }
+
+  <FormDialog
+    title="Import {sheet.label.lower_ascii()}"
+    problem={@problem}
+    on.save={save()}
+    on.close={on.close()}
+  >
+    <p class="preview">
+      "The first line names the columns: {sheet.needed_columns}. {hint(sheet)} Dates have the day first."
+    </p>
+    <uploads.DropZone class="stack" on.files={open(value)}>
+      <label>
+        "Paste cells here, or drop a CSV file"
+        <textarea
+          rows="7"
+          wrap="off"
+          placeholder={example(sheet)}
+          value={@text}
+          on.input={set_text(value)}
+        ></textarea>
+      </label>
+      <div>
+        <uploads.FileButton accept=".csv,.tsv,.txt" multiple={false} on.files={open(value)}>
+          "Choose a file"
+        </uploads.FileButton>
+      </div>
+    </uploads.DropZone>
+    if not @text.is_blank() { <Preview outcome={@outcome}/> }
+    if @outcome.taken > 0 and not @outcome.problems.is_empty() {
+      <label><input type="checkbox" checked={edit @skips_problems}/>"Leave out those lines"</label>
+    }
+  </FormDialog>
+}
+
+fn bring_in(sheet: Sheet, text: Text) {
+  outcome = desk.change(book => importing.bring_in(edit book, sheet, text))
+  toasts.show("Brought in {outcome.taken.with_noun("line", "lines")}.", kind: :success)
+}
+
+view Preview(outcome: Outcome) {
+  problems = outcome.problems
+
+  <p class="outcome" role="status">
+    "{outcome.taken} new, {outcome.known} already logged, {problems.size.with_noun("problem", "problems")}"
+  </p>
+  if not problems.is_empty() {
+    <ul class="problems">
+      for index, message in problems[..min(problems.size, most_problems_shown)] key index {
+        <li>{message}</li>
+      }
+      if problems.size > most_problems_shown {
+        <li>"And {problems.size - most_problems_shown} more."</li>
+      }
+    </ul>
+  }
+}
