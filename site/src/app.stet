@@ -2,6 +2,7 @@ import icons { Icon }
 import site
 import widgets/toasts
 import widgets/tooltips
+import ./book_menu { BookDialogs, BookMenu, BookNotices }
 import ./desk
 import ./log/log_screen { LogScreen }
 import ./patterns/patterns_screen { PatternsScreen }
@@ -30,9 +31,10 @@ view Page(screen: Screen = :reports, report: Int? = none) at "/" {
           </a>
         }
       </nav>
-      <div class="row"><UndoButtons/></div>
+      <div class="row"><UndoButtons/><BookMenu/></div>
     </header>
     <main class="desk">
+      <BookNotices/>
       match screen {
         :reports => <ReportsScreen number={report}/>
         :patterns => <PatternsScreen/>
@@ -40,6 +42,7 @@ view Page(screen: Screen = :reports, report: Int? = none) at "/" {
         :map => <PlacesScreen/>
       }
     </main>
+    <BookDialogs/>
     <toasts.ToastList/>
     <tooltips.Tooltips/>
   </div>

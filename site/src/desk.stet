@@ -14,14 +14,21 @@ var history = undo.History<Book>.new(max_steps: 50)
 var typing_in: Size? = none
 
 // Undoing past another tab's change would erase that change, so the history ends there.
-live saved =
-  storage.slot("book", sample.new_book(), area: :unsent, on.outside_change: forget_history())
+live saved = storage.slot(
+  "book",
+  sample.new_book(),
+  area: :unsent,
+  shows_notice: false,
+  on.outside_change: forget_history(),
+)
 
 pub live book = @saved.value
 pub live piles = standing.sort_into_piles(@book)
 pub live traced = events.traced(@book.cases)
 pub live mysteries = events.mysteries(@book, @piles.unexplained)
 pub live event_count = @traced.size + @mysteries.size
+pub live is_unreadable = @saved.is_unreadable
+pub live is_unsaved = @saved.has_failed
 pub live can_undo = @history.can_undo()
 pub live can_redo = @history.can_redo()
 

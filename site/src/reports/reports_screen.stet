@@ -34,14 +34,34 @@ pub view ReportsScreen(number: Int?) {
     </button>
   </header>
   if @is_adding { <ReportForm on.close={@is_adding = false}/> }
-  <div class="reports" class.has-choice={number is not none}>
+  <div class="reports" class.has-choice={number is not none or desk.book.cases.is_empty()}>
     <div class="list-side"><Inbox open={@open}/></div>
     <div class="case-side">
       if @open is some(position) and desk.book.cases.get(position) is some(case) {
         <CaseFile key={position} position={position} case={case}/>
+      } else if desk.book.cases.is_empty() {
+        <FirstSteps/>
       } else {
         <p class="empty">"There's no such report. " <a href="/">"See all reports"</a></p>
       }
     </div>
   </div>
+}
+
+view FirstSteps() {
+  <section class="sheet-of-paper">
+    <h2>"No reports yet"</h2>
+    <ol>
+      <li>
+        "Put the site's activities "
+        <a href="/?screen=map">"on the map"</a>
+        ", with the sounds that they make."
+      </li>
+      <li>
+        "Type or import what ran, and the wind, " <a href="/?screen=log">"in the site log"</a> "."
+      </li>
+      <li>"Take down each report as it comes. If the log is behind, it can catch up later."</li>
+    </ol>
+    <p class="muted">"Everything stays in this browser, so download a backup now and then."</p>
+  </section>
 }

@@ -23,7 +23,8 @@ pub type Book {
   pub readonly runs: Map<RunId, Run> = Map(),
   pub readonly readings: List<Reading> = [],
   pub readonly cases: List<Case> = [],
-  next_id: Int = 1,
+  // This has no default, so that some other program's JSON doesn't read as an empty book.
+  next_id: Int,
 }
   // A confirmed pairing is always with a logged run inside the report's window, whichever of the
   // two is corrected later.
@@ -43,7 +44,7 @@ fn is_pairing_in_window(case: Case, runs: Map<RunId, Run>) -> Bool {
   run.span.from <= case.report.window.to and case.report.window.from <= run.span.to
 }
 
-pub fn Book.new() -> Book { Book {} }
+pub fn Book.new() -> Book { Book { next_id: 1 } }
 
 pub fn Book.home(self, id: HomeId) -> read Home {
   @homes.get(id) else panic("a report's home is always in the book")

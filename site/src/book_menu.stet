@@ -1,0 +1,125 @@
+// What can be done with the book as a whole: naming it, backing it up and starting another.
+import browser
+import icons { Icon }
+import json
+import router
+import uploads
+import widgets/dialog
+import widgets/menus
+import widgets/toasts
+import ./desk
+import ./form_dialog { FormDialog }
+import ./rules/book { Book }
+import ./sample
+import ./today
+
+type Errand = naming | restoring
+
+var errand: Errand? = none
+
+pub view BookMenu() {
+  <menus.Menu class="ghost" aria-label="Book">
+    view label() { <Icon name={icons.book_open}/>"Book" }
+    <menus.MenuItem on.click={@errand = :naming}>"Site and signature"</menus.MenuItem>
+    <menus.MenuItem on.click={download_backup()}>"Download a backup"</menus.MenuItem>
+    <menus.MenuItem on.click={@errand = :restoring}>"Restore a backup"</menus.MenuItem>
+    <menus.MenuItem on.click={offer(Book(), "an empty one")}>"Start an empty book"</menus.MenuItem>
+    <menus.MenuItem on.click={offer(sample.new_book(), "the sample")}>
+      "Load the sample"
+    </menus.MenuItem>
+  </menus.Menu>
+}
+
+pub view BookDialogs() {
+  if @errand == :naming { <NamesForm/> }
+  if @errand == :restoring { <RestoreDialog/> }
+  <dialog.ConfirmDialog/>
+}
+
+// Says so if what's on the screen isn't the liaison's own, safely saved work.
+pub view BookNotices() {
+  if desk.is_unreadable {
+    <p class="alert danger">
+      "The book in this browser can't be read. Restore a backup from the Book menu."
+    </p>
+  }
+  if desk.is_unsaved {
+    <p class="alert danger" role="alert">
+      "This browser won't save your changes. Download a backup from the Book menu before you leave."
+    </p>
+  }
+  if desk.book.site == sample.site_name {
+    <p class="sample">
+      "This is a sample fortnight at an invented mine, so try anything. "
+      <button class="link" on.click={offer(Book(), "an empty one")}>"Start your own book"</button>
+    </p>
+  }
+}
+
+fn download_backup() {
+  Files.download(File([json.encode(desk.book)], "earshot-{today.date()}.json"))
+}
+
+action offer(replacement: Book, name: Text) {
+  skip if running
+
+  held = desk.book.cases.size.with_noun("report", "reports")
+  detail = "This book has {held}. Undo brings it back, but only until you close or reload the page."
+  if not await dialog.confirm(
+    "Replace this book with {name}?",
+    detail: detail,
+    accept: "Replace",
+    is_destructive: true,
+  ) {
+    return
+  }
+
+  desk.attempt(it => it = replacement)
+  router.push("/")
+  @errand = if replacement == Book() { :naming } else { none }
+}
+
+action restore(files: List<File>) {
+  skip if running
+
+  text = await Files.read_text(files.first() else return)
+  backup = json.try_decode<Book>(text else "")
+    else return toasts.show("That file isn't an Earshot backup, or it's damaged.", kind: :warning)
+
+  offer(backup, "a backup of {backup.cases.size.with_noun("report", "reports")}")
+}
+
+view RestoreDialog() {
+  <dialog.Dialog aria-label="Restore a backup" on.close={@errand = none}>
+    <uploads.DropZone class="empty" on.files={restore(value)}>
+      <p>"Drop a backup here, to open it in place of this book."</p>
+      <div class="row">
+        <uploads.FileButton accept=".json" multiple={false} on.files={restore(value)}>
+          "Choose a file"
+        </uploads.FileButton>
+        <button class="ghost" on.click={@errand = none}>"Cancel"</button>
+      </div>
+    </uploads.DropZone>
+  </dialog.Dialog>
+}
+
+view NamesForm() {
+  var site_name: Text = desk.book.site
+  var liaison: Text = desk.book.liaison
+
+  fn save() {
+    names: (Text, Text) = (@site_name.trim(), @liaison.trim())
+    desk.attempt(it => it.set_names(names.0, names.1))
+    @errand = none
+  }
+
+  <FormDialog
+    title="How your replies are signed"
+    problem=""
+    on.save={save()}
+    on.close={@errand = none}
+  >
+    <label>"Your name" <input value={edit @liaison}/></label>
+    <label>"The site's name" <input value={edit @site_name}/></label>
+  </FormDialog>
+}

@@ -1,0 +1,64 @@
+import test_tabs { css, open_tab }
+import ./browsing { busy_book, open_book, totals }
+
+with test_tabs
+
+test "she starts her own book from the sample, and is told where to begin" {
+  tab = open_tab("/?report=3")
+  tab.click("Start your own book")
+  tab.click("Cancel")
+  expect totals(tab) == "14 3 3 8"
+  tab.click("Start your own book")
+  tab.click("Replace")
+  tab.type("Your name", "Kim")
+  tab.click("Save")
+  expect totals(tab) == "0 0 0 0" and tab.is_visible("No reports yet")
+  expect not tab.is_visible("Start your own book")
+}
+
+test "the names sign the replies" {
+  tab = open_book(busy_book())
+  tab.click("Book")
+  tab.click("Site and signature")
+  tab.type("Your name", " Lee ")
+  tab.click("Save")
+  tab.click("Reply")
+  expect tab.value("Reply draft").ends_with("Kind regards,\nLee\nTest Quarry")
+}
+
+test "a backup carries the book to another browser, and a damaged one changes nothing" {
+  tab = open_book(busy_book(), address: "/?report=1")
+  tab.click("Confirm 1, Dozer")
+  tab.click("Book")
+  tab.click("Download a backup")
+  backup = tab.downloads()[0].body
+
+  other = open_tab("/", browser: "laptop")
+  other.add_file("cut.json", "application/json", backup[..backup.size - 9])
+  other.add_file("unrelated.json", "application/json", `{"name": "recipes"}`.bytes)
+  other.add_file("whole.json", "application/json", backup)
+  other.click("Book")
+  other.click("Restore a backup")
+  other.drop_files(css(".drop-zone"), [each("cut.json", "unrelated.json")])
+  expect other.is_visible("That file isn't an Earshot backup, or it's damaged.")
+  other.drop_files(css(".drop-zone"), ["whole.json"])
+  other.click("Replace")
+  expect totals(other) == "5 2 2 1"
+}
+
+test "a saved book that can't be read isn't passed over in silence" {
+  tab = open_tab("/")
+  tab.store(:unsent, "book", "[oops")
+  tab.reload()
+  expect tab.has_text(css(".alert"), "can't be read")
+}
+
+test "when the browser won't save, she's told, and a backup still has her work" {
+  tab = open_book(busy_book(), address: "/?report=1")
+  tab.set_storage_full(true)
+  tab.click("Confirm 1, Dozer")
+  expect tab.has_text(css("main .alert"), "won't save")
+  tab.click("Book")
+  tab.click("Download a backup")
+  expect tab.downloads()[0].text().contains(`"confirmed":6`)
+}
