@@ -8,20 +8,20 @@ import ../rules/wind { Wind }
 import ./candidates { mark }
 
 // The wind can differ from one candidate to the next, so it's drawn for the one that's `studied`.
-pub view Bearings(case: Case, ranked: [Candidate], studied: Candidate?, on.study: RunId) {
+pub view Bearings(case: Case, ranked: [Candidate], studied: Candidate, on.study: RunId) {
   scale = Scale.fitting(ranked.map(candidate => candidate.from_home))
 
   <figure class="bearings">
     <svg viewBox="-200 -200 400 400" role="img" aria-label="Bearings from the home">
       <Dial scale={scale}/>
-      if studied?.reading is some(reading) and not reading.wind.is_calm() {
+      if studied.reading is some(reading) and not reading.wind.is_calm() {
         <WindArrows blowing={reading.wind}/>
       }
       for candidate in ranked {
         at = scale.point(candidate.from_home)
         <line
           class="path {mark(case, candidate)}"
-          class.studied={studied?.id == candidate.id}
+          class.studied={studied.id == candidate.id}
           x1={at.x}
           y1={at.y}
         />
@@ -29,7 +29,7 @@ pub view Bearings(case: Case, ranked: [Candidate], studied: Candidate?, on.study
       for index, candidate in ranked if not is_covered(candidate, ranked, studied) {
         at = scale.point(candidate.from_home)
         <g class="source {mark(case, candidate)}" on.pointerenter={on.study(candidate.id)}>
-          if studied?.id == candidate.id {
+          if studied.id == candidate.id {
             for ripple in [19, 27, 35] {
               <circle class="ripple" cx={at.x} cy={at.y} r={ripple}/>
             }
@@ -40,20 +40,14 @@ pub view Bearings(case: Case, ranked: [Candidate], studied: Candidate?, on.study
       }
       <House at={Point { x: 0.0, y: 0.0 }}/>
     </svg>
-    <figcaption>
-      if studied is some(candidate) {
-        {caption(candidate)}
-      } else {
-        "There's no source to take a bearing on."
-      }
-    </figcaption>
+    <figcaption>{caption(studied)}</figcaption>
   </figure>
 }
 
 // Runs of one activity share a spot, which goes to the one that's studied, or else to the best.
-fn is_covered(candidate: Candidate, ranked: [Candidate], studied: Candidate?) -> Bool {
+fn is_covered(candidate: Candidate, ranked: [Candidate], studied: Candidate) -> Bool {
   activity = candidate.run.activity
-  if studied is some(shown) and shown.run.activity == activity { return shown.id != candidate.id }
+  if studied.run.activity == activity { return studied.id != candidate.id }
   ranked.first_where(other => other.run.activity == activity)?.id != candidate.id
 }
 

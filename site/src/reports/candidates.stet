@@ -18,13 +18,10 @@ pub view Candidates(
   position: Size,
   case: Case,
   candidates: [Candidate],
-  studied: RunId?,
+  studied: RunId,
   on.study: RunId,
 ) {
   <div class="candidates">
-    if candidates.is_empty() {
-      <p class="muted">"The log has nothing running in this window."</p>
-    }
     for index, candidate in candidates {
       if candidates.find_where(it => it.likeness == :different) == index {
         <h4 class="divider">"Running too, but doesn't sound like it"</h4>

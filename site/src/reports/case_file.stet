@@ -10,6 +10,7 @@ import ./candidates { Candidates }
 import ./reply { Reply }
 import ./report_form { ReportForm }
 import ./timeline { Timeline }
+import ./unexplained { AlsoHeard, NothingLogged }
 
 table Part | label: Str {
   sources  | "Sources"
@@ -32,18 +33,21 @@ pub view CaseFile(position: Size, case: Case) {
       >
         view label(item) { {item.label} }
       </tabs.Tabs>
-      <p class="next-step" role="status">{next_step(position, case, @stands)}</p>
+      <p class="next-step" role="status">{next_step(case, @stands)}</p>
     </div>
     <tabs.Panel id="case">
       match @part {
-        :sources => <Evidence position={position} case={case}/>
+        :sources => {
+          <Evidence position={position} case={case}/>
+          <AlsoHeard position={position}/>
+        }
         :reply => <Reply position={position} case={case}/>
       }
     </tabs.Panel>
   </article>
 }
 
-fn next_step(position: Size, case: Case, stands: Standing) -> Text {
+fn next_step(case: Case, stands: Standing) -> Text {
   if desk.book.source_of(case) is some(run) {
     return "Paired with {desk.book.activity(run.activity).name}."
   }
@@ -52,9 +56,7 @@ fn next_step(position: Size, case: Case, stands: Standing) -> Text {
     return "Confirm the source, or reject those that you rule out."
   }
 
-  others = (desk.mysteries.first_where(it => it.cases.has(position))?.cases.size else 1) - 1
-  if others == 0 { return "Nothing in the log explains this, so it stays open." }
-  "Nothing in the log explains this, or {others.with_noun("other report", "other reports")} like it at that time."
+  "Nothing in the log explains this, so it stays open."
 }
 
 view Heading(position: Size, case: Case, stands: Standing) {
@@ -92,11 +94,15 @@ view Evidence(position: Size, case: Case) {
   live studied =
     @ranked.min_by(it => (it.id != @pointed_at, it.id != case.confirmed, case.rejected.has(it.id)))
 
+  if @ranked.is_empty() { <NothingLogged window={case.report.window}/> }
+
+  shown = @studied else return
+
   <div class="evidence">
     <section class="drawings">
       <h3 class="sr-only">"Bearings from the home"</h3>
-      <Bearings case={case} ranked={@ranked} studied={@studied} on.study={@pointed_at = value}/>
-      <Timeline case={case} ranked={@ranked} studied={@studied?.id}/>
+      <Bearings case={case} ranked={@ranked} studied={shown} on.study={@pointed_at = value}/>
+      <Timeline case={case} ranked={@ranked} studied={shown.id}/>
     </section>
     <section>
       <h3 class="sr-only">"Possible sources"</h3>
@@ -104,7 +110,7 @@ view Evidence(position: Size, case: Case) {
         position={position}
         case={case}
         candidates={@ranked}
-        studied={@studied?.id}
+        studied={shown.id}
         on.study={@pointed_at = value}
       />
     </section>

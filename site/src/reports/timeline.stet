@@ -20,7 +20,7 @@ fn Axis.percent(self, minute: Int) -> F64 {
   (100.0 * F64(minute.clamp(@from, @to) - @from) / F64(@to - @from)).round_to(1)
 }
 
-pub view Timeline(case: Case, ranked: [Candidate], studied: RunId?) {
+pub view Timeline(case: Case, ranked: [Candidate], studied: RunId) {
   axis = Axis.around(case.report.window)
   height = 26 + 22 * ranked.size
 

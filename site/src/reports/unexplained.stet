@@ -1,0 +1,53 @@
+// What there is to go on when the log doesn't explain a report.
+import icons { Icon }
+import ../desk
+import ../rules/clock { Span }
+
+pub view NothingLogged(window: Span) {
+  is_log_behind = desk.book.runs.all((_, run) => run.span.to < window.from)
+
+  <section class="nothing-logged">
+    <span class="emblem"><Icon name={icons.search_x}/></span>
+    <div>
+      <h3>"The log has nothing running in this window."</h3>
+      <p>
+        "That doesn't make the report wrong. It stays in the totals, and at the top of your list."
+      </p>
+      <ul>
+        if is_log_behind {
+          <li>
+            "The log stops before this time. "
+            <a href="/?screen=log">"Bring it up to date"</a>
+            " before you reply."
+          </li>
+        }
+        <li>
+          "Ask the shift supervisor about work that wasn't logged, such as repairs or deliveries."
+        </li>
+        <li>"If the resident is unsure of the time, edit the report to widen its window."</li>
+      </ul>
+    </div>
+  </section>
+}
+
+// The other unexplained reports that count as one event with this one.
+pub view AlsoHeard(position: Size) {
+  mystery =
+    desk.mysteries.first_where(it => it.cases.size > 1 and it.cases.has(position)) else return
+
+  <section class="also-heard">
+    <h3>"The same sound was reported at the same time, so these count as one event"</h3>
+    <ul class="list">
+      for other in mystery.cases if other != position {
+        report = (desk.book.cases.get(other) else continue).report
+        <li>
+          <div>
+            <a href="/?report={other + 1}">{desk.book.home(report.home).resident}</a>
+            if not report.words.is_empty() { " “{report.words}”" }
+            <small>{report.window.full_text()}</small>
+          </div>
+        </li>
+      }
+    </ul>
+  </section>
+}
