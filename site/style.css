@@ -51,8 +51,9 @@ body { background: var(--paper); }
   border: 1px solid var(--border);
   border-radius: var(--radius);
   background: var(--card);
-  --background: var(--card);
 }
+
+.sheet-of-paper tr { --row-background: var(--card); }
 
 .sheet-of-paper h2 { margin: 0; font-family: var(--font-heading); }
 section.sheet-of-paper h2 { font-size: 1.3rem; }

@@ -20,3 +20,20 @@ test "every report is listed, with the unexplained ones first and the newest at 
     "Thump · Wed 2 Dec, 11:30 am to 12:30 pm",
   ]
 }
+
+test "every screen fits a phone" {
+  set_time_limit(120s)
+  tab = open_tab("/")
+  tab.resize(360, 740)
+  for query in [
+    "screen=reports", "report=13", "report=7", "screen=patterns", "screen=log", "screen=map",
+  ] {
+    tab.visit("/?{query}")
+    expect not tab.overflows_horizontally(css("html"))
+  }
+}
+
+test "clicking about at random breaks nothing" {
+  set_time_limit(120s)
+  open_book(busy_book(), address: "/?screen={each("reports", "log", "map")}").run_random_steps(60)
+}

@@ -27,6 +27,7 @@ test "the names sign the replies" {
 }
 
 test "a backup carries the book to another browser, and a damaged one changes nothing" {
+  set_time_limit(120s)
   tab = open_book(busy_book(), address: "/?report=1")
   tab.click("Confirm 1, Dozer")
   tab.click("Book")
@@ -57,8 +58,9 @@ test "when the browser won't save, she's told, and a backup still has her work" 
   tab = open_book(busy_book(), address: "/?report=1")
   tab.set_storage_full(true)
   tab.click("Confirm 1, Dozer")
+  tab.click("Reject 2, Trucks")
   expect tab.has_text(css("main .alert"), "won't save")
   tab.click("Book")
   tab.click("Download a backup")
-  expect tab.downloads()[0].text().contains(`"confirmed":6`)
+  expect tab.downloads()[0].text().contains(`"confirmed":6,"rejected":[7]`)
 }

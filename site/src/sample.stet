@@ -128,7 +128,7 @@ fn add_reports(edit book: Book) {
   priya = add_home(edit book, "Priya Raman", "8 Creek Street", place(168, 4200))
   col = add_home(edit book, "Col Hartley", "Glenrowan, Back Creek Road", place(272, 3700))
   jess = add_home(edit book, "Jess Kovac", "3 Siding Road", place(212, 3700))
-  alan = add_home(edit book, "Alan Petrie", "51 Ridge Road", place(355, 3800))
+  alan = add_home(edit book, "Alan Petrie", "51 Ridge Road", place(338, 3800))
 
   pair(
     edit book,

@@ -5,4 +5,5 @@
 
 @media not (min-width: 56rem) {
   .has-choice .list-side, .reports:not(.has-choice) .case-side { display: none; }
+  .masthead:has(~ .has-choice) hgroup { display: none; }
 }
