@@ -1,4 +1,5 @@
 import icons { Icon }
+import router
 import site
 import widgets/toasts
 import widgets/tooltips
@@ -18,15 +19,18 @@ table Screen | label: Str {
   map        | "Map"
 }
 
-// The screen is in the query and not the path, so that any host of plain files can serve the page.
-view Page(screen: Screen = :reports, report: Int? = none) at "/" {
-  <title>"{screen.label} · Earshot"</title>
+// The screen is in the query and not the path, so that the page works in any folder of any host.
+view Page() {
+  live screen = Screen.from_name(router.query("screen") else "") else :reports
+  live report = router.query("report")?.to_int()
+
+  <title>"{@screen.label} · Earshot"</title>
   <div class="shell">
     <header>
-      <a class="brand" href="/"><Icon name={icons.ear}/>"Earshot"</a>
+      <a class="brand" href="?screen=reports"><Icon name={icons.ear}/>"Earshot"</a>
       <nav>
         for item in Screen.all {
-          <a href="/?screen={item.name}" aria-current={if item == screen { "page" }}>
+          <a href="?screen={item.name}" aria-current={if item == @screen { "page" }}>
             <ScreenIcon screen={item}/>{item.label}
           </a>
         }
@@ -35,8 +39,8 @@ view Page(screen: Screen = :reports, report: Int? = none) at "/" {
     </header>
     <main class="desk">
       <BookNotices/>
-      match screen {
-        :reports => <ReportsScreen number={report}/>
+      match @screen {
+        :reports => <ReportsScreen number={@report}/>
         :patterns => <PatternsScreen/>
         :log => <LogScreen/>
         :map => <PlacesScreen/>

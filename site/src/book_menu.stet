@@ -75,7 +75,7 @@ action offer(replacement: Book, name: Text) {
   }
 
   desk.attempt(it => it = replacement)
-  router.push("/")
+  router.push("?screen=reports")
   @errand = if replacement == Book() { :naming } else { none }
 }
 

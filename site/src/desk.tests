@@ -7,6 +7,8 @@ test "a decision can be undone and redone, and outlasts a reload" {
   tab = open_book(busy_book(), address: "/?report=1")
   expect tab.is_disabled("Undo")
   tab.click("Confirm 1, Dozer")
+  tab.click("Map")
+  tab.back()
   tab.click("Undo")
   expect totals(tab) == "5 2 3 0"
   tab.click("Redo")

@@ -44,7 +44,7 @@ view Events(title: Str, lines: [Line], children: view()) {
         <p class="reporters">
           for position in line.cases {
             case = desk.book.cases.get(position) else continue
-            <a href="/?report={position + 1}">{desk.book.home(case.report.home).resident}</a>
+            <a href="?report={position + 1}">{desk.book.home(case.report.home).resident}</a>
           }
         </p>
       </li>

@@ -49,11 +49,11 @@ pub view PlaceFields(edit whereabouts: Whereabouts, children: view()) {
       </label>
       <label>"Distance in km" <input inputmode="decimal" value={edit @whereabouts.km}/></label>
     </div>
+    // The map is a shortcut for a pointer, and the two fields do the same job for a keyboard.
     <svg
       class="picker"
       viewBox="-200 -200 400 400"
-      role="img"
-      aria-label="Map to click on"
+      role="presentation"
       on.click={pick(event.x / event.width, event.y / event.height)}
     >
       <Dial scale={@scale}/>

@@ -58,12 +58,12 @@ fn has_unexplained(home: HomeId) -> Bool {
 
 pub view Landmarks(scale: Scale) {
   <g>
-    for id, work in desk.book.activities {
+    for id, work in desk.book.activities key id {
       at = scale.point(work.place)
       <circle class="work" cx={at.x} cy={at.y} r="4.5"/>
       <text x={at.x} y={at.y + 12.0}>{work.name.cut(',').0}</text>
     }
-    for id, home in desk.book.homes {
+    for id, home in desk.book.homes key id {
       at = scale.point(home.place)
       <House at={at}/>
       <text class="resident" x={at.x} y={at.y + 21.0}>{home.resident}</text>

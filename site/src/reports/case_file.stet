@@ -69,7 +69,7 @@ view Heading(position: Size, case: Case, stands: Standing) {
   }
 
   <header>
-    <a class="back" href="/"><Icon name={icons.arrow_left}/>"All reports"</a>
+    <a class="back" href="?screen=reports"><Icon name={icons.arrow_left}/>"All reports"</a>
     <p class="row muted">
       <span class="standing">{stands.label}</span>
       "Report {position + 1}"

@@ -33,7 +33,7 @@ view Entry(position: Size, is_open: Bool) {
   case = desk.book.cases.get(position) else return
   report = case.report
 
-  <a class="entry" href="/?report={position + 1}" aria-current={if is_open { "true" }}>
+  <a class="entry" href="?report={position + 1}" aria-current={if is_open { "true" }}>
     <span class="sound"><SoundIcon sound={report.sound}/></span>
     <strong>{desk.book.home(report.home).resident}</strong>
     match replies.progress(desk.book, case) {

@@ -79,7 +79,7 @@ pub view ReportForm(position: Size? = none, original: Report? = none, on.close) 
 fn store(position: Size?, report: Report) {
   corrected = position else {
     added = desk.change(book => book.add_report(report))
-    return router.push("/?report={added + 1}")
+    return router.push("?report={added + 1}")
   }
 
   desk.correct(book => book.correct_report(corrected, report))

@@ -42,7 +42,9 @@ pub view ReportsScreen(number: Int?) {
       } else if desk.book.cases.is_empty() {
         <FirstSteps/>
       } else {
-        <p class="empty">"There's no such report. " <a href="/">"See all reports"</a></p>
+        <p class="empty">
+          "There's no such report. " <a href="?screen=reports">"See all reports"</a>
+        </p>
       }
     </div>
   </div>
@@ -54,11 +56,11 @@ view FirstSteps() {
     <ol>
       <li>
         "Put the site's activities "
-        <a href="/?screen=map">"on the map"</a>
+        <a href="?screen=map">"on the map"</a>
         ", with the sounds that they make."
       </li>
       <li>
-        "Type or import what ran, and the wind, " <a href="/?screen=log">"in the site log"</a> "."
+        "Type or import what ran, and the wind, " <a href="?screen=log">"in the site log"</a> "."
       </li>
       <li>"Take down each report as it comes. If the log is behind, it can catch up later."</li>
     </ol>

@@ -17,7 +17,7 @@ pub view NothingLogged(window: Span) {
         if is_log_behind {
           <li>
             "The log stops before this time. "
-            <a href="/?screen=log">"Bring it up to date"</a>
+            <a href="?screen=log">"Bring it up to date"</a>
             " before you reply."
           </li>
         }
@@ -42,7 +42,7 @@ pub view AlsoHeard(position: Size) {
         report = (desk.book.cases.get(other) else continue).report
         <li>
           <div>
-            <a href="/?report={other + 1}">{desk.book.home(report.home).resident}</a>
+            <a href="?report={other + 1}">{desk.book.home(report.home).resident}</a>
             if not report.words.is_empty() { " “{report.words}”" }
             <small>{report.window.full_text()}</small>
           </div>
