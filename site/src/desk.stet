@@ -8,6 +8,9 @@ import ./rules/records { Letter }
 import ./rules/standing
 import ./sample
 
+data Typed { position: Size, letter: Letter }
+
+var typed: Typed? = none
 var history = undo.History<Book>.new(max_steps: 50)
 
 // The case whose reply the latest step was typed in, if that's what the step was.
@@ -29,13 +32,13 @@ pub live mysteries = events.mysteries(@book, @piles.unexplained)
 pub live event_count = @traced.size + @mysteries.size
 pub live is_unreadable = @saved.is_unreadable
 pub live is_unsaved = @saved.has_failed
-pub live can_undo = @history.can_undo()
+pub live can_undo = @history.can_undo() or @typed is not none
 pub live can_redo = @history.can_redo()
 
 // Saves a change as one step that can be undone.
 pub fn change<R: Owned>(make_change: pure fn(edit Book) -> R fails Refusal) -> ignorable R
     fails Refusal {
-  @typing_in = none
+  finish_typing()
   before = copy @book
   outcome = @saved.change(make_change)
   if @book != before { @history.record(before) }
@@ -57,11 +60,39 @@ pub fn correct(make_change: pure fn(edit Book) fails Refusal) {
   }
 }
 
-// Every key is saved, but a stretch of typing is undone as one step.
-pub fn type_reply(position: Size, letter: Letter) {
+// Saving a large book at every key would make typing lag, so a reply is saved at each pause.
+pub action type_reply(position: Size, letter: Letter) {
+  restart if running
+
+  if @typed?.position != position { save_typing() }
+  @typed = Typed { position, letter }
+  await sleep(500ms)
+  save_typing()
+}
+
+// What has been typed in a case's reply, and is about to be saved.
+pub fn typed_in(position: Size) -> Letter? {
+  if @typed?.position == position { @typed?.letter } else { none }
+}
+
+// A stretch of typing in one reply is undone as one step, however often it pauses.
+fn save_typing() {
+  Typed { position, letter } = @typed.take() else return
   if @typing_in != position { @history.record(@book) }
   @typing_in = position
   @saved.change(it => it.edit_reply(position, letter)) catch refusal { warn(refusal) }
+}
+
+fn finish_typing() {
+  save_typing()
+  @typing_in = none
+}
+
+task save_typing_on_leaving {
+  loop {
+    await Window.wait_for(["blur", "pagehide"])
+    save_typing()
+  }
 }
 
 fn warn(refusal: Refusal) { toasts.show(refusal.message, kind: :warning) }
@@ -72,13 +103,13 @@ fn forget_history() {
 }
 
 pub fn step_back() {
-  @typing_in = none
+  finish_typing()
   var restored = copy @book
   if @history.undo(edit restored) { @saved.set(restored) }
 }
 
 pub fn step_forward() {
-  @typing_in = none
+  finish_typing()
   var restored = copy @book
   if @history.redo(edit restored) { @saved.set(restored) }
 }

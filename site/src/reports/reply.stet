@@ -36,7 +36,7 @@ pub view Reply(position: Size, case: Case) {
 
 view Editor(position: Size, case: Case) {
   fresh = replies.draft(desk.book, case)
-  letter = case.edited else fresh
+  letter = desk.typed_in(position) else case.edited else fresh
 
   if letter.facts != fresh.facts {
     <p class="alert warning">
@@ -68,7 +68,7 @@ view Editor(position: Size, case: Case) {
         "I've checked it"
       </button>
     }
-    if case.edited is not none {
+    if letter != fresh {
       <button class="ghost end" on.click={desk.attempt(book => book.edit_reply(position, none))}>
         "Use a fresh draft"
       </button>

@@ -1,4 +1,4 @@
-import test_tabs { BrowserTab, css }
+import test_tabs { BrowserTab, css, wait }
 import ../browsing { busy_book, open_book }
 
 with test_tabs
@@ -43,6 +43,7 @@ test "her own wording is kept, with a warning once the facts change" {
 test "a stretch of typing is one step to undo" {
   tab = open_reply()
   tab.type("Reply draft", "Hi")
+  wait(2s)
   tab.type("Reply draft", "Hi Ann")
   tab.click("Undo")
   expect tab.value("Reply draft").starts_with("Dear Ann,") and tab.is_disabled("Undo")
@@ -61,4 +62,16 @@ test "a reply that was sent asks for a follow-up when the finding changes" {
   expect tab.texts(css(".progress")) == ["Replied"]
   tab.click("Mark as not sent")
   expect tab.value("Reply draft") == "It was us"
+}
+
+test "words typed just before she moves to another report stay with their own" {
+  tab = open_reply()
+  tab.type("Reply draft", "Hi Ann")
+  tab.click(css(`a[href$="report=3"]`))
+  tab.click("Reply")
+  expect tab.value("Reply draft").starts_with("Dear Bo,")
+  tab.type("Reply draft", "Hi Bo")
+  tab.back()
+  tab.click("Reply")
+  expect tab.value("Reply draft") == "Hi Ann"
 }
