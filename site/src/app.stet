@@ -1,6 +1,7 @@
 import icons { Icon }
 import router
 import site
+import widgets/shortcuts
 import widgets/toasts
 import widgets/tooltips
 import ./book_menu { BookDialogs, BookMenu, BookNotices }
@@ -19,13 +20,29 @@ table Screen | label: Str {
   map        | "Map"
 }
 
+type Step = back | forward
+
+const commands = [
+  shortcuts.Command { id: Step.back, label: "Undo", keys: "mod+z" },
+  shortcuts.Command { id: Step.forward, label: "Redo", keys: "mod+shift+z" },
+]
+
 // The screen is in the query and not the path, so that the page works in any folder of any host.
 view Page() {
+  var listener = shortcuts.Listener()
   live screen = Screen.from_name(router.query("screen") else "") else :reports
   live report = router.query("report")?.to_int()
 
+  fn press(key: KeyEvent) {
+    step = @listener.press(key, commands) else return
+    match step {
+      :back => desk.step_back()
+      :forward => desk.step_forward()
+    }
+  }
+
   <title>"{@screen.label} · Earshot"</title>
-  <div class="shell">
+  <div class="shell" on.keydown={press(event)}>
     <header>
       <a class="brand" href="?screen=reports"><Icon name={icons.ear}/>"Earshot"</a>
       <nav>

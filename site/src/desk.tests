@@ -26,3 +26,14 @@ test "two tabs keep each other's decisions, and neither can undo the other's" {
   second.click("Undo")
   expect totals(first) == "5 2 2 1"
 }
+
+test "the keys undo and redo, but not behind a form" {
+  tab = open_book(busy_book(), address: "/?report=1")
+  tab.click("Confirm 1, Dozer")
+  tab.press("ctrl+z")
+  expect totals(tab) == "5 2 3 0"
+  tab.press("ctrl+shift+z")
+  tab.click("New report")
+  tab.press_in("Cancel", "ctrl+z")
+  expect totals(tab) == "5 2 2 1"
+}

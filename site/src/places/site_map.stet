@@ -1,4 +1,5 @@
 // A plan of the site and its neighbours, drawn round the centre of the site.
+import extra/zoomable { Zoomable }
 import ../desk
 import ../dial { Dial, House }
 import ../plotting { Scale }
@@ -25,26 +26,32 @@ pub view SiteMap() {
   scale = Scale.fitting(all_places())
 
   <figure class="site-map">
-    <svg viewBox="-200 -200 400 400" role="img" aria-label="Map of the site and the homes round it">
-      <Dial scale={scale}/>
-      for pair, runs in links() key "{pair.0} {pair.1}" {
-        home = scale.point(desk.book.home(pair.0).place)
-        work = scale.point(desk.book.activity(pair.1).place)
-        <line
-          class="heard"
-          x1={home.x}
-          y1={home.y}
-          x2={work.x}
-          y2={work.y}
-          stroke-width={min(runs.size, 8)}
-        />
-      }
-      for id, home in desk.book.homes if has_unexplained(id) {
-        at = scale.point(home.place)
-        <circle class="halo" cx={at.x} cy={at.y} r="13"/>
-      }
-      <Landmarks scale={scale}/>
-    </svg>
+    <Zoomable label="Site map">
+      <svg
+        viewBox="-200 -200 400 400"
+        role="img"
+        aria-label="Map of the site and the homes round it"
+      >
+        <Dial scale={scale}/>
+        for pair, runs in links() key "{pair.0} {pair.1}" {
+          home = scale.point(desk.book.home(pair.0).place)
+          work = scale.point(desk.book.activity(pair.1).place)
+          <line
+            class="heard"
+            x1={home.x}
+            y1={home.y}
+            x2={work.x}
+            y2={work.y}
+            stroke-width={min(runs.size, 8)}
+          />
+        }
+        for id, home in desk.book.homes if has_unexplained(id) {
+          at = scale.point(home.place)
+          <circle class="halo" cx={at.x} cy={at.y} r="13"/>
+        }
+        <Landmarks scale={scale}/>
+      </svg>
+    </Zoomable>
     <figcaption>
       "A green line joins a home to work that it has heard, and thickens with each event. "
       "An orange ring marks a home that has an unexplained report."
