@@ -29,9 +29,6 @@ fn fill(edit book: Book) {
   add_operations(edit book)
   book.add_readings(List.filled_by(winds.size * 24, hour => reading(hour / 24, hour % 24)))
   add_reports(edit book)
-  for position in 0..7 {
-    book.mark_sent(position, replies.draft(book, book.cases[position]))
-  }
 }
 
 fn at(day: Int, time_of_day: Int) -> Minute {
@@ -118,113 +115,50 @@ fn log(edit book: Book, activity: Activity, spans: [Span]) {
   for logged in spans { book.save_run(none, Run { activity: id, span: logged }) }
 }
 
-fn add_home(edit book: Book, resident: Str, address: Str, lies: Place) -> HomeId {
-  book.save_home(none, Home { resident, address, place: lies })
+table Neighbour | resident: Str    | address: Str                 | bearing: Bearing | metres: Metres {
+  margaret      | "Margaret Doyle" | "14 Stringybark Road"        | 135              | 3500
+  tom           | "Tom Nguyen"     | "220 Quarry Lane"            | 72               | 3300
+  priya         | "Priya Raman"    | "8 Creek Street"             | 168              | 4200
+  col           | "Col Hartley"    | "Glenrowan, Back Creek Road" | 272              | 3700
+  jess          | "Jess Kovac"     | "3 Siding Road"              | 212              | 3700
+  alan          | "Alan Petrie"    | "51 Ridge Road"              | 338              | 3800
 }
+
+table Call | from: Neighbour | sound: Sound | day: Int | start: Int | end: Int | words: Str {
+  china    | :margaret       | :thump       | 1        | 1230       | 1330     | "One big thump. The china rattled in the cabinet."
+  horses   | :tom            | :thump       | 1        | 1245       | 1315     | "A boom just after lunch that spooked the horses."
+  floor    | :priya          | :rumble      | 1        | 1200       | 1800     | "A rumble through the floor, some time in the afternoon."
+  tracks   | :alan           | :clatter     | 1        | 2200       | 600      | "Tracks clanking back and forth half the night."
+  felt     | :col            | :hum         | 3        | 2200       | 600      | "A low hum that you feel more than hear."
+  wagons   | :jess           | :clatter     | 4        | 430        | 530      | "Wagons clanging before it was even light."
+  thuds    | :margaret       | :thump       | 6        | 130        | 230      | "Two heavy thuds woke me, around two in the morning."
+  skip     | :priya          | :thump       | 6        | 200        | 230      | "A bang like a skip being dropped. The dog went off."
+  shut     | :alan           | :beeps       | 8        | 2230       | 2330     | "Reversing beeps, clear as anything, with the window shut."
+  windows  | :margaret       | :thump       | 8        | 1300       | 1330     | "Another blast, I think. The windows shook."
+  drone    | :col            | :hum         | 9        | 2200       | 600      | "That drone is back. It went on most of the night."
+  train    | :jess           | :rumble      | 8        | 400        | 600      | "A long rumble, five-ish. Could have been trucks or the train."
+  baby     | :tom            | :beeps       | 10       | 2230       | 2330     | "Beep, beep, beep, about eleven at night. It woke the baby twice."
+  sunday   | :col            | :hum         | 13       | 1800       | 2200     | "Humming all Sunday evening. I thought you didn't work Sundays?"
+}
+
+// The liaison has confirmed the best candidate for each of her earlier calls that has one.
+const calls_reviewed = 10
+const calls_answered = 7
 
 fn add_reports(edit book: Book) {
-  margaret = add_home(edit book, "Margaret Doyle", "14 Stringybark Road", place(135, 3500))
-  tom = add_home(edit book, "Tom Nguyen", "220 Quarry Lane", place(72, 3300))
-  priya = add_home(edit book, "Priya Raman", "8 Creek Street", place(168, 4200))
-  col = add_home(edit book, "Col Hartley", "Glenrowan, Back Creek Road", place(272, 3700))
-  jess = add_home(edit book, "Jess Kovac", "3 Siding Road", place(212, 3700))
-  alan = add_home(edit book, "Alan Petrie", "51 Ridge Road", place(338, 3800))
+  homes = Neighbour.all.map(it => {
+    home = Home { resident: it.resident, address: it.address, place: place(it.bearing, it.metres) }
+    book.save_home(none, home)
+  })
 
-  pair(
-    edit book,
-    margaret,
-    :thump,
-    span(1, 1230, 1330),
-    "One big thump. The china rattled in the cabinet.",
-  )
-  pair(
-    edit book,
-    tom,
-    :thump,
-    span(1, 1245, 1315),
-    "A boom just after lunch that spooked the horses.",
-  )
-  pair(
-    edit book,
-    priya,
-    :rumble,
-    span(1, 1200, 1800),
-    "A rumble through the floor, some time in the afternoon.",
-  )
-  pair(
-    edit book,
-    alan,
-    :clatter,
-    span(1, 2200, 600),
-    "Tracks clanking back and forth half the night.",
-  )
-  pair(edit book, col, :hum, span(3, 2200, 600), "A low hum that you feel more than hear.")
-  pair(edit book, jess, :clatter, span(4, 430, 530), "Wagons clanging before it was even light.")
-  report(
-    edit book,
-    margaret,
-    :thump,
-    span(6, 130, 230),
-    "Two heavy thuds woke me, around two in the morning.",
-  )
-  report(
-    edit book,
-    priya,
-    :thump,
-    span(6, 200, 230),
-    "A bang like a skip being dropped. The dog went off.",
-  )
-  pair(
-    edit book,
-    alan,
-    :beeps,
-    span(8, 2230, 2330),
-    "Reversing beeps, clear as anything, with the window shut.",
-  )
-  pair(
-    edit book,
-    margaret,
-    :thump,
-    span(8, 1300, 1330),
-    "Another blast, I think. The windows shook.",
-  )
-  report(
-    edit book,
-    col,
-    :hum,
-    span(9, 2200, 600),
-    "That drone is back. It went on most of the night.",
-  )
-  report(
-    edit book,
-    jess,
-    :rumble,
-    span(8, 400, 600),
-    "A long rumble, five-ish. Could have been trucks or the train.",
-  )
-  report(
-    edit book,
-    tom,
-    :beeps,
-    span(10, 2230, 2330),
-    "Beep, beep, beep, about eleven at night. It woke the baby twice.",
-  )
-  report(
-    edit book,
-    col,
-    :hum,
-    span(13, 1800, 2200),
-    "Humming all Sunday evening. I thought you didn't work Sundays?",
-  )
-}
-
-fn report(edit book: Book, home: HomeId, sound: Sound, window: Span, words: Str) -> ignorable Size {
-  book.add_report(Report { home, window, sound, words })
-}
-
-// Adds a report whose best candidate the liaison has already confirmed.
-fn pair(edit book: Book, home: HomeId, sound: Sound, window: Span, words: Str) {
-  position = report(edit book, home, sound, window, words)
-  best = ranking.candidates(book, book.cases[position].report)[0].id
-  book.confirm(position, best)
+  for call in Call.all {
+    window = span(call.day, call.start, call.end)
+    report = Report { home: homes[Int(call.from)], window, sound: call.sound, words: call.words }
+    position = book.add_report(report)
+    best = ranking.candidates(book, report).first()?.id
+    if position < calls_reviewed and best is some(run) { book.confirm(position, run) }
+    if position < calls_answered {
+      book.mark_sent(position, replies.draft(book, book.cases[position]))
+    }
+  }
 }
