@@ -57,12 +57,16 @@ pub fn Book.activity(self, id: ActivityId) -> read Activity {
 pub fn Book.source_of(self, case: Case) -> Run? { @runs.get(try case.confirmed) }
 
 pub fn Book.set_names(edit self, site: Str, liaison: Str) {
+  claim identical(@cases, old @cases)
+
   @site = site
   @liaison = liaison
 }
 
 // Each `save_` method corrects the record that has this id, or adds one if there's no id.
 pub fn Book.save_home(edit self, id: HomeId?, home: Home) -> ignorable HomeId {
+  claim identical(@cases, old @cases)
+
   if id is some(known) and not @homes.has(known) { fail Refusal.gone }
   saved = id else HomeId(@next_id)
   if id is none { @next_id += 1 }
@@ -87,6 +91,8 @@ pub fn Book.activity_named(self, name: Str) -> ActivityId? {
 }
 
 pub fn Book.save_activity(edit self, id: ActivityId?, activity: Activity) -> ignorable ActivityId {
+  claim identical(@cases, old @cases)
+
   if id is some(known) and not @activities.has(known) { fail Refusal.gone }
   saved = id else ActivityId(@next_id)
   if @activity_named(activity.name) is some(named) and named != saved { fail Refusal.name_taken }
@@ -145,12 +151,18 @@ pub fn Book.remove_run(edit self, id: RunId) {
 
 // A reading replaces any earlier one for the same minute.
 pub fn Book.add_readings(edit self, readings: [Reading]) {
+  claim identical(self, Book { ..old self, readings: @readings })
+
   var by_minute = Map.of(@readings, reading => (reading.at, reading))
   for reading in readings { by_minute[reading.at] = reading }
   @readings = by_minute.values()
 }
 
-pub fn Book.remove_reading(edit self, at: Minute) { @readings.retain(reading => reading.at != at) }
+pub fn Book.remove_reading(edit self, at: Minute) {
+  claim identical(self, Book { ..old self, readings: @readings })
+
+  @readings.retain(reading => reading.at != at)
+}
 
 // Returns the new case's position.
 pub fn Book.add_report(edit self, report: Report) -> ignorable Size {

@@ -22,6 +22,8 @@ pub fn traced(cases: [Case]) -> List<Traced> {
     }
   }
 
+  claim result.sum(event => event.cases.size) == cases.count(case => case.confirmed is not none)
+
   var by_run = Map<RunId, List<Size>>()
   for position, case in cases {
     if case.confirmed is some(run) { by_run.get_or_insert(run, []).push(position) }
@@ -37,8 +39,15 @@ pub data Mystery { sound: Sound, when: Span, cases: List<Size> }
 // same sound and could all have been heard in the same minute. Taking the windows in the order that
 // they end stops one vague report from chaining two separate events into one.
 pub fn mysteries(book: Book, unexplained: [Size]) -> List<Mystery> {
+  // Gathering them loses no report, and counts none twice.
+  claim result.sum(mystery => mystery.cases.size) == unexplained.size
+  claim every position in unexplained { result.any(mystery => mystery.cases.has(position)) }
+
   var found = List<Mystery>()
-  for position in unexplained.sorted_by(it => book.cases[it].report.window.to) {
+  by_end = unexplained.sorted_by(it => book.cases[it].report.window.to)
+  for done, position in by_end {
+    invariant every earlier in by_end[..done] { found.any(it => it.cases.has(earlier)) }
+
     (sound, window) = (book.cases[position].report.sound, book.cases[position].report.window)
     if found.find_where(it => it.sound == sound and it.when.overlaps(window)) is some(index) {
       found[index].when = found[index].when.shared_with(window)
