@@ -1,6 +1,9 @@
 import test_tabs
 import ../browsing { busy_book, open_book, rows, totals }
+import ../rules/clock { Span }
+import ../rules/helpers { at }
 import ../rules/quarry
+import ../rules/records { Run }
 
 with test_tabs
 
@@ -44,4 +47,18 @@ test "a run keeps its times when it's given a note, and its report when it's rem
   expect tab.is_visible("1 report is no longer paired.")
   tab.click("Reports")
   expect totals(tab) == "5 2 3 0"
+}
+
+test "saving a run of several days doesn't shorten it" {
+  var book = quarry.new_book()
+  book.save_run(none, Run {
+    activity: quarry.trucks,
+    span: Span { from: at(7, "06:00"), to: at(9, "07:00") },
+  })
+
+  tab = open_book(book, address: "/?screen=log")
+  tab.click("Edit Trucks, Mon 7 Dec 2026, 6 am to Wed 9 Dec, 7 am")
+  tab.type("Note, if any", "Nonstop")
+  tab.click("Save")
+  expect rows(tab, 6)[0].ends_with("49 h | 0 | Nonstop")
 }

@@ -17,6 +17,7 @@ test "a source is drawn at its bearing and distance from the home" {
   tab = open_book(busy_book(), address: "/?report=3")
   expect tab.texts(css(".range")) == ["1 km", "2 km", "3 km", "4 km", "5 km"]
   expect dot(tab, ".source") == "-128 -31.9"
+  expect tab.count(css(`.path[x1="-128"][y1="-31.9"]`)) == 1
   expect tab.count(css(".wind")) == 0
   expect tab.texts(css(".bearings figcaption"))
     == ["Blast is 4.1 km from the home, at 284°. The log has no wind reading for that time."]
@@ -43,4 +44,15 @@ test "two runs of one activity share a dot" {
   expect tab.texts(css(".source")) == ["1"]
   tab.focus("Confirm 2, Blast")
   expect tab.texts(css(".source")) == ["2"]
+}
+
+test "a paired report opens on its source, and a southerly's arrows point north" {
+  var book = busy_book()
+  book.confirm(0, quarry.trucks_evening)
+  tab = open_book(book, address: "/?report=1")
+  expect tab.has_text(css(".bearings figcaption"), "Trucks is 2.0 km from the home, at 0°.")
+  expect tab.has_text(css(".bearings figcaption"), "lowers its score but doesn't rule it out.")
+
+  // Each arrow is drawn down the page, and then turned right round.
+  expect tab.count(css(`.wind[transform="rotate(180)"] path[d="M0 27v26m-4 -6l4 6l4 -6"]`)) == 1
 }

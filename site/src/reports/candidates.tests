@@ -8,7 +8,10 @@ with test_tabs
 test "each candidate shows the working behind its score" {
   tab = open_book(busy_book(), address: "/?report=1")
   expect tab.texts(css(".case h2")) == ["Ann heard beeping"]
+  expect tab.has_text(css(".case > header"), "Report 1")
+  expect tab.texts(css(".facts span")) == ["Tue 1 Dec 2026, 10 pm to 11 pm", "1 South Rd"]
   expect tab.texts(css(".candidate h4")) == ["Dozer", "Trucks"]
+  expect tab.texts(css(".candidate h4 + small"))[1] == "Tue 1 Dec 2026, 6 pm to 10:20 pm"
   expect tab.texts(css(".score b")) == ["73", "68"]
   expect tab.texts(css(".points")).join(" ") == "+30 +40 +15 −12 +20 +40 +20 −12"
   expect tab.texts(css(".reason"))[4..] == [

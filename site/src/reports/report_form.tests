@@ -1,4 +1,5 @@
-import test_tabs { BrowserTab, css, role }
+import test_tabs { BrowserTab, css, open_blank_tab, role }
+import time
 import ../browsing { busy_book, open_book, totals }
 
 with test_tabs
@@ -75,4 +76,13 @@ test "a new resident can be added without losing the report" {
   tab.click("Part of the day")
   tab.click("Save")
   expect tab.texts(css(".case h2")) == ["Cy heard a hum"]
+}
+
+test "a new report starts at the device's own date" {
+  (zone, ahead) = each(("Pacific/Kiritimati", 14h), ("Pacific/Honolulu", 0h - 10h))
+  tab = open_blank_tab()
+  tab.set_time_zone(zone)
+  tab.visit("/")
+  tab.click("New report")
+  expect tab.value("Date") == "{time.date(Clock.now() + ahead)}"
 }
