@@ -1,7 +1,7 @@
 // Everything that the page keeps, and the only ways to change it.
 import json { Json }
 import unicode
-import ./clock { Minute }
+import ./clock { Minute, Span }
 import ./records { Activity, ActivityId, Case, Home, HomeId, Letter, Report, Run, RunId }
 import ./wind { Reading }
 
@@ -56,8 +56,32 @@ pub fn Book.activity(self, id: ActivityId) -> read Activity {
 
 pub fn Book.source_of(self, case: Case) -> Run? { @runs.get(try case.confirmed) }
 
+// Each change below claims all that it does, and so that it leaves the rest of the book alone.
+
+// `record` is now under `saved`, which is the id that was asked for, or else one that wasn't in
+// use.
+spec fn only_saves<Id: Key, Record: Equal>(
+  before: Map<Id, Record>,
+  after: Map<Id, Record>,
+  asked: Id?,
+  saved: Id,
+  record: Record,
+) -> Bool {
+  (if asked is some(id) { saved == id } else { not before.has(saved) })
+    and after.get(saved) == record
+    and every other: Id { other == saved or after.get(other) == before.get(other) }
+}
+
+spec fn only_removes<Id: Key, Record: Equal>(
+  before: Map<Id, Record>,
+  after: Map<Id, Record>,
+  id: Id,
+) -> Bool {
+  not after.has(id) and every other: Id { other == id or after.get(other) == before.get(other) }
+}
+
 pub fn Book.set_names(edit self, site: Str, liaison: Str) {
-  claim identical(@cases, old @cases)
+  claim identical(self, Book { ..old self, site, liaison })
 
   @site = site
   @liaison = liaison
@@ -65,7 +89,10 @@ pub fn Book.set_names(edit self, site: Str, liaison: Str) {
 
 // Each `save_` method corrects the record that has this id, or adds one if there's no id.
 pub fn Book.save_home(edit self, id: HomeId?, home: Home) -> ignorable HomeId {
-  claim identical(@cases, old @cases)
+  claim fails == (id is some(asked) and not (old @homes).has(asked))
+  claim if fails { identical(self, old self) }
+  claim identical(self, Book { ..old self, homes: @homes, next_id: @next_id })
+  claim if succeeds { only_saves(old @homes, @homes, id, result, home) }
 
   if id is some(known) and not @homes.has(known) { fail Refusal.gone }
   saved = id else HomeId(@next_id)
@@ -75,7 +102,9 @@ pub fn Book.save_home(edit self, id: HomeId?, home: Home) -> ignorable HomeId {
 }
 
 pub fn Book.remove_home(edit self, id: HomeId) {
-  claim identical(@cases, old @cases)
+  claim fails == any case in @cases { case.report.home == id }
+  claim if fails { identical(self, old self) } else { only_removes(old @homes, @homes, id) }
+  claim identical(self, Book { ..old self, homes: @homes })
 
   if @cases.any(case => case.report.home == id) { fail Refusal.home_in_use }
   @homes.retain((other, _) => other != id)
@@ -91,7 +120,11 @@ pub fn Book.activity_named(self, name: Str) -> ActivityId? {
 }
 
 pub fn Book.save_activity(edit self, id: ActivityId?, activity: Activity) -> ignorable ActivityId {
-  claim identical(@cases, old @cases)
+  claim if fails { identical(self, old self) }
+  claim identical(self, Book { ..old self, activities: @activities, next_id: @next_id })
+  claim if succeeds {
+    only_saves(old @activities, @activities, id, result, activity)
+  }
 
   if id is some(known) and not @activities.has(known) { fail Refusal.gone }
   saved = id else ActivityId(@next_id)
@@ -102,7 +135,10 @@ pub fn Book.save_activity(edit self, id: ActivityId?, activity: Activity) -> ign
 }
 
 pub fn Book.remove_activity(edit self, id: ActivityId) {
-  claim identical(@cases, old @cases)
+  claim fails == any _, run in @runs { run.activity == id }
+  claim if fails { identical(self, old self) }
+  claim identical(self, Book { ..old self, activities: @activities })
+  claim if succeeds { only_removes(old @activities, @activities, id) }
 
   if @runs.any((_, run) => run.activity == id) { fail Refusal.activity_in_use }
   @activities.retain((other, _) => other != id)
@@ -118,9 +154,26 @@ spec fn have_same_reports(a: [Case], b: [Case]) -> Bool {
   a.size == b.size and every i in 0..a.size { a[i].report == b[i].report }
 }
 
+// The reports that were paired with this run lose that pairing, unless it still has a `span` that
+// shares a minute with their window. Nothing else about any case changes.
+spec fn only_unpairs(before: [Case], after: [Case], id: RunId, span: Span?) -> Bool {
+  after.size == before.size and every i, case in before {
+    is_in_window = span is some(ran) and ran.overlaps(case.report.window)
+    is_parted = case.confirmed == id and not is_in_window
+    after[i] == if is_parted { Case { ..case, confirmed: none } } else { case }
+  }
+}
+
 // A correction that moves a run out of a report's window takes back their pairing.
 pub fn Book.save_run(edit self, id: RunId?, run: Run) -> ignorable RunId {
   claim have_same_reports(@cases, old @cases)
+  claim if fails { identical(self, old self) }
+  claim identical(self, Book { ..old self, runs: @runs, cases: @cases, next_id: @next_id })
+  claim if succeeds { only_saves(old @runs, @runs, id, result, run) }
+  claim if succeeds { only_unpairs(old @cases, @cases, result, run.span) }
+
+  // Logging today's blast undoes none of the liaison's work.
+  claim if id is none { @cases == old @cases }
 
   if id is some(known) and not @runs.has(known) { fail Refusal.gone }
   if not @activities.has(run.activity) { fail Refusal.gone }
@@ -142,6 +195,9 @@ pub fn Book.save_run(edit self, id: RunId?, run: Run) -> ignorable RunId {
 
 pub fn Book.remove_run(edit self, id: RunId) {
   claim have_same_reports(@cases, old @cases)
+  claim identical(self, Book { ..old self, runs: @runs, cases: @cases })
+  claim only_removes(old @runs, @runs, id)
+  claim only_unpairs(old @cases, @cases, id, none)
 
   @runs.retain((other, _) => other != id)
   for edit case in @cases {

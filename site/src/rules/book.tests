@@ -46,6 +46,17 @@ test "removing a run keeps the reports that were paired with it" {
   expect book.cases.size == 1 and book.cases[0].confirmed is none
 }
 
+test "logging, moving or removing one run leaves another's pairing and the wind alone" {
+  var book = with_a_pairing()
+  book.add_readings([Reading { at: at(1, "22:00"), wind: Wind { from: 90, speed: 8 } }])
+  before = copy book
+  today = book.save_run(none, Run { activity: blasting, span: span(8, "12:00", "12:00") })
+  book.save_run(today, Run { activity: blasting, span: span(8, "13:00", "13:00") })
+  book.remove_run(today)
+  expect book.cases == before.cases and book.readings == before.readings
+  expect book.runs == before.runs
+}
+
 test "a home or an activity can only be removed while nothing names it" {
   var book = with_a_pairing()
   expect book.remove_home(ann) fails Refusal.home_in_use
