@@ -2,7 +2,7 @@
 import json { Json }
 import unicode
 import ./clock { Minute, Span }
-import ./records { Activity, ActivityId, Case, Home, HomeId, Letter, Report, Run, RunId }
+import ./records { Activity, ActivityId, Case, Decision, Home, HomeId, Letter, Report, Run, RunId }
 import ./wind { Reading }
 
 pub table Refusal | message: Str {
@@ -208,14 +208,28 @@ pub fn Book.remove_run(edit self, id: RunId) {
 // A reading replaces any earlier one for the same minute.
 pub fn Book.add_readings(edit self, readings: [Reading]) {
   claim identical(self, Book { ..old self, readings: @readings })
+  claim every added in readings { @readings.any(it => it.at == added.at and readings.has(it)) }
+
+  // No minute loses its reading, and none is made up.
+  claim every earlier in old @readings { @readings.any(it => it.at == earlier.at) }
+  claim every kept in @readings { readings.has(kept) or (old @readings).has(kept) }
 
   var by_minute = Map.of(@readings, reading => (reading.at, reading))
-  for reading in readings { by_minute[reading.at] = reading }
+  for done, reading in readings {
+    invariant every minute, it in by_minute { it.at == minute }
+    invariant every added in readings[..done] {
+      by_minute.get(added.at) is some(it) and readings.has(it)
+    }
+
+    by_minute[reading.at] = reading
+  }
+
   @readings = by_minute.values()
 }
 
 pub fn Book.remove_reading(edit self, at: Minute) {
   claim identical(self, Book { ..old self, readings: @readings })
+  claim @readings == (old @readings).filter(reading => reading.at != at)
 
   @readings.retain(reading => reading.at != at)
 }
@@ -223,17 +237,58 @@ pub fn Book.remove_reading(edit self, at: Minute) {
 // Returns the new case's position.
 pub fn Book.add_report(edit self, report: Report) -> ignorable Size {
   claim succeeds == (old @homes).has(report.home)
-  claim if succeeds { @cases == old @cases + [Case { report }] }
+  claim if succeeds {
+    @cases == old @cases + [Case { report }] and result == old @cases.size
+  }
+
+  claim if fails { identical(self, old self) }
+  claim identical(self, Book { ..old self, cases: @cases })
 
   if not @homes.has(report.home) { fail Refusal.gone }
   @cases.push(Case { report })
   @cases.size - 1
 }
 
+// The case at `position` has become `changed`, and all else in the book is as it was.
+spec fn only_changes(before: Book, after: Book, position: Size, changed: Case) -> Bool {
+  identical(after, Book { ..before, cases: after.cases })
+    and after.cases.size == before.cases.size
+    and every i, case in before.cases {
+      after.cases[i] == if i == position { changed } else { case }
+    }
+}
+
+// The case at `position` now has this decision on the run. It keeps its report, its replies and its
+// other rejections, and keeps any other source unless this run is confirmed in its place.
+spec fn only_decides(
+  before: Book,
+  after: Book,
+  position: Size,
+  id: RunId,
+  decision: Decision,
+) -> Bool {
+  (was, now) = (before.cases[position], after.cases[position])
+  other_source = if was.confirmed == id { none } else { was.confirmed }
+  confirmed = if decision == :confirmed { some(id) } else { other_source }
+  only_changes(before, after, position, Case { ..was, confirmed, rejected: now.rejected })
+    and now.rejected.has(id) == (decision == :rejected)
+    and every other: RunId {
+      other == id or now.rejected.has(other) == was.rejected.has(other)
+    }
+}
+
 // A correction that moves the window off the confirmed run takes back their pairing.
 pub fn Book.correct_report(edit self, position: Size, report: Report) {
   claim @cases.size == old @cases.size
   claim every i, case in old @cases { i == position or @cases[i] == case }
+  claim succeeds == (position < old @cases.size and (old @homes).has(report.home))
+  claim if fails { identical(self, old self) }
+  claim if succeeds {
+    was = old @cases[position]
+    is_in_window = @source_of(was) is some(run) and run.span.overlaps(report.window)
+    confirmed = if is_in_window { was.confirmed } else { none }
+    only_changes(old self, self, position, Case { ..was, report, confirmed })
+  }
 
   if position >= @cases.size or not @homes.has(report.home) { fail Refusal.gone }
   @cases[position].report = report
@@ -249,6 +304,8 @@ pub fn Book.confirm(edit self, position: Size, id: RunId) {
       and logged.span.overlaps(old @cases[position].report.window))
   claim if succeeds { @cases[position].confirmed == id }
   claim have_same_reports(@cases, old @cases)
+  claim if fails { identical(self, old self) }
+  claim if succeeds { only_decides(old self, self, position, id, :confirmed) }
 
   run = @runs.get(id) else fail Refusal.gone
   if position >= @cases.size { fail Refusal.gone }
@@ -259,6 +316,9 @@ pub fn Book.confirm(edit self, position: Size, id: RunId) {
 
 pub fn Book.reject(edit self, position: Size, id: RunId) {
   claim have_same_reports(@cases, old @cases)
+  claim succeeds == (position < old @cases.size)
+  claim if fails { identical(self, old self) }
+  claim if succeeds { only_decides(old self, self, position, id, :rejected) }
 
   if position >= @cases.size { fail Refusal.gone }
   edit case = @cases[position]
@@ -269,6 +329,9 @@ pub fn Book.reject(edit self, position: Size, id: RunId) {
 // Takes back a confirmation or a rejection.
 pub fn Book.reconsider(edit self, position: Size, id: RunId) {
   claim have_same_reports(@cases, old @cases)
+  claim succeeds == (position < old @cases.size)
+  claim if fails { identical(self, old self) }
+  claim if succeeds { only_decides(old self, self, position, id, :undecided) }
 
   if position >= @cases.size { fail Refusal.gone }
   edit case = @cases[position]
@@ -279,6 +342,11 @@ pub fn Book.reconsider(edit self, position: Size, id: RunId) {
 // With no letter, the reply goes back to being the page's own draft.
 pub fn Book.edit_reply(edit self, position: Size, letter: Letter?) {
   claim have_same_reports(@cases, old @cases)
+  claim succeeds == (position < old @cases.size)
+  claim if fails { identical(self, old self) }
+  claim if succeeds {
+    only_changes(old self, self, position, Case { ..old @cases[position], edited: letter })
+  }
 
   if position >= @cases.size { fail Refusal.gone }
   @cases[position].edited = letter
@@ -286,6 +354,13 @@ pub fn Book.edit_reply(edit self, position: Size, letter: Letter?) {
 
 pub fn Book.mark_sent(edit self, position: Size, letter: Letter) {
   claim have_same_reports(@cases, old @cases)
+  claim succeeds == (position < old @cases.size)
+  claim if fails { identical(self, old self) }
+  claim if succeeds {
+    (was, sent) = (old @cases[position], @cases[position].sent)
+    sent == was.sent + [letter]
+      and only_changes(old self, self, position, Case { ..was, edited: none, sent })
+  }
 
   @edit_reply(position, none)
   @cases[position].sent.push(letter)
@@ -294,6 +369,13 @@ pub fn Book.mark_sent(edit self, position: Size, letter: Letter) {
 // Reopens the last reply for editing.
 pub fn Book.mark_unsent(edit self, position: Size) {
   claim have_same_reports(@cases, old @cases)
+  claim succeeds == (position < old @cases.size and old @cases[position].sent.size > 0)
+  claim if fails { identical(self, old self) }
+  claim if succeeds {
+    (was, sent) = (old @cases[position], @cases[position].sent)
+    sent == was.sent[..was.sent.size - 1]
+      and only_changes(old self, self, position, Case { ..was, edited: was.sent.last(), sent })
+  }
 
   if position >= @cases.size { fail Refusal.gone }
   letter = @cases[position].sent.pop() else fail Refusal.gone

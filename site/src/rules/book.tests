@@ -27,6 +27,25 @@ test "the latest decision about a run is the one that stands" {
   expect book.cases[0].rejected.is_empty()
 }
 
+test "taking back one rejection leaves the others" {
+  var book = with_a_pairing()
+  book.reject(0, dozer_night)
+  book.reject(0, trucks_evening)
+  book.reconsider(0, dozer_night)
+  expect book.cases[0].rejected == [trucks_evening]
+}
+
+test "correcting a report keeps its replies and its rejections" {
+  var book = with_a_pairing()
+  (sent, edited) = (Letter { text: "Sorry", facts: "" }, Letter { text: "Also", facts: "" })
+  book.reject(0, trucks_evening)
+  book.mark_sent(0, sent)
+  book.edit_reply(0, edited)
+  report = heard(bo, :hum, span(9, "01:00", "02:00"))
+  book.correct_report(0, report)
+  expect book.cases == [Case { report, rejected: [trucks_evening], edited, sent: [sent] }]
+}
+
 test "a pairing outlasts a correction only while the times still overlap" {
   var book = with_a_pairing()
   book.correct_report(0, heard(ann, :beeps, span(1, "21:00", "22:00")))
