@@ -23,6 +23,18 @@ The page opens on a sample fortnight at an invented mine. **Start your own book*
 - **Map** is where homes and activities are placed, and where an activity is given its sounds.
 - **Book** downloads and restores a backup. The browser has the only other copy.
 
+A rough time becomes a *window*, which includes both of its ends and is shorter than a day.
+
+| The resident said | The window |
+|-|-|
+| Around a time | 5, 15, 30, 60 or 120 minutes on each side of it, as chosen under **Give or take** |
+| Before dawn | From the midnight that begins the date, to 6 am |
+| Morning | 6 am to noon |
+| Afternoon | Noon to 6 pm |
+| Evening | 6 pm to 10 pm |
+| That night | 10 pm, to 6 am the next day |
+| Between two times | Just those. An earlier end is on the next day, and equal times are one minute. |
+
 | Part of a score | Points | What earns them |
 |-|-|-|
 | Time | 15 to 30 | How much of the window the run fills. A blast inside it gets all 30. |
@@ -69,8 +81,7 @@ Saving, backups, undo, importing and the wording of replies are only tested.
   sounds different is listed last, and can still be confirmed.
 - A run is one event however long it lasts. Unexplained reports are one event if they name the same
   sound and their windows all share a minute. Reports still to review aren't counted as events yet.
-- A window includes both of its ends. Times are the site's wall clock, so a run's length ignores a
-  change to or from daylight saving.
+- Times are the site's wall clock, so a run's length ignores a change to or from daylight saving.
 - Reports can be edited but not deleted. An edit that parts a report from its run unpairs them.
 - A browser keeps about 5 MB. Two years at the sample's pace come to 1.5 MB, and the page says so if
   a save fails.

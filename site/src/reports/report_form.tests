@@ -1,6 +1,8 @@
 import test_tabs { BrowserTab, css, open_blank_tab, role }
 import time
-import ../browsing { busy_book, open_book, totals }
+import ../browsing { busy_book, open_book, saved_book, totals }
+import ../rules/helpers { span }
+import ../rules/quarry
 
 with test_tabs
 
@@ -23,6 +25,54 @@ test "a report with a rough time is taken down, and opens with its candidates" {
   expect totals(tab) == "6 2 4 0"
   expect tab.texts(css(".case h2")) == ["Bo heard beeping"]
   expect tab.texts(css(".candidate h4")) == ["Dozer", "Trucks"]
+}
+
+test "each part of the day has the hours that README.md gives" {
+  tab = start_report()
+  tab.click("Part of the day")
+  tab.type("Date", "2026-12-02")
+  for (part, hours) in [
+    ("Before dawn", "12 am to 6 am"),
+    ("Morning", "6 am to 12 pm"),
+    ("Afternoon", "12 pm to 6 pm"),
+    ("Evening", "6 pm to 10 pm"),
+    ("That night", "10 pm to Thu 3 Dec, 6 am"),
+  ] {
+    tab.type("Which part", part)
+    expect tab.texts(css(".preview")) == ["Window: Wed 2 Dec 2026, {hours}."]
+  }
+}
+
+test "each margin reaches as far as it says, on both sides" {
+  tab = start_report()
+  tab.type("Date", "2026-12-02")
+  tab.type(role(:field, "Time"), "15:00")
+  for (margin, times) in [
+    ("5 minutes", "2:55 pm to 3:05 pm"),
+    ("15 minutes", "2:45 pm to 3:15 pm"),
+    ("Half an hour", "2:30 pm to 3:30 pm"),
+    ("An hour", "2 pm to 4 pm"),
+    ("Two hours", "1 pm to 5 pm"),
+  ] {
+    tab.type("Give or take", margin)
+    expect tab.texts(css(".preview")) == ["Window: Wed 2 Dec 2026, {times}."]
+  }
+}
+
+test "opening a report and saving it changes nothing, however its time was given" {
+  window = each(
+    span(1, "22:00", "06:00"),
+    span(1, "23:55", "00:25"),
+    span(1, "23:10", "01:17"),
+    span(1, "23:10", "23:10"),
+  )
+  var book = busy_book()
+  book.add_report(Report { home: quarry.bo, window, sound: :hum, words: "Not a thump" })
+  book.confirm(5, quarry.dozer_night)
+  tab = open_book(book, address: "/?report=6")
+  tab.click("Edit report")
+  tab.click("Save")
+  expect not tab.is_visible("Save") and saved_book(tab) == book
 }
 
 test "a half-filled report says what's missing, and cancelling it saves nothing" {

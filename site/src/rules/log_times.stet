@@ -16,6 +16,19 @@ pub fn span(
   end: time.TimeOfDay?,
   end_date: time.Date?,
 ) -> Span {
+  spec finishes_at = end else start
+  spec first = date.day_number() * 24 * 60 + start.hour * 60 + start.minute
+  spec last =
+    (end_date else date).day_number() * 24 * 60 + finishes_at.hour * 60 + finishes_at.minute
+  spec is_overnight = end_date is none and last < first
+  claim if succeeds {
+    result.from == first and result.to == if is_overnight { last + 24 * 60 } else { last }
+  }
+
+  spec is_unclear = if end is none { last != first } else { end == start and end_date is none }
+  spec is_backwards = end_date is not none and last < first
+  claim if date.year < 9999 { fails == (is_unclear or is_backwards) }
+
   if end is none and (end_date else date) != date { fail Muddle.no_end_time }
   if end == start and end_date is none { fail Muddle.same_times }
 
