@@ -42,6 +42,7 @@ A rough time becomes a *window*, which includes both of its ends and is shorter 
 | Distance | 5 to 30 | How near it is, compared with how far it usually carries. |
 | Wind | 0 to −15 | A point for each km/h blowing away from the home, or a third of that across. |
 
+Three pairs of sounds are similar: a hum and a rumble, a rumble and a thump, and a thump and a clatter.
 The weights are rules of thumb for ordering leads, and not an acoustic model. If the wind turned
 while a run was in the window, the reading that's kindest to the report is used. With no reading
 then, it's the nearest within 90 minutes.

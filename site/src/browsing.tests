@@ -28,7 +28,9 @@ pub fn open_book(book: Book, address: Str = "/") -> BrowserTab {
 }
 
 // The book as the browser has saved it.
-pub fn saved_book(tab: BrowserTab) -> Book? { json.try_decode<Book>(try tab.stored(:unsent, "book")) }
+pub fn saved_book(tab: BrowserTab) -> Book? {
+  json.try_decode<Book>(try tab.stored(:unsent, "book"))
+}
 
 // All the reports, and then those that are unexplained, to review and paired.
 pub fn totals(tab: BrowserTab) -> Text { tab.texts(css(".totals dd")).join(" ") }

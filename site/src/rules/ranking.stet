@@ -58,9 +58,15 @@ fn distance_points(metres: Metres, reach: Reach) -> Int {
   most_for_distance - (most_for_distance - least_for_distance) * min(metres, reach) / reach
 }
 
+spec fn is_described_truly(book: Book, report: Report, candidate: Candidate) -> Bool {
+  book.activities.get(candidate.run.activity) == candidate.activity
+    and candidate.likeness == sounds.likeness(report.sound, candidate.activity.sounds)
+}
+
 fn weigh(book: Book, report: Report, id: RunId, run: Run) -> Candidate {
   require run.span.overlaps(report.window)
   claim result.id == id and result.run == run
+  claim is_described_truly(book, report, result)
 
   activity = book.activity(run.activity)
   from_home = activity.place.seen_from(book.home(report.home).place)
@@ -92,6 +98,8 @@ pub fn candidates(book: Book, report: Report) -> List<Candidate> {
     if run.span.overlaps(report.window) { result.any(candidate => candidate.id == id) }
   }
 
+  claim result.size == book.runs.count((_, run) => run.span.overlaps(report.window))
+  claim every candidate in result { is_described_truly(book, report, candidate) }
   claim every i in 1..result.size { result[i - 1].order() <= result[i].order() }
 
   var found = List<Candidate>()

@@ -25,9 +25,19 @@ claim every a: Sound {
   every b: Sound { are_confused(a, b) == are_confused(b, a) }
 }
 
+// The pairs that README.md calls similar.
+spec fn could_pass_for(a: Sound, b: Sound) -> Bool {
+  pairs: [(Sound, Sound)] = [(:hum, :rumble), (:rumble, :thump), (:thump, :clatter)]
+  pairs.has((a, b)) or pairs.has((b, a))
+}
+
 pub fn likeness(heard: Sound, made: [Sound]) -> Likeness {
   // A resident who can't describe a noise rules nothing out.
   claim if heard == :other or made.has(heard) { result != :different }
+  claim (result == :same) == (heard != :other and made.has(heard))
+  claim (result == :unknown) == (heard == :other or made.is_empty())
+  claim (result == :similar)
+    == (not made.has(heard) and any sound in made { could_pass_for(sound, heard) })
 
   if heard == :other or made.is_empty() { return :unknown }
   if made.has(heard) { return :same }

@@ -1,5 +1,6 @@
 // Where each report stands. There's no standing for a dismissed report, so none can be dismissed.
 import ./book { Book }
+import ./ranking
 import ./records { Case, Run, RunId }
 import ./sounds
 
@@ -28,8 +29,45 @@ pub fn of(book: Book, case: Case) -> Standing {
 
   claim if case.confirmed is none and has_nothing_left { result == :unexplained }
 
+  // A resident is never told that nothing explains a noise while the log has work that's known for
+  // it in any minute of the window, the first and the last included, unless she has rejected that.
+  claim every id, run in book.runs {
+    is_in_window = run.span.from <= case.report.window.to and case.report.window.from <= run.span.to
+    is_known_for_it = book.activity(run.activity).sounds.has(case.report.sound)
+    if is_in_window and is_known_for_it and not case.rejected.has(id) { result != :unexplained }
+  }
+
   if case.confirmed is not none { return :paired }
   if book.runs.any((id, run) => is_lead(book, case, id, run)) { :to_review } else { :unexplained }
+}
+
+// A report's standing agrees with the list that's shown for it. Until it's paired, it's to review
+// exactly if some candidate hasn't been rejected and isn't set apart as sounding different.
+pub proof fn a_standing_agrees_with_the_candidates(book: Book, case: Case) {
+  require book.cases.has(case)
+  require ranking.candidates(book, case.report) returns _ and of(book, case) returns _
+
+  spec listed = ranking.candidates(book, case.report)
+  spec has_lead = any it in listed { it.likeness != :different and not case.rejected.has(it.id) }
+  claim if case.confirmed is none {
+    of(book, case) == if has_lead { :to_review } else { :unexplained }
+  }
+
+  claim if case.confirmed is some(source) {
+    any it in listed { it.id == source }
+  }
+
+  prove every it in listed {
+    book.runs.get(it.id) == it.run
+      and is_lead(book, case, it.id, it.run)
+        == (it.likeness != :different and not case.rejected.has(it.id))
+  }
+
+  prove every id, run in book.runs {
+    if is_lead(book, case, id, run) {
+      any it in listed { it.id == id and it.run == run }
+    }
+  }
 }
 
 // The two books may have any wind readings at all.
@@ -53,6 +91,9 @@ pub fn sort_into_piles(book: Book) -> Piles {
   // Every report is in the pile for its standing, and the piles add up to all the reports.
   claim every position, case in book.cases { result.of(of(book, case)).has(position) }
   claim result.unexplained.size + result.to_review.size + result.paired.size == book.cases.size
+  claim every standing: Standing {
+    result.of(standing).size == book.cases.count(case => of(book, case) == standing)
+  }
 
   var piles = Piles {}
   for position, case in book.cases {

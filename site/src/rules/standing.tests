@@ -11,6 +11,15 @@ test "a report is unexplained once its last lead is rejected" {
   expect of(book, book.cases[0]) == :unexplained
 }
 
+test "a blast in the first or the last minute of a window is a lead, and not one a minute beyond" {
+  var book = quarry.new_book()
+  book.add_report(heard(ann, :thump, span(2, "11:00", "12:00")))
+  book.add_report(heard(ann, :thump, span(2, "12:00", "13:00")))
+  book.add_report(heard(ann, :thump, span(2, "11:00", "11:59")))
+  book.add_report(heard(ann, :thump, span(2, "12:01", "13:00")))
+  expect sort_into_piles(book) == Piles { to_review: [0, 1], unexplained: [2, 3] }
+}
+
 test "work that sounds different explains nothing, unless the liaison says that it does" {
   var book = quarry.new_book()
   book.add_report(heard(ann, :hum, span(2, "01:00", "02:00")))
