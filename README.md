@@ -45,7 +45,8 @@ A rough time becomes a *window*, which includes both of its ends and is shorter 
 Three pairs of sounds are similar: a hum and a rumble, a rumble and a thump, and a thump and a clatter.
 The weights are rules of thumb for ordering leads, and not an acoustic model. If the wind turned
 while a run was in the window, the reading that's kindest to the report is used. With no reading
-then, it's the nearest within 90 minutes.
+then, it's the nearest within 90 minutes. A wind costs nothing if it's under 4 km/h or comes from
+within 60° of the source, and blows away from the home if it comes from 120° off or more.
 
 ## The rules that it keeps
 

@@ -43,12 +43,18 @@ pub fn Span.overlaps(self, other: Span) -> Bool {
 
 pub fn Span.shared_with(self, other: Span) -> Span {
   require @overlaps(other)
+  claim every minute: Minute { result.has(minute) == (@has(minute) and other.has(minute)) }
 
   Span { from: max(@from, other.from), to: min(@to, other.to) }
 }
 
 // How many minutes lie between the span and a minute, which is 0 for one inside it.
-pub fn Span.gap_to(self, minute: Minute) -> Int { max(0, max(@from - minute, minute - @to)) }
+pub fn Span.gap_to(self, minute: Minute) -> Int {
+  claim result
+    == if minute < @from { @from - minute } else if minute > @to { minute - @to } else { 0 }
+
+  max(0, max(@from - minute, minute - @to))
+}
 
 pub fn midnight(date: time.Date) -> Minute { date.day_number() * day }
 

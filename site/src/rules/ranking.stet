@@ -41,6 +41,7 @@ pub data Candidate {
 // A blast either is in the window or isn't. Longer work earns more the more of the window it fills.
 fn time_points(run: Span, window: Span) -> Int {
   require run.overlaps(window)
+  claim (result == 30) == (run.from == run.to or (run.from <= window.from and window.to <= run.to))
 
   if run.minutes() == 0 or window.minutes() == 0 { return most_for_time }
   shared = run.shared_with(window).minutes()
@@ -68,6 +69,13 @@ fn weigh(book: Book, report: Report, id: RunId, run: Run) -> Candidate {
   claim result.id == id and result.run == run
   claim is_described_truly(book, report, result)
 
+  // A run is judged by the wind while it was in the window, and loses nothing if that isn't known.
+  spec bearing = result.from_home.bearing
+  claim result.reading
+    == wind.reading_for(book.readings, run.span.shared_with(report.window), bearing)
+  claim result.points.lost_to_wind
+    == if result.reading is some(it) { it.wind.penalty(bearing) } else { 0 }
+
   activity = book.activity(run.activity)
   from_home = activity.place.seen_from(book.home(report.home).place)
   likeness = sounds.likeness(report.sound, activity.sounds)
@@ -80,6 +88,23 @@ fn weigh(book: Book, report: Report, id: RunId, run: Run) -> Candidate {
   }
 
   Candidate { id, run, activity, from_home, likeness, reading, points }
+}
+
+// The two books may have any wind readings at all.
+pub proof fn wind_changes_no_other_points(
+  book: Book,
+  windy: Book,
+  report: Report,
+  id: RunId,
+  run: Run,
+) {
+  require identical(windy.homes, book.homes) and identical(windy.activities, book.activities)
+  require book.homes.has(report.home) and book.activities.has(run.activity)
+  require run.span.overlaps(report.window)
+
+  spec before = weigh(book, report, id, run).points
+  spec after = weigh(windy, report, id, run).points
+  claim (after.time, after.sound, after.distance) == (before.time, before.sound, before.distance)
 }
 
 // Anything that could have made the sound goes before everything that sounds different.
@@ -101,6 +126,16 @@ pub fn candidates(book: Book, report: Report) -> List<Candidate> {
   claim result.size == book.runs.count((_, run) => run.span.overlaps(report.window))
   claim every candidate in result { is_described_truly(book, report, candidate) }
   claim every i in 1..result.size { result[i - 1].order() <= result[i].order() }
+
+  // Work that sounds different comes last, and otherwise a higher score comes first.
+  claim every i in 1..result.size {
+    (above, below) = (result[i - 1], result[i])
+    if (above.likeness == :different) == (below.likeness == :different) {
+      above.points.score() >= below.points.score()
+    } else {
+      below.likeness == :different
+    }
+  }
 
   var found = List<Candidate>()
   for id, run in book.runs {

@@ -41,6 +41,11 @@ pub fn Wind.penalty(self, source: Bearing) -> Int {
   // A wind that blows straight from the source to the home never counts against that source.
   claim if @from == source { result == 0 }
 
+  spec angle = compass.angle_between(@from, source)
+  spec in_full = min(@speed, 15)
+  claim result
+    == if @speed < 4 or angle <= 60 { 0 } else if angle < 120 { in_full / 3 } else { in_full }
+
   match @effect(source) {
     :calm | :towards => 0
     :across => min(@speed, most_penalty) / 3
@@ -57,6 +62,18 @@ pub fn Wind.summary(self) -> Text {
 // have heard the sound at any point in it, so this takes the one that's kindest to the report. If
 // none was taken during the span, the nearest will do.
 pub fn reading_for(readings: [Reading], span: Span, source: Bearing) -> Reading? {
+  claim (result is none) == every it in readings { it.at < span.from - 90 or it.at > span.to + 90 }
+  claim if result is some(chosen) { readings.has(chosen) }
+
+  // No other reading is nearer, and none that's as near is kinder to the report.
+  claim if result is some(chosen) {
+    every other in readings {
+      (gap, other_gap) = (span.gap_to(chosen.at), span.gap_to(other.at))
+      gap < other_gap
+        or (gap == other_gap and chosen.wind.penalty(source) <= other.wind.penalty(source))
+    }
+  }
+
   nearby = readings.filter(reading => span.gap_to(reading.at) <= longest_gap)
   nearby.min_by(reading => (span.gap_to(reading.at), reading.wind.penalty(source), reading.at))
 }
