@@ -83,6 +83,8 @@ Saving, backups, undo, importing and the wording of replies are only tested.
   sounds different is listed last, and can still be confirmed.
 - A run is one event however long it lasts. Unexplained reports are one event if they name the same
   sound and their windows all share a minute. Reports still to review aren't counted as events yet.
+- Two runs of one activity can't overlap or begin in the same minute, since that would be one event
+  logged twice. One may begin as the last ends.
 - Times are the site's wall clock, so a run's length ignores a change to or from daylight saving.
 - Reports can be edited but not deleted. An edit that parts a report from its run unpairs them.
 - A browser keeps about 5 MB. Two years at the sample's pace come to 1.5 MB, and the page says so if

@@ -150,6 +150,12 @@ fn are_clashing(a: Run, b: Run) -> Bool {
     and (a.span.from == b.span.from or (a.span.from < b.span.to and b.span.from < a.span.to))
 }
 
+// The same work begins in the same minute, or one run begins while the other is under way.
+spec fn is_same_event(a: Run, b: Run) -> Bool {
+  (first, second) = if a.span.from <= b.span.from { (a.span, b.span) } else { (b.span, a.span) }
+  a.activity == b.activity and (second.from == first.from or second.from < first.to)
+}
+
 spec fn have_same_reports(a: [Case], b: [Case]) -> Bool {
   a.size == b.size and every i in 0..a.size { a[i].report == b[i].report }
 }
@@ -171,6 +177,12 @@ pub fn Book.save_run(edit self, id: RunId?, run: Run) -> ignorable RunId {
   claim identical(self, Book { ..old self, runs: @runs, cases: @cases, next_id: @next_id })
   claim if succeeds { only_saves(old @runs, @runs, id, result, run) }
   claim if succeeds { only_unpairs(old @cases, @cases, result, run.span) }
+
+  // An event can't be logged twice, and a run is refused for no other reason than that or a missing
+  // record.
+  spec is_logged = any other, logged in old @runs { id != other and is_same_event(logged, run) }
+  spec is_gone = id is some(asked) and not (old @runs).has(asked)
+  claim fails == (is_logged or is_gone or not @activities.has(run.activity))
 
   // Logging today's blast undoes none of the liaison's work.
   claim if id is none { @cases == old @cases }

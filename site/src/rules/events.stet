@@ -35,6 +35,29 @@ pub fn traced(cases: [Case]) -> List<Traced> {
 // Unexplained reports that seem to be about one thing. `when` is the time that they all share.
 pub data Mystery { sound: Sound, when: Span, cases: List<Size> }
 
+// Every report has the mystery's sound, and `when` is all of the time that their windows share.
+spec fn fits_its_reports(book: Book, mystery: Mystery) -> Bool {
+  (cases, when) = (book.cases, mystery.when)
+  all_fit = every position in mystery.cases {
+    cases.get(position)?.report is some(report)
+      and report.sound == mystery.sound
+      and report.window.from <= when.from
+      and when.to <= report.window.to
+  }
+
+  one_starts_it = any it in mystery.cases { cases.get(it)?.report.window.from == when.from }
+  one_ends_it = any it in mystery.cases { cases.get(it)?.report.window.to == when.to }
+  all_fit and one_starts_it and one_ends_it
+}
+
+spec fn are_all_apart(found: [Mystery]) -> Bool {
+  every j in 0..found.size {
+    every i in 0..j {
+      found[i].sound != found[j].sound or not found[i].when.overlaps(found[j].when)
+    }
+  }
+}
+
 // There's no run to tie unexplained reports together, so they count as one event if they name the
 // same sound and could all have been heard in the same minute. Taking the windows in the order that
 // they end stops one vague report from chaining two separate events into one.
@@ -43,10 +66,17 @@ pub fn mysteries(book: Book, unexplained: [Size]) -> List<Mystery> {
   claim result.sum(mystery => mystery.cases.size) == unexplained.size
   claim every position in unexplained { result.any(mystery => mystery.cases.has(position)) }
 
+  // Reports are only joined if they name one sound and share a minute, and no two events could be
+  // joined in turn.
+  claim every mystery in result { fits_its_reports(book, mystery) }
+  claim are_all_apart(result)
+
   var found = List<Mystery>()
   by_end = unexplained.sorted_by(it => book.cases[it].report.window.to)
   for done, position in by_end {
     invariant every earlier in by_end[..done] { found.any(it => it.cases.has(earlier)) }
+    invariant every mystery in found { fits_its_reports(book, mystery) }
+    invariant are_all_apart(found)
 
     (sound, window) = (book.cases[position].report.sound, book.cases[position].report.window)
     if found.find_where(it => it.sound == sound and it.when.overlaps(window)) is some(index) {

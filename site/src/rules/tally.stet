@@ -15,6 +15,10 @@ pub fn of(book: Book, activity: ActivityId) -> Tally {
     (id, run) => run.activity == activity and (any case in book.cases { case.confirmed == id })
   )
 
+  claim result.reports == book.cases.count(case => any id, run in book.runs {
+    case.confirmed == id and run.activity == activity
+  })
+
   // However many people complain, an activity never draws complaints more often than it ran.
   claim 0 <= result.events <= result.runs
 
