@@ -21,7 +21,27 @@ data Problem { message: Text }
 // One line's cells, by their column's name in lower case.
 data Row { line: Int, values: Map<Text, Text>, has_extra_cells: Bool }
 
+spec fn only_adds_runs(before: Book, after: Book) -> Bool {
+  has_same_work(before, after)
+    and after.readings == before.readings
+    and every id, run in before.runs { after.runs.get(id) == run }
+}
+
+spec fn has_same_work(before: Book, after: Book) -> Bool {
+  after.cases == before.cases
+    and identical(after.homes, before.homes)
+    and identical(after.activities, before.activities)
+    and after.site == before.site
+    and after.liaison == before.liaison
+}
+
 pub fn bring_in(edit book: Book, sheet: Sheet, text: Str) -> Outcome {
+  // Whatever is in the sheet, it undoes none of the liaison's work, and touches only its own log.
+  claim if sheet == :runs { only_adds_runs(old book, book) }
+  claim if sheet == :wind {
+    has_same_work(old book, book) and identical(book.runs, old book.runs)
+  }
+
   rows = read_rows(text, sheet) catch problem { return Outcome { problems: [problem.message] } }
   match sheet {
     :runs => add_runs(edit book, rows)
@@ -30,9 +50,13 @@ pub fn bring_in(edit book: Book, sheet: Sheet, text: Str) -> Outcome {
 }
 
 fn add_runs(edit book: Book, rows: [Row]) -> Outcome {
+  claim only_adds_runs(old book, book)
+
   var outcome = Outcome {}
   var logged = Set.of(book.runs.map((_, run) => (run.activity, run.span)))
   for row in rows {
+    invariant only_adds_runs(old book, book)
+
     outcome.record(row, () => {
       run = row.run(book)
       if logged.has((run.activity, run.span)) { return false }

@@ -33,6 +33,31 @@ pub proof fn wind_never_changes_a_draft(book: Book, windy: Book, case: Case) {
   claim draft(windy, case) == draft(book, case)
 }
 
+// Until she confirms a source, a draft shows nothing of the log but the report's standing, and
+// nothing of any other resident or report. The two books may differ in all else.
+pub proof fn an_unpaired_draft_gives_nothing_away(book: Book, other: Book, case: Case) {
+  require case.confirmed is none and standing.of(other, case) == standing.of(book, case)
+  require are_addressed_alike(book, other, case)
+  require draft(book, case) returns _ and draft(other, case) returns _
+  claim draft(other, case) == draft(book, case)
+}
+
+// After that, it shows just the confirmed run and its activity.
+pub proof fn a_paired_draft_shows_only_its_source(book: Book, other: Book, case: Case, run: Run) {
+  require book.source_of(case) == run and other.source_of(case) == run
+  require other.activities.get(run.activity) == book.activities.get(run.activity)
+  require are_addressed_alike(book, other, case)
+  require draft(book, case) returns _ and draft(other, case) returns _
+  claim draft(other, case) == draft(book, case)
+}
+
+spec fn are_addressed_alike(book: Book, other: Book, case: Case) -> Bool {
+  book.homes.get(case.report.home) is some(home)
+    and other.homes.get(case.report.home) == home
+    and other.site == book.site
+    and other.liaison == book.liaison
+}
+
 fn finding(book: Book, case: Case) -> Text {
   if book.source_of(case) is some(run) { return explanation(book, case, run) }
   if standing.of(book, case) == :to_review {
