@@ -1,5 +1,5 @@
 import test_tabs { css, open_tab }
-import ./browsing { busy_book, open_book, totals }
+import ./browsing { busy_book, crowded_book, open_book, totals }
 import ./rules/quarry
 
 with test_tabs
@@ -19,6 +19,13 @@ test "every report is listed, with the unexplained ones first and the newest at 
     "Beeps · Tue 1 Dec, 10 pm to 11 pm",
     "Thump · Wed 2 Dec, 11:30 am to 12:30 pm",
   ]
+}
+
+test "a long list leaves out no report" {
+  tab = open_book(crowded_book())
+  expect tab.texts(css(".inbox h2 span")) == ["4", "1", "7"]
+  expect tab.count(css(".is-unexplained .entry")) == 4
+  expect tab.count(css(".is-paired .entry")) == 7 and tab.count(css(".entry")) == 12
 }
 
 test "every screen fits a phone" {

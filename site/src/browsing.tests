@@ -3,7 +3,7 @@ import json
 import test_tabs { BrowserTab, css, open_tab }
 import ./rules/book { Book }
 import ./rules/helpers { at, span }
-import ./rules/quarry { ann, bo, heard }
+import ./rules/quarry { ann, bo, dozer_night, first_blast, heard }
 import ./rules/wind { Reading, Wind }
 
 // The test quarry with five reports. The first has two candidates, the next two are about the first
@@ -16,6 +16,21 @@ pub fn busy_book() -> Book {
   book.add_report(heard(bo, :rumble, span(2, "12:00", "18:00")))
   book.add_report(heard(ann, :hum, span(5, "01:00", "02:00")))
   book.add_report(heard(bo, :hum, span(5, "01:30", "03:00")))
+  book
+}
+
+// The same with twelve reports, chosen so that no two totals are alike. Four unexplained reports
+// make three events, one is to review, and seven paired ones make two events.
+pub fn crowded_book() -> Book {
+  var book = busy_book()
+  book.confirm(0, dozer_night)
+  book.confirm(1, first_blast)
+  for _ in 0..5 {
+    book.confirm(book.add_report(heard(bo, :thump, span(2, "11:00", "12:00"))), first_blast)
+  }
+
+  book.add_report(heard(ann, :thump, span(6, "01:00", "02:00")))
+  book.add_report(heard(bo, :clatter, span(7, "01:00", "02:00")))
   book
 }
 

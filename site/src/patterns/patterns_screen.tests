@@ -1,5 +1,5 @@
 import test_tabs { BrowserTab, css }
-import ../browsing { busy_book, open_book, rows, totals }
+import ../browsing { busy_book, crowded_book, open_book, rows, totals }
 import ../rules/book { Book }
 import ../rules/quarry { first_blast }
 
@@ -45,6 +45,29 @@ test "the download accounts for every report" {
     "Unexplained,,,1,,2",
     "Still to review,,,,,1",
     "Total,,,2,,5",
+  ]
+}
+
+test "no figure on the screen or in the download is mistaken for another" {
+  tab = open_book(crowded_book(), address: "/?screen=patterns")
+  expect totals(tab) == "12 4 1 7"
+  expect rows(tab, 6)[..2] == ["Dozer | 100% | 1 | 1 | 6 h | 1", "Blast | 50% | 1 | 2 | – | 6"]
+  expect tab.has_text(
+    css(".account"),
+    "has 7 of 12 reports. That leaves 4 unexplained and 1 to review.",
+  )
+  expect tab.texts(css(".halves h2"))
+    == ["Unexplained: 3 events from 4 reports", "Traced to the site: 2 events from 7 reports"]
+  expect tab.texts(css(".halves strong")) == ["Clatter", "Thump", "Hum", "Blast", "Dozer"]
+  expect tab.count(css(".reporters a")) == 11
+  tab.click("Download CSV")
+  expect tab.downloads()[0].text().lines()[1..] == [
+    "Dozer,1,6.0,1,100%,1",
+    "Blast,2,0.0,1,50%,6",
+    "Trucks,1,4.3,0,0%,0",
+    "Unexplained,,,3,,4",
+    "Still to review,,,,,1",
+    "Total,,,5,,12",
   ]
 }
 

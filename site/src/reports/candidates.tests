@@ -1,7 +1,10 @@
 import test_tabs { css }
 import ../browsing { busy_book, open_book, totals }
-import ../rules/helpers { span }
+import ../rules/compass { Place }
+import ../rules/helpers { at, span }
 import ../rules/quarry { ann, heard }
+import ../rules/records { Activity, Run }
+import ../rules/wind { Reading, Wind }
 
 with test_tabs
 
@@ -29,6 +32,25 @@ test "work that sounds different is set apart" {
   tab = open_book(book, address: "/?report=6")
   expect tab.texts(css(".candidates h4"))
     == ["Trucks", "Running too, but doesn't sound like it", "Dozer"]
+}
+
+test "the weakest of candidates are all shown in a gale, and the last can be confirmed" {
+  var book = busy_book()
+  far_north = Place { bearing: 0, metres: 9000 }
+  pump = book.save_activity(none, Activity {
+    name: "Pump",
+    place: far_north,
+    sounds: [:hum],
+    reach: 500,
+  })
+
+  book.save_run(none, Run { activity: pump, span: span(1, "21:00", "22:00") })
+  book.save_run(none, Run { activity: pump, span: span(1, "23:00", "23:30") })
+  book.add_readings([Reading { at: at(1, "22:00"), wind: Wind { from: 180, speed: 120 } }])
+  tab = open_book(book, address: "/?report=1")
+  expect tab.texts(css(".score b")) == ["70", "65", "5", "5"]
+  tab.click("Confirm 4, Pump")
+  expect tab.is_visible("Paired with Pump.") and totals(tab) == "5 2 2 1"
 }
 
 test "the list opens a report, and one with an empty window proposes nothing" {
