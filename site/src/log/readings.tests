@@ -1,5 +1,7 @@
 import test_tabs { css }
 import ../browsing { busy_book, open_book, rows, totals }
+import ../rules/helpers { at }
+import ../rules/wind { Wind }
 
 test "a stronger wind lowers the scores, and leaves every report as it stood" with test_tabs {
   tab = open_book(busy_book(), address: "/?screen=log")
@@ -14,4 +16,14 @@ test "a stronger wind lowers the scores, and leaves every report as it stood" wi
   expect rows(tab, 4) == ["Tue 1 Dec 2026, 10:10 pm | S, 180° | 90 km/h"]
   tab.visit("/?report=1")
   expect tab.texts(css(".score b")) == ["70", "65"] and totals(tab) == "5 2 3 0"
+}
+
+test "removing a reading leaves the others" with test_tabs {
+  var book = busy_book()
+  book.add_readings([Reading { at: at(2, "12:00"), wind: Wind { from: 90, speed: 20 } }])
+  tab = open_book(book, address: "/?screen=log")
+  tab.click("Wind")
+  tab.click("Edit Tue 1 Dec 2026, 10 pm")
+  tab.click("Remove")
+  expect rows(tab, 4) == ["Wed 2 Dec 2026, 12 pm | E, 90° | 20 km/h"]
 }

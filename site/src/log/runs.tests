@@ -1,5 +1,5 @@
 import test_tabs
-import ../browsing { busy_book, open_book, rows, totals }
+import ../browsing { busy_book, open_book, rows, saved_book, totals }
 import ../rules/clock { Span }
 import ../rules/helpers { at }
 import ../rules/quarry
@@ -61,4 +61,15 @@ test "saving a run of several days doesn't shorten it" {
   tab.type("Note, if any", "Nonstop")
   tab.click("Save")
   expect rows(tab, 6)[0].ends_with("49 h | 0 | Nonstop")
+}
+
+test "opening a run and saving it changes nothing, however long it lasts" {
+  from = at(1, "23:00")
+  span = Span { from, to: from + each(0, 1, 24 * 60 - 1, 24 * 60) }
+  var book = busy_book()
+  book.confirm(0, book.save_run(none, Run { activity: quarry.trucks, span, note: "Late" }))
+  tab = open_book(book, address: "/?screen=log")
+  tab.click("Edit Trucks, {span.full_text()}")
+  tab.click("Save")
+  expect not tab.is_visible("Save") and saved_book(tab) == book
 }

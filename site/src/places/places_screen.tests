@@ -1,5 +1,5 @@
 import test_tabs { css }
-import ../browsing { busy_book, open_book }
+import ../browsing { busy_book, crowded_book, open_book, saved_book }
 import ../rules/helpers { span }
 import ../rules/quarry { ann, first_blast, heard, second_blast }
 
@@ -69,4 +69,11 @@ test "an activity needs a sound and a name of its own, and can be removed until 
   tab.click("Edit Pump")
   tab.click("Remove")
   expect tab.count(css(".activities li")) == 3
+}
+
+test "opening a home or an activity and saving it changes nothing" {
+  tab = open_book(crowded_book(), address: "/?screen=map")
+  tab.click(each("Edit Bo", "Edit Trucks"))
+  tab.click("Save")
+  expect not tab.is_visible("Save") and saved_book(tab) == crowded_book()
 }
