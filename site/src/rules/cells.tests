@@ -15,3 +15,34 @@ test "what isn't plainly a time is refused" {
   expect time_of_day(each("", "9", "pm", "24:00", "9:5", "9:60", "13 pm", "9:00:xx", "-1:00"))
     is none
 }
+
+expect time_of_day("0:30 pm") is none
+
+test "every minute of the day reads back by both clocks" {
+  for hour in 0..24 {
+    (on_the_dial, half) = match hour {
+      0 => (12, "am")
+      1..=11 => (hour, "am")
+      12 => (12, "pm")
+      else => (hour - 12, "pm")
+    }
+
+    for minute in 0..60 {
+      meant = time.TimeOfDay.of(hour, minute, 0)
+      expect time_of_day("{hour}:{minute.zero_pad(2)}:59") == meant
+      expect time_of_day("{on_the_dial}:{minute.zero_pad(2)} {half}") == meant
+    }
+  }
+}
+
+test "every date of the century reads back, and no day that a month lacks" {
+  for year in 0..100 {
+    for month in 1..=12 {
+      for day in 1..=31 {
+        meant = time.Date.of(2000 + year, month, day)
+        expect date("{day}/{month}/{2000 + year}") == meant
+        expect date("{day.zero_pad(2)}/{month.zero_pad(2)}/{year.zero_pad(2)}") == meant
+      }
+    }
+  }
+}

@@ -18,6 +18,26 @@ test "runs are read by their columns' names, and bringing them in twice adds not
   ]
 }
 
+test "a run of several days keeps its end date" {
+  var book = quarry.new_book()
+  text = "activity,date,start,end,{each("End date", "end_date")}\nDozer,7/12/26,6am,7am,9/12/26"
+  expect bring_in(edit book, :runs, text) == Outcome { taken: 1 }
+  expect book.runs.values()[4].span == clock.Span { from: at(7, "06:00"), to: at(9, "07:00") }
+}
+
+test "a blast that a sheet has twice is logged once" {
+  var book = quarry.new_book()
+  text = "activity,date,start,end\nBlast,7/12/26,1pm\nBlast,2026-12-07,13:00"
+  expect bring_in(edit book, :runs, text) == Outcome { taken: 1, known: 1 }
+}
+
+test "a sheet that names a needed column twice is refused" {
+  var book = quarry.new_book()
+  text = "activity,date,start,end,date\nDozer,7/12/26,6am,7am,9/12/26"
+  expect bring_in(edit book, :runs, text).problems.size == 1
+  expect book == quarry.new_book()
+}
+
 test "each line that can't be taken says why" {
   var book = quarry.new_book()
   text = """
@@ -46,6 +66,14 @@ test "wind is read from pasted cells" {
   expect bring_in(edit book, :wind, text) == Outcome { taken: 2 }
   expect bring_in(edit book, :wind, text) == Outcome { known: 2 }
   expect book.readings[0] == Reading { at: at(1, "09:00"), wind: Wind { from: 315, speed: 13 } }
+}
+
+test "a corrected reading counts as new, and replaces the old one" {
+  var book = Book()
+  _ = bring_in(edit book, :wind, "date,time,from,speed\n1/12/26,9:00,N,12")
+  expect bring_in(edit book, :wind, "date,time,from,speed\n1/12/26,9:00,S,12")
+    == Outcome { taken: 1 }
+  expect book.readings == [Reading { at: at(1, "09:00"), wind: Wind { from: 180, speed: 12 } }]
 }
 
 test "the wrong sheet is refused by its first line" {
