@@ -56,7 +56,15 @@ table sound_points(likeness: Likeness) -> Int {
 
 // Sound sometimes carries much further than usual, so a source beyond its reach still earns a few.
 fn distance_points(metres: Metres, reach: Reach) -> Int {
+  claim (result == 5) == (metres >= reach)
+  claim if metres == 0 { result == 30 }
+
   most_for_distance - (most_for_distance - least_for_distance) * min(metres, reach) / reach
+}
+
+pub proof fn further_off_never_earns_more(near: Metres, far: Metres, reach: Reach) {
+  require near <= far
+  claim distance_points(far, reach) <= distance_points(near, reach)
 }
 
 spec fn is_described_truly(book: Book, report: Report, candidate: Candidate) -> Bool {

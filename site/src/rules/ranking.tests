@@ -15,6 +15,13 @@ test "a score adds up the time, the sound and the distance" {
   expect found[1].from_home == Place { bearing: 0, metres: 2000 }
 }
 
+test sound_points {
+  :same      => 40
+  :similar   => 20
+  :unknown   => 20
+  :different => 0
+}
+
 test "a blast is proposed at the very edge of the window, and not a minute beyond" {
   book = quarry.new_book()
   expect scores(book, heard(ann, :thump, span(2, "11:00", "12:00"))) == ["Blast 90"]

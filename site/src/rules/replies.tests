@@ -1,5 +1,5 @@
 import ./helpers { span }
-import ./quarry { bo, dozer_night, heard, trucks_evening }
+import ./quarry { bo, dozer_night, first_blast, heard, trucks_evening }
 
 fn with_beeps() -> Book {
   var book = quarry.new_book()
@@ -23,6 +23,13 @@ test "a paired report's draft says what was working, when and where" {
     Kim
     Test Quarry
     """
+}
+
+test "a draft gives a blast's own minute" {
+  var book = quarry.new_book()
+  book.confirm(book.add_report(heard(bo, :thump, span(2, "11:30", "12:30"))), first_blast)
+  expect draft(book, book.cases[0]).text
+    .contains("“Blast” at 12 pm on Wed 2 Dec 2026, about 4.1 km west of")
 }
 
 test "a draft names no source that hasn't been confirmed" {
