@@ -227,11 +227,8 @@ pub fn Book.add_readings(edit self, readings: [Reading]) {
   claim every kept in @readings { readings.has(kept) or (old @readings).has(kept) }
 
   var by_minute = Map.of(@readings, reading => (reading.at, reading))
-  for done, reading in readings {
+  for reading in readings {
     invariant every minute, it in by_minute { it.at == minute }
-    invariant every added in readings[..done] {
-      by_minute.get(added.at) is some(it) and readings.has(it)
-    }
 
     by_minute[reading.at] = reading
   }

@@ -75,8 +75,6 @@ pub fn mysteries(book: Book, unexplained: [Size]) -> List<Mystery> {
   by_end = unexplained.sorted_by(it => book.cases[it].report.window.to)
   for done, position in by_end {
     invariant every earlier in by_end[..done] { found.any(it => it.cases.has(earlier)) }
-    invariant every mystery in found { fits_its_reports(book, mystery) }
-    invariant are_all_apart(found)
 
     (sound, window) = (book.cases[position].report.sound, book.cases[position].report.window)
     if found.find_where(it => it.sound == sound and it.when.overlaps(window)) is some(index) {

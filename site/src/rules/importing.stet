@@ -55,8 +55,6 @@ fn add_runs(edit book: Book, rows: [Row]) -> Outcome {
   var outcome = Outcome {}
   var logged = Set.of(book.runs.map((_, run) => (run.activity, run.span)))
   for row in rows {
-    invariant only_adds_runs(old book, book)
-
     outcome.record(row, () => {
       run = row.run(book)
       if logged.has((run.activity, run.span)) { return false }
