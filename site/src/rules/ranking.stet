@@ -133,6 +133,7 @@ pub fn candidates(book: Book, report: Report) -> List<Candidate> {
 
   claim result.size == book.runs.count((_, run) => run.span.overlaps(report.window))
   claim every candidate in result { is_described_truly(book, report, candidate) }
+  claim every it in result { it == weigh(book, report, it.id, it.run) }
   claim every i in 1..result.size { result[i - 1].order() <= result[i].order() }
 
   // Work that sounds different comes last, and otherwise a higher score comes first.

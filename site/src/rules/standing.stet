@@ -33,7 +33,8 @@ pub fn of(book: Book, case: Case) -> Standing {
   // it in any minute of the window, the first and the last included, unless she has rejected that.
   claim every id, run in book.runs {
     is_in_window = run.span.from <= case.report.window.to and case.report.window.from <= run.span.to
-    is_known_for_it = book.activity(run.activity).sounds.has(case.report.sound)
+    is_known_for_it =
+      book.activities.get(run.activity) is some(work) and work.sounds.has(case.report.sound)
     if is_in_window and is_known_for_it and not case.rejected.has(id) { result != :unexplained }
   }
 
