@@ -42,39 +42,70 @@ A rough time becomes a *window*, which includes both of its ends and is shorter 
 | Distance | 5 to 30 | How near it is, compared with how far it usually carries. |
 | Wind | 0 to −15 | A point for each km/h blowing away from the home, or a third of that across. |
 
-Three pairs of sounds are similar: a hum and a rumble, a rumble and a thump, and a thump and a clatter.
-The weights are rules of thumb for ordering leads, and not an acoustic model. If the wind turned
+The weights are rules of thumb for ordering leads, and not an acoustic model. Three pairs of sounds
+are similar: a hum and a rumble, a rumble and a thump, and a thump and a clatter. If the wind turned
 while a run was in the window, the reading that's kindest to the report is used. With no reading
 then, it's the nearest within 90 minutes. A wind costs nothing if it's under 4 km/h or comes from
 within 60° of the source, and blows away from the home if it comes from 120° off or more.
 
 ## The rules that it keeps
 
-The rules and their claims are in site/src/rules. A proof is about calls that return, and none
-covers what's drawn, so page tests read the figures, lists and diagrams back.
+The rules and their claims are in site/src/rules. A proof is about calls that return. None covers
+what's drawn, or what a form or a button passes to the rules, so page tests read back the figures,
+lists and diagrams, and what the forms save.
 
-**An activity outside a report's time window is never proposed.** It's proved that every candidate
-is a logged run that shares a minute with the window, and that a confirmed pairing is always with
-such a run, even after the report or the run is edited. Turning a rough time into a window, and
-reading times from a form or a spreadsheet, are only tested.
+**An activity outside a report's time window is never proposed.** It's proved that a rough time gets
+the window in the table above, that a run gets the dates and times that it's given, that every
+candidate is a logged run that shares a minute with the window, and that a confirmed pairing is
+always with such a run, even after the report or the run is edited. Reading dates and times from a
+form or a spreadsheet is only tested.
 
 **Wind can lower a candidate's rank, but never dismisses a complaint.** It's proved that every run in
-the window is listed and can be confirmed, that wind takes from 0 to 15 points and never all of them,
-and that it changes neither a report's standing nor its reply draft. Bearings, the choice of a
-reading and the exact points are only tested.
+the window is listed once and can be confirmed, and that the list goes by score, with work that
+sounds different last. It's proved that the reading is chosen and its points are taken as described
+above, that these are never all of a score, and that wind changes no other points, no standing and
+no reply draft. Bearings, distances and the exact points for time, sound and distance are only tested.
 
 **Every report stays in the totals.** It's proved that no edit to the book removes a report, that the
 unexplained, to-review and paired reports add up to all of them, and that only a confirmation makes
-one paired. Telling "unexplained" from "to review" by the sound is only tested, as are the table's
-count of reports and the CSV download. Undo can take back a report that was just entered, and the
-whole book can be replaced after a warning.
+one paired. It's proved that any other is to review exactly if its list has a candidate that isn't
+rejected and doesn't sound different, and that an activity's count of reports is those paired with
+its runs. The CSV download is only tested. Undo can take back a report that was just entered, and
+the whole book can be replaced after a warning.
 
-**Several reports about one event count as one event.** It's proved that no run is two events, that an
-activity's count is the number of its runs that have a confirmed report, that a further report about
-such a run adds nothing to it, and that gathering reports into events loses none. Which unexplained
-reports go together, and refusing a run that's logged twice, are only tested.
+**Several reports about one event count as one event.** It's proved that saving a run that's already
+logged is refused, that no run is two events, that an activity's count is the number of its runs that
+have a confirmed report, that a further report about such a run adds nothing to it, and that
+gathering reports into events loses none. It's proved that unexplained reports go together only if
+they name one sound and share a minute, and that no two such events could be joined. Which event a
+vague report joins, if it fits two, is only tested.
 
-Saving, backups, undo, importing and the wording of replies are only tested.
+**A change to the book leaves the rest of the liaison's work alone.** It's proved that a change
+that's refused changes nothing, and that each of the others does this and no more:
+
+| Change | What it touches |
+|-|-|
+| Saving or removing a home or an activity | That record |
+| Logging a run, or taking down a report | The new record |
+| Editing or removing a run | That run, and its pairing with any report whose window it's no longer in |
+| Editing a report | What the resident said, and its pairing if the window no longer has the run |
+| Confirming, rejecting or taking back | That report's decision on that run. Confirming replaces any other source. |
+| Editing a reply, or marking it as sent or not | That report's draft and its latest sent reply |
+| Adding, removing or importing wind | The readings |
+| Importing runs | Only new runs |
+| Naming the site and the liaison | Those names |
+
+That an import brings in what the sheet says, and keeps the earlier wind readings, is only tested. A
+kind of change that's added later will need such a claim of its own.
+
+**A draft gives away no unconfirmed source, and no neighbour.** It's proved that a draft depends only
+on its own report and home, the signature, and either its standing or its confirmed run and activity.
+Its wording, and asking for a follow-up, are only tested.
+
+Saving, backups and undo are only tested. A saved book or a backup is checked at run time, as it's
+read, and is refused if a pairing is outside its window, or if a report's home or a run's activity is
+missing. One that was edited by hand isn't checked for a run or a reading that's logged twice, or for
+a window of a day or more, which the report's form would shorten.
 
 ## Where the brief was silent
 

@@ -113,3 +113,9 @@ test "a saved book reads back, unless it pairs a report with a run outside its w
   expect json.try_decode<Book>(saved) == with_a_pairing()
   expect json.try_decode<Book>(saved.replace(`"confirmed":6`, `"confirmed":8`)) is none
 }
+
+test "a saved book is refused if a report's home or a run's activity is missing" {
+  saved = json.encode(with_a_pairing())
+  expect json.try_decode<Book>(saved.replace(`"home":1`, `"home":3`)) is none
+  expect json.try_decode<Book>(saved.replace(`"activity":4`, `"activity":1`)) is none
+}
