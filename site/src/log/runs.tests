@@ -73,3 +73,16 @@ test "opening a run and saving it changes nothing, however long it lasts" {
   tab.click("Save")
   expect not tab.is_visible("Save") and saved_book(tab) == book
 }
+
+test "a run that's corrected to another activity goes back to be reviewed" {
+  var book = busy_book()
+  book.confirm(0, quarry.dozer_night)
+  tab = open_book(book, address: "/?screen=log")
+  tab.click("Edit Dozer, Tue 1 Dec 2026, 10 pm to Wed 2 Dec, 4 am")
+  tab.type("What ran?", "Blast")
+  tab.click("Save")
+  expect tab.is_visible("1 report is no longer paired.")
+  tab.visit("/?report=1")
+  tab.click("Reply")
+  expect totals(tab) == "5 2 3 0" and not tab.value("Reply draft").contains("Blast")
+}

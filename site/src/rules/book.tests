@@ -59,6 +59,14 @@ test "a pairing outlasts a correction only while the times still overlap" {
   expect book.cases[0].confirmed is none
 }
 
+test "rejecting a run doesn't rule out the activity that it's later corrected to" {
+  var book = with_a_pairing()
+  book.reject(0, dozer_night)
+  book.reject(0, trucks_evening)
+  book.save_run(dozer_night, Run { activity: blasting, span: span(1, "22:00", "04:00") })
+  expect book.cases[0].rejected == [trucks_evening]
+}
+
 test "removing a run keeps the reports that were paired with it" {
   var book = with_a_pairing()
   book.remove_run(dozer_night)
