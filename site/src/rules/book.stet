@@ -184,6 +184,15 @@ pub fn Book.save_run(edit self, id: RunId?, run: Run) -> ignorable RunId {
   spec is_gone = id is some(asked) and not (old @runs).has(asked)
   claim fails == (is_logged or is_gone or not @activities.has(run.activity))
 
+  // No report ends up blamed on, or cleared of, an activity that she made no decision about.
+  claim every i, case in @cases {
+    every other, logged in old @runs {
+      case.decision_on(other) == :undecided
+        or (case.decision_on(other) == (old @cases)[i].decision_on(other)
+          and @runs.get(other)?.activity == logged.activity)
+    }
+  }
+
   // Logging today's blast undoes none of the liaison's work.
   claim if id is none { @cases == old @cases }
 
