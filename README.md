@@ -87,7 +87,7 @@ that's refused changes nothing, and that each of the others does this and no mor
 |-|-|
 | Saving or removing a home or an activity | That record |
 | Logging a run, or taking down a report | The new record |
-| Editing or removing a run | That run, and its pairing with any report whose window it's no longer in |
+| Editing or removing a run | That run, and its pairing with any report whose window it's no longer in. Giving it another activity takes back every decision on it. |
 | Editing a report | What the resident said, and its pairing if the window no longer has the run |
 | Confirming, rejecting or taking back | That report's decision on that run. Confirming replaces any other source. |
 | Editing a reply, or marking it as sent or not | That report's draft and its latest sent reply |

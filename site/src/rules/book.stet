@@ -170,13 +170,28 @@ spec fn only_unpairs(before: [Case], after: [Case], id: RunId, span: Span?) -> B
   }
 }
 
-// A correction that moves a run out of a report's window takes back their pairing.
+// Every confirmation and rejection of this run is taken back, and nothing else about any case.
+spec fn only_reopens(before: [Case], after: [Case], id: RunId) -> Bool {
+  after.size == before.size and every i, case in before {
+    confirmed = if case.confirmed == id { none } else { case.confirmed }
+    after[i] == Case { ..case, confirmed, rejected: case.rejected.filter(other => other != id) }
+  }
+}
+
+// A correction that moves a run out of a report's window takes back their pairing. One that gives
+// it another activity takes back every decision on it, since those were about the old activity.
 pub fn Book.save_run(edit self, id: RunId?, run: Run) -> ignorable RunId {
   claim have_same_reports(@cases, old @cases)
   claim if fails { identical(self, old self) }
   claim identical(self, Book { ..old self, runs: @runs, cases: @cases, next_id: @next_id })
   claim if succeeds { only_saves(old @runs, @runs, id, result, run) }
-  claim if succeeds { only_unpairs(old @cases, @cases, result, run.span) }
+  claim if succeeds {
+    if (old @runs).get(result) is some(was) and was.activity != run.activity {
+      only_reopens(old @cases, @cases, result)
+    } else {
+      only_unpairs(old @cases, @cases, result, run.span)
+    }
+  }
 
   // An event can't be logged twice, and a run is refused for no other reason than that or a missing
   // record.
@@ -187,9 +202,10 @@ pub fn Book.save_run(edit self, id: RunId?, run: Run) -> ignorable RunId {
   // No report ends up blamed on, or cleared of, an activity that she made no decision about.
   claim every i, case in @cases {
     every other, logged in old @runs {
-      case.decision_on(other) == :undecided
-        or (case.decision_on(other) == (old @cases)[i].decision_on(other)
-          and @runs.get(other)?.activity == logged.activity)
+      earlier = (old @cases)[i]
+      is_same_work = @runs.get(other)?.activity == logged.activity
+      (case.confirmed != other or (earlier.confirmed == other and is_same_work))
+        and (not case.rejected.has(other) or (earlier.rejected.has(other) and is_same_work))
     }
   }
 
@@ -203,10 +219,13 @@ pub fn Book.save_run(edit self, id: RunId?, run: Run) -> ignorable RunId {
     fail Refusal.clash
   }
 
+  is_other_work = @runs.get(saved) is some(previous) and previous.activity != run.activity
   if id is none { @next_id += 1 }
   @runs[saved] = run
   for edit case in @cases {
-    if case.confirmed == saved and not run.span.overlaps(case.report.window) {
+    if is_other_work {
+      case.take_back(saved)
+    } else if case.confirmed == saved and not run.span.overlaps(case.report.window) {
       case.confirmed = none
     }
   }
@@ -352,9 +371,7 @@ pub fn Book.reconsider(edit self, position: Size, id: RunId) {
   claim if succeeds { only_decides(old self, self, position, id, :undecided) }
 
   if position >= @cases.size { fail Refusal.gone }
-  edit case = @cases[position]
-  if case.confirmed == id { case.confirmed = none }
-  case.rejected.retain(other => other != id)
+  @cases[position].take_back(id)
 }
 
 // With no letter, the reply goes back to being the page's own draft.

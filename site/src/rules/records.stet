@@ -38,3 +38,8 @@ pub type Decision = undecided | confirmed | rejected
 pub fn Case.decision_on(self, run: RunId) -> Decision {
   if @confirmed == run { :confirmed } else if @rejected.has(run) { :rejected } else { :undecided }
 }
+
+pub fn Case.take_back(edit self, run: RunId) {
+  if @confirmed == run { @confirmed = none }
+  @rejected.retain(other => other != run)
+}
