@@ -75,3 +75,12 @@ test "words typed just before she moves to another report stay with their own" {
   tab.click("Reply")
   expect tab.value("Reply draft") == "Hi Ann"
 }
+
+test "taking back a sent reply doesn't wipe out the follow-up that she's typing" {
+  tab = open_reply()
+  tab.click("Mark as sent")
+  confirm_dozer(tab)
+  tab.type("Reply draft", "It was us")
+  tab.click("Mark as not sent")
+  expect tab.value("Reply draft") == "It was us" and tab.count(css(".sent")) == 1
+}
