@@ -401,6 +401,10 @@ pub fn Book.mark_sent(edit self, position: Size, letter: Letter) {
   @cases[position].sent.push(letter)
 }
 
+spec fn has_letter(case: Case, letter: Letter) -> Bool {
+  case.edited == letter or case.sent.has(letter)
+}
+
 // Reopens the last reply for editing.
 pub fn Book.mark_unsent(edit self, position: Size) {
   claim have_same_reports(@cases, old @cases)
@@ -410,6 +414,13 @@ pub fn Book.mark_unsent(edit self, position: Size) {
     (was, sent) = (old @cases[position], @cases[position].sent)
     sent == was.sent[..was.sent.size - 1]
       and only_changes(old self, self, position, Case { ..was, edited: was.sent.last(), sent })
+  }
+
+  // Whatever she has written, sent or not, is still in the book.
+  claim every i, case in old @cases {
+    every letter: Letter {
+      if has_letter(case, letter) { has_letter(@cases[i], letter) }
+    }
   }
 
   if position >= @cases.size { fail Refusal.gone }
