@@ -12,6 +12,7 @@ pub table Refusal | message: Str {
   name_taken      | "Another activity has that name."
   home_in_use     | "This home has made reports, and those always stay in the book."
   activity_in_use | "This activity has runs in the log. Remove those first."
+  has_draft       | "Your follow-up would be lost. To let it go, choose “Use a fresh draft” first."
 }
 
 // A case is known by its position, since none is ever removed.
@@ -408,7 +409,8 @@ spec fn has_letter(case: Case, letter: Letter) -> Bool {
 // Reopens the last reply for editing.
 pub fn Book.mark_unsent(edit self, position: Size) {
   claim have_same_reports(@cases, old @cases)
-  claim succeeds == (position < old @cases.size and old @cases[position].sent.size > 0)
+  claim succeeds
+    == ((old @cases).get(position) is some(it) and it.sent.size > 0 and it.edited is none)
   claim if fails { identical(self, old self) }
   claim if succeeds {
     (was, sent) = (old @cases[position], @cases[position].sent)
@@ -424,6 +426,7 @@ pub fn Book.mark_unsent(edit self, position: Size) {
   }
 
   if position >= @cases.size { fail Refusal.gone }
+  if @cases[position].edited is not none { fail Refusal.has_draft }
   letter = @cases[position].sent.pop() else fail Refusal.gone
   @cases[position].edited = letter
 }
