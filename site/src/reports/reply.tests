@@ -84,3 +84,13 @@ test "taking back a sent reply doesn't wipe out the follow-up that she's typing"
   tab.click("Mark as not sent")
   expect tab.value("Reply draft") == "It was us" and tab.count(css(".sent")) == 1
 }
+
+test "marking an outdated reply as sent doesn't mark its follow-up too" {
+  tab = open_reply()
+  tab.type("Reply draft", "Looking into it")
+  confirm_dozer(tab)
+  tab.press_in("Mark as sent", "enter")
+  tab.press("enter")
+  expect tab.texts(css(".sent p")) == ["Looking into it"]
+  expect tab.texts(css(".progress")) == ["Follow up"]
+}
