@@ -1,5 +1,6 @@
+import json
 import test_tabs { open_tab }
-import ./browsing { busy_book, open_book, totals }
+import ./browsing { busy_book, crowded_book, open_book, saved_book, totals }
 
 with test_tabs
 
@@ -36,4 +37,15 @@ test "the keys undo and redo, but not behind a form" {
   tab.click("New report")
   tab.press_in("Cancel", "ctrl+z")
   expect totals(tab) == "5 2 2 1"
+}
+
+test "a tab that slept through another's reports can't undo them" {
+  tab = open_book(busy_book(), address: "/?report=1")
+  tab.click("Reject 2, Trucks")
+  tab.hide()
+  tab.store(:unsent, "book", json.encode(crowded_book()), is_heard: false)
+  tab.show()
+  tab.press("ctrl+z")
+  expect saved_book(tab) == crowded_book()
+  expect totals(tab) == "12 4 1 7"
 }
