@@ -1,5 +1,5 @@
 import json
-import test_tabs { open_tab }
+import test_tabs { css, open_tab, wait }
 import ./browsing { busy_book, crowded_book, open_book, saved_book, totals }
 
 with test_tabs
@@ -48,4 +48,36 @@ test "a tab that slept through another's reports can't undo them" {
   tab.press("ctrl+z")
   expect saved_book(tab) == crowded_book()
   expect totals(tab) == "12 4 1 7"
+}
+
+type Act = decide | type_reply | pause | undo | redo | heard_report | missed_report
+
+test "whatever she does in one tab, it keeps every report that another has taken down" (
+  acts: [Act; 8],
+) {
+  tab = open_book(busy_book(), address: "/?report=1")
+  var reports = busy_book().cases.size
+  for step, act in acts {
+    match act {
+      :decide => {
+        tab.click("Sources")
+        tab.click(css(".candidate:last-child button:last-child"))
+      }
+      :type_reply => {
+        tab.click("Reply")
+        tab.type("Reply draft", "{step}")
+      }
+      :pause => wait(1s)
+      :undo => tab.press_in("Sources", "ctrl+z")
+      :redo => tab.press_in("Sources", "ctrl+shift+z")
+      :heard_report | :missed_report => {
+        var latest = saved_book(tab) else panic("the book is saved")
+        latest.add_report(latest.cases[0].report)
+        tab.store(:unsent, "book", json.encode(latest), is_heard: act == :heard_report)
+        reports += 1
+      }
+    }
+
+    expect saved_book(tab)?.cases.size == reports
+  }
 }
