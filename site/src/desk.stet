@@ -38,7 +38,7 @@ pub live can_redo = @history.can_redo()
 // Saves a change as one step that can be undone.
 pub fn change<R: Owned>(make_change: pure fn(edit Book) -> R fails Refusal) -> ignorable R
     fails Refusal {
-  finish_typing()
+  get_ready_for_a_step()
   before = copy @book
   outcome = @saved.change(make_change)
   if @book != before { @history.record(before) }
@@ -78,12 +78,15 @@ pub fn typed_in(position: Size) -> Letter? {
 // A stretch of typing in one reply is undone as one step, however often it pauses.
 fn save_typing() {
   Typed { position, letter } = @typed.take() else return
+  catch_up()
   if @typing_in != position { @history.record(@book) }
   @typing_in = position
   @saved.change(it => it.edit_reply(position, letter)) catch refusal { warn(refusal) }
 }
 
-fn finish_typing() {
+// A step has to start from the whole of the newest book, or undoing it would erase the rest.
+fn get_ready_for_a_step() {
+  catch_up()
   save_typing()
   @typing_in = none
 }
@@ -95,6 +98,16 @@ task save_typing_on_leaving {
   }
 }
 
+// A tab that the browser froze has missed what the others saved meanwhile.
+fn catch_up() { @saved.read_again() }
+
+task catch_up_on_returning {
+  loop {
+    await Window.wait_for(["focus", "pageshow", "visibilitychange"])
+    catch_up()
+  }
+}
+
 fn warn(refusal: Refusal) { toasts.show(refusal.message, kind: :warning) }
 
 fn forget_history() {
@@ -103,13 +116,13 @@ fn forget_history() {
 }
 
 pub fn step_back() {
-  finish_typing()
+  get_ready_for_a_step()
   var restored = copy @book
   if @history.undo(edit restored) { @saved.set(restored) }
 }
 
 pub fn step_forward() {
-  finish_typing()
+  get_ready_for_a_step()
   var restored = copy @book
   if @history.redo(edit restored) { @saved.set(restored) }
 }

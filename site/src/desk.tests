@@ -45,9 +45,20 @@ test "a tab that slept through another's reports can't undo them" {
   tab.hide()
   tab.store(:unsent, "book", json.encode(crowded_book()), is_heard: false)
   tab.show()
+  expect totals(tab) == "12 4 1 7"
   tab.press("ctrl+z")
   expect saved_book(tab) == crowded_book()
-  expect totals(tab) == "12 4 1 7"
+}
+
+test "coming back to a tab keeps its undo, and any work that the browser wouldn't save" {
+  tab = open_book(busy_book(), address: "/?report=1")
+  tab.set_storage_full(each(true, false))
+  tab.click("Confirm 1, Dozer")
+  tab.hide()
+  tab.show()
+  expect totals(tab) == "5 2 2 1"
+  tab.click("Undo")
+  expect totals(tab) == "5 2 3 0"
 }
 
 type Act = decide | type_reply | pause | undo | redo | heard_report | missed_report
