@@ -1,5 +1,12 @@
-import test_tabs { css, open_tab }
+import json
+import test_tabs { BrowserTab, css, open_tab }
 import ./browsing { busy_book, open_book, saved_book }
+import ./rules/book { Book }
+import ./rules/compass { Place }
+import ./rules/helpers { at, span }
+import ./rules/quarry { ann, bo, dozer, dozer_night, heard }
+import ./rules/records { Activity, Home, Run }
+import ./rules/wind { Reading, Wind }
 
 with test_tabs
 
@@ -13,4 +20,47 @@ test "a form that was left open doesn't wipe out what she has since saved in ano
   first.press_in("Date", "enter")
   expect saved_book(first)?.cases[0].report.words == "It woke the baby"
   expect first.has_text(css("dialog .alert"), "changed in another tab")
+}
+
+table Subject | address: Str   | button: Str {
+  report      | "/?report=1"   | "Edit report"
+  run         | "/?screen=log" | "Edit Dozer, Tue 1 Dec 2026, 10 pm to Wed 2 Dec, 4 am"
+  reading     | "/?screen=log" | "Edit Tue 1 Dec 2026, 10 pm"
+  home        | "/?screen=map" | "Edit Ann"
+  activity    | "/?screen=map" | "Edit Dozer"
+  names       | "/"            | "Site and signature"
+}
+
+fn open_form(subject: Subject) -> BrowserTab {
+  tab = open_book(busy_book(), address: subject.address)
+  if subject == :reading { tab.click("Wind") }
+  if subject == :names { tab.click("Book") }
+  tab.click(subject.button)
+  tab
+}
+
+fn with_a_change_to(subject: Subject) -> Book {
+  var book = busy_book()
+  place = Place { bearing: 45, metres: 2500 }
+  match subject {
+    :report => book.correct_report(0, heard(bo, :hum, span(9, "01:00", "02:00")))
+    :run => _ = book.save_run(dozer_night, Run { activity: dozer, span: span(1, "21:00", "04:00") })
+    :reading =>
+      book.add_readings([Reading { at: at(1, "22:00"), wind: Wind { from: 0, speed: 5 } }])
+    :home => _ = book.save_home(ann, Home { ..book.home(ann), place })
+    :activity => _ = book.save_activity(dozer, Activity { ..book.activity(dozer), place })
+    :names => book.set_names("Test Quarry", "Lee")
+  }
+
+  book
+}
+
+test "no form undoes another tab's change, and only a change to its own record holds it up" {
+  (opened, changed) = (each(Subject.all), each(Subject.all))
+  tab = open_form(opened)
+  tab.store(:unsent, "book", json.encode(with_a_change_to(changed)))
+  if tab.is_enabled("Save") { tab.click("Save") }
+  expect saved_book(tab) == with_a_change_to(changed)
+  expect tab.is_visible("Save") == (opened == changed)
+  if tab.is_visible("Remove") { expect tab.is_disabled("Remove") }
 }
