@@ -115,6 +115,7 @@ view NamesForm() {
 
   <FormDialog
     title="How your replies are signed"
+    record={(copy desk.book.site, copy desk.book.liaison)}
     problem=""
     on.save={save()}
     on.close={@errand = none}

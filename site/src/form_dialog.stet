@@ -2,24 +2,35 @@ import icons { Icon }
 import widgets/dialog
 
 // A form in a dialog. A stray click outside doesn't close it, since that would lose what was typed.
-// `buttons` go at the start of its footer.
-pub view FormDialog(
+// `record` is what saving would replace, as the book has it now. If another tab changes that, the
+// form is out of date and can't be saved. `buttons` go at the start of its footer.
+pub view FormDialog<Record: Equal + Copy + Owned>(
   title: Str,
+  record: Record,
   problem: Str,
   on.save,
   on.close,
   children: view(),
   buttons: view(),
 ) {
+  var opened_with = copy record
+  live is_outdated = record != @opened_with
+
   <dialog.AlertDialog class="form-dialog" aria-label={title} on.close={on.close()}>
     <form on.submit={on.save()}>
       <h2>{title}</h2>
       children()
-      if not problem.is_empty() { <p class="alert danger" role="alert">{problem}</p> }
+      if @is_outdated {
+        <p class="alert danger" role="alert">
+          "This was changed in another tab. Cancel, and open it again to see that change."
+        </p>
+      } else if not problem.is_empty() {
+        <p class="alert danger" role="alert">{problem}</p>
+      }
       <footer class="row">
-        buttons()
+        if not @is_outdated { buttons() }
         <button type="button" class="end" on.click={on.close()}>"Cancel"</button>
-        <button class="primary">"Save"</button>
+        <button class="primary" disabled={@is_outdated}>"Save"</button>
       </footer>
     </form>
   </dialog.AlertDialog>

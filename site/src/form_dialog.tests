@@ -62,5 +62,5 @@ test "no form undoes another tab's change, and only a change to its own record h
   if tab.is_enabled("Save") { tab.click("Save") }
   expect saved_book(tab) == with_a_change_to(changed)
   expect tab.is_visible("Save") == (opened == changed)
-  if tab.is_visible("Remove") { expect tab.is_disabled("Remove") }
+  expect not tab.is_visible("Remove")
 }

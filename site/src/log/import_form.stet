@@ -59,6 +59,7 @@ pub view ImportForm(sheet: Sheet, on.close) {
 
   <FormDialog
     title="Import {sheet.label.lower_ascii()}"
+    record={()}
     problem={@problem}
     on.save={save()}
     on.close={on.close()}

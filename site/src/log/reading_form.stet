@@ -35,7 +35,13 @@ pub view ReadingForm(original: Reading? = none, on.close) {
 
   fn refuse(message: Str) { @problem = message }
 
-  <FormDialog title="Wind reading" problem={@problem} on.save={save()} on.close={on.close()}>
+  <FormDialog
+    title="Wind reading"
+    record={desk.book.readings.first_where(it => it.at == original?.at)}
+    problem={@problem}
+    on.save={save()}
+    on.close={on.close()}
+  >
     <div class="fields">
       <label>"Date" <input type="date" value={edit @date}/></label>
       <label>"Time" <input type="time" value={edit @of_day}/></label>

@@ -43,6 +43,7 @@ pub view RunForm(id: RunId? = none, original: Run? = none, on.close) {
 
   <FormDialog
     title={if id is none { "New run" } else { "Edit this run" }}
+    record={original}
     problem={@problem}
     on.save={save()}
     on.close={on.close()}

@@ -42,6 +42,7 @@ pub view ActivityForm(id: ActivityId? = none, original: Activity? = none, on.clo
 
   <FormDialog
     title={if id is none { "New activity" } else { "Edit this activity" }}
+    record={original}
     problem={@problem}
     on.save={save()}
     on.close={on.close()}

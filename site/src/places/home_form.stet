@@ -32,6 +32,7 @@ pub view HomeForm(id: HomeId? = none, original: Home? = none, on.saved: HomeId, 
 
   <FormDialog
     title={if id is none { "New home" } else { "Edit this home" }}
+    record={original}
     problem={@problem}
     on.save={save()}
     on.close={on.close()}

@@ -36,6 +36,7 @@ pub view ReportForm(position: Size? = none, original: Report? = none, on.close) 
 
   <FormDialog
     title={if position is some(at) { "Edit report {at + 1}" } else { "Take down a report" }}
+    record={original}
     problem={@problem}
     on.save={save()}
     on.close={on.close()}
