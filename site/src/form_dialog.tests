@@ -64,3 +64,12 @@ test "no form undoes another tab's change, and only a change to its own record h
   expect tab.is_visible("Save") == (opened == changed)
   expect not tab.is_visible("Remove")
 }
+
+test "a slip of the Escape key doesn't lose a report that's half taken down" {
+  tab = open_book(busy_book())
+  tab.click("New report")
+  tab.type("In their words", "Three thuds, and the dog went off")
+  tab.press("escape")
+  tab.click("Keep editing")
+  expect tab.value("In their words") == "Three thuds, and the dog went off"
+}
