@@ -22,13 +22,13 @@ test "a form that was left open doesn't wipe out what she has since saved in ano
   expect first.has_text(css("dialog .alert"), "changed in another tab")
 }
 
-table Subject | address: Str   | button: Str {
-  report      | "/?report=1"   | "Edit report"
-  run         | "/?screen=log" | "Edit Dozer, Tue 1 Dec 2026, 10 pm to Wed 2 Dec, 4 am"
-  reading     | "/?screen=log" | "Edit Tue 1 Dec 2026, 10 pm"
-  home        | "/?screen=map" | "Edit Ann"
-  activity    | "/?screen=map" | "Edit Dozer"
-  names       | "/"            | "Site and signature"
+table Subject | address: Str   | field: Str       | button: Str {
+  report      | "/?report=1"   | "In their words" | "Edit report"
+  run         | "/?screen=log" | "Note, if any"   | "Edit Dozer, Tue 1 Dec 2026, 10 pm to Wed 2 Dec, 4 am"
+  reading     | "/?screen=log" | "Speed in km/h"  | "Edit Tue 1 Dec 2026, 10 pm"
+  home        | "/?screen=map" | "Address"        | "Edit Ann"
+  activity    | "/?screen=map" | "Name"           | "Edit Dozer"
+  names       | "/"            | "Your name"      | "Site and signature"
 }
 
 fn open_form(subject: Subject) -> BrowserTab {
@@ -72,4 +72,39 @@ test "a slip of the Escape key doesn't lose a report that's half taken down" {
   tab.press("escape")
   tab.click("Keep editing")
   expect tab.value("In their words") == "Three thuds, and the dog went off"
+}
+
+test "every form asks before it drops what she typed, and only then" {
+  subject = each(Subject.all)
+  untouched = open_form(subject)
+  untouched.press("escape")
+  expect not untouched.is_visible("Save") and not untouched.is_visible("Discard")
+
+  tab = open_form(subject)
+  tab.type(subject.field, "7")
+  tab.press("escape")
+  tab.click("Keep editing")
+  expect tab.value(subject.field) == "7"
+  if each(true, false) {
+    tab.press("escape")
+    tab.click("Discard")
+    expect not tab.is_visible("Save") and saved_book(tab) == busy_book()
+    tab.reload()
+    expect tab.browser_messages().is_empty()
+  } else {
+    tab.reload()
+    expect tab.browser_messages() == ["Leave site?"]
+  }
+}
+
+test "Back asks before it drops a form, and saving one doesn't" {
+  tab = open_book(busy_book(), address: "/?screen=map")
+  tab.click("Reports")
+  tab.click("New report")
+  tab.type("Who reported it?", "Bo, 2 East Rd")
+  tab.back()
+  tab.click("Part of the day")
+  tab.click("Save")
+  expect tab.address() == "/?report=6"
+  expect tab.browser_messages() == ["Discard what you've typed?"]
 }
