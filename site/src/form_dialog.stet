@@ -1,7 +1,12 @@
 import icons { Icon }
+import router
 import widgets/dialog
 
-// A form in a dialog. A stray click outside doesn't close it, since that would lose what was typed.
+const discard_question = "Discard what you've typed?"
+
+// A form in a dialog. So that nothing typed is lost, a stray click outside doesn't close it, and
+// Escape or leaving the page asks first.
+//
 // `record` is what saving would replace, as the book has it now. If another tab changes that, the
 // form is out of date and can't be saved. `buttons` go at the start of its footer.
 pub view FormDialog<Record: Equal + Copy + Owned>(
@@ -14,10 +19,31 @@ pub view FormDialog<Record: Equal + Copy + Owned>(
   buttons: view(),
 ) {
   var opened_with = copy record
+  var is_touched = false
   live is_outdated = record != @opened_with
 
-  <dialog.AlertDialog class="form-dialog" aria-label={title} on.close={on.close()}>
-    <form on.submit={on.save()}>
+  task guard_what_was_typed {
+    run while @is_touched
+
+    await router.ask_before_leaving(discard_question)
+  }
+
+  action escape() {
+    skip if running
+
+    if not @is_touched { return on.close() }
+    if await dialog.confirm(
+      discard_question,
+      accept: "Discard",
+      decline: "Keep editing",
+      is_destructive: true,
+    ) {
+      await on.close()
+    }
+  }
+
+  <dialog.AlertDialog class="form-dialog" aria-label={title} on.close={escape()}>
+    <form on.input={@is_touched = true} on.submit={on.save()}>
       <h2>{title}</h2>
       children()
       if @is_outdated {
