@@ -54,6 +54,16 @@ test "a saved book that can't be read isn't passed over in silence" {
   expect tab.has_text(css(".alert"), "can't be read")
 }
 
+test "the backup of a book that can't be read is that book, and not the sample" {
+  tab = open_tab("/")
+  tab.store(:unsent, "book", "[oops")
+  tab.reload()
+  tab.click("Book")
+  tab.click("Download a backup")
+  expect tab.downloads()[0].text() == "[oops"
+  expect not tab.is_visible("Start your own book") and totals(tab) == ""
+}
+
 test "when the browser won't save, she's told, and a backup still has her work" {
   tab = open_book(busy_book(), address: "/?report=1")
   tab.set_storage_full(true)
