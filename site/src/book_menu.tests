@@ -1,5 +1,5 @@
-import test_tabs { css, open_tab }
-import ./browsing { busy_book, open_book, totals }
+import test_tabs { css, open_tab, role }
+import ./browsing { busy_book, open_book, saved_book, totals }
 
 with test_tabs
 
@@ -62,6 +62,21 @@ test "the backup of a book that can't be read is that book, and not the sample" 
   tab.click("Download a backup")
   expect tab.downloads()[0].text() == "[oops"
   expect not tab.is_visible("Start your own book") and totals(tab) == ""
+}
+
+test "a book that can't be read is kept until she replaces it, whichever screen she's on" {
+  tab = open_tab("/?screen={each("reports", "patterns", "log", "map")}")
+  tab.store(:unsent, "book", "[oops")
+  tab.press("ctrl+z")
+  expect tab.count(css("main :is(a, button, input, select, textarea)")) == 0
+  tab.click("Book")
+  expect tab.texts(role(:menuitem))
+    == ["Download a backup", "Restore a backup", "Start an empty book", "Load the sample"]
+  tab.click(each("Start an empty book", "Load the sample"))
+  expect tab.has_text(css("dialog"), "Undo won't bring it back")
+  expect tab.stored(:unsent, "book") == "[oops"
+  tab.click("Replace")
+  expect saved_book(tab) is not none and tab.is_disabled("Undo")
 }
 
 test "when the browser won't save, she's told, and a backup still has her work" {
