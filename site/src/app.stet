@@ -56,11 +56,14 @@ view Page() {
     </header>
     <main class="desk">
       <BookNotices/>
-      match @screen {
-        :reports => <ReportsScreen number={@report}/>
-        :patterns => <PatternsScreen/>
-        :log => <LogScreen/>
-        :map => <PlacesScreen/>
+      // The sample stands in for a book that can't be read, and any change would be saved over it.
+      if not desk.is_unreadable {
+        match @screen {
+          :reports => <ReportsScreen number={@report}/>
+          :patterns => <PatternsScreen/>
+          :log => <LogScreen/>
+          :map => <PlacesScreen/>
+        }
       }
     </main>
     <BookDialogs/>

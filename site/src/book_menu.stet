@@ -20,7 +20,9 @@ var errand: Errand? = none
 pub view BookMenu() {
   <menus.Menu class="ghost" aria-label="Book">
     view label() { <Icon name={icons.book_open}/>"Book" }
-    <menus.MenuItem on.click={@errand = :naming}>"Site and signature"</menus.MenuItem>
+    if not desk.is_unreadable {
+      <menus.MenuItem on.click={@errand = :naming}>"Site and signature"</menus.MenuItem>
+    }
     <menus.MenuItem on.click={download_backup()}>"Download a backup"</menus.MenuItem>
     <menus.MenuItem on.click={@errand = :restoring}>"Restore a backup"</menus.MenuItem>
     <menus.MenuItem on.click={offer(Book(), "an empty one")}>"Start an empty book"</menus.MenuItem>
@@ -40,7 +42,8 @@ pub view BookDialogs() {
 pub view BookNotices() {
   if desk.is_unreadable {
     <p class="alert danger">
-      "The book in this browser can't be read. Restore a backup from the Book menu."
+      "The book in this browser can't be read. From the Book menu, download a backup of it, in "
+      "case it can be mended, and then restore an earlier one."
     </p>
   }
   if desk.is_unsaved {
@@ -48,7 +51,7 @@ pub view BookNotices() {
       "This browser won't save your changes. Download a backup from the Book menu before you leave."
     </p>
   }
-  if desk.book.site == sample.site_name {
+  if desk.book.site == sample.site_name and not desk.is_unreadable {
     <p class="sample">
       "This is a sample fortnight at an invented mine, so try anything. "
       <button class="link" on.click={offer(Book(), "an empty one")}>"Start your own book"</button>
@@ -57,14 +60,19 @@ pub view BookNotices() {
 }
 
 fn download_backup() {
-  Files.download(File([json.encode(desk.book)], "earshot-{today.date()}.json"))
+  Files.download(File([desk.backup()], "earshot-{today.date()}.json"))
 }
 
 action offer(replacement: Book, name: Text) {
   skip if running
 
   held = desk.book.cases.size.with_noun("report", "reports")
-  detail = "This book has {held}. Undo brings it back, but only until you close or reload the page."
+  detail = if desk.is_unreadable {
+    "This book can't be read, so Undo won't bring it back. Download a backup of it first."
+  } else {
+    "This book has {held}. Undo brings it back, but only until you close or reload the page."
+  }
+
   if not await dialog.confirm(
     "Replace this book with {name}?",
     detail: detail,
@@ -74,7 +82,7 @@ action offer(replacement: Book, name: Text) {
     return
   }
 
-  desk.attempt(it => it = replacement)
+  desk.replace_book(replacement)
   router.push("?screen=reports")
   @errand = if replacement == Book() { :naming } else { none }
 }

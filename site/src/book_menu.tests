@@ -1,3 +1,4 @@
+import json
 import test_tabs { css, open_tab, role }
 import ./browsing { busy_book, open_book, saved_book, totals }
 
@@ -72,11 +73,26 @@ test "a book that can't be read is kept until she replaces it, whichever screen 
   tab.click("Book")
   expect tab.texts(role(:menuitem))
     == ["Download a backup", "Restore a backup", "Start an empty book", "Load the sample"]
-  tab.click(each("Start an empty book", "Load the sample"))
+  (choice, totals_after) = each(("Start an empty book", "0 0 0 0"), ("Load the sample", "14 3 3 8"))
+  tab.click(choice)
   expect tab.has_text(css("dialog"), "Undo won't bring it back")
   expect tab.stored(:unsent, "book") == "[oops"
   tab.click("Replace")
-  expect saved_book(tab) is not none and tab.is_disabled("Undo")
+  expect tab.is_disabled("Undo")
+  tab.reload()
+  expect totals(tab) == totals_after and tab.count(css(".alert")) == 0
+}
+
+test "a book that can't be read can be replaced, even if it fills the browser's storage" {
+  set_time_limit(120s)
+  tab = open_tab("/")
+  tab.store(:unsent, "book", "[oops".repeat(700_000))
+  tab.add_file("whole.json", "application/json", json.encode(busy_book()).bytes)
+  tab.click("Book")
+  tab.click("Restore a backup")
+  tab.drop_files(css(".drop-zone"), ["whole.json"])
+  tab.click("Replace")
+  expect saved_book(tab) == busy_book() and totals(tab) == "5 2 3 0"
 }
 
 test "when the browser won't save, she's told, and a backup still has her work" {

@@ -1,4 +1,5 @@
 // The book that's open, as this browser has saved it, and the figures that every screen shares.
+import json
 import storage
 import extra/undo
 import widgets/toasts
@@ -7,6 +8,8 @@ import ./rules/events
 import ./rules/records { Letter }
 import ./rules/standing
 import ./sample
+
+const storage_key = "book"
 
 data Typed { position: Size, letter: Letter }
 
@@ -18,7 +21,7 @@ var typing_in: Size? = none
 
 // Undoing past another tab's change would erase that change, so the history ends there.
 live saved = storage.slot(
-  "book",
+  storage_key,
   sample.new_book(),
   area: :unsent,
   shows_notice: false,
@@ -58,6 +61,21 @@ pub fn correct(make_change: pure fn(edit Book) fails Refusal) {
   if lost > 0 {
     toasts.show("{lost.with_noun("report is", "reports are")} no longer paired.", kind: :warning)
   }
+}
+
+pub fn replace_book(replacement: Book) {
+  if not @is_unreadable { return attempt(it => it = replacement) }
+
+  // The slot would keep a copy of the old text, and save nothing if there's no room for both.
+  _ = Storage.set(:unsent, storage_key, none)
+  catch_up()
+  @saved.set(replacement)
+}
+
+// A book that can't be read is backed up just as it was saved.
+pub fn backup() -> Text {
+  if @is_unreadable and Storage.get(:unsent, storage_key) is some(text) { return text }
+  json.encode(@book)
 }
 
 // Saving a large book at every key would make typing lag, so a reply is saved at each pause.
