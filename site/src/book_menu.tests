@@ -105,3 +105,19 @@ test "when the browser won't save, she's told, and a backup still has her work" 
   tab.click("Download a backup")
   expect tab.downloads()[0].text().contains(`"confirmed":6,"rejected":[7]`)
 }
+
+test "she sees that a save has failed, however far down the page she is" {
+  set_time_limit(120s)
+  tab = open_tab("/?report=13")
+  (width, height) = each((1280, 800), (360, 740))
+  tab.resize(width, height)
+  tab.set_storage_full(true)
+  tab.click("Reject 4, Coal wash plant")
+  notice = tab.bounding_box(css("main .alert"))
+  expect notice.y >= 0.0 and notice.y + notice.height <= F64(height)
+  expect not notice.overlaps(tab.bounding_box(css(".shell > header")))
+
+  // Nor does it keep her from the last control on the page.
+  tab.scroll_by(css(".candidate:last-child"), 0.0, 5000.0)
+  expect not notice.overlaps(tab.bounding_box("Take back 4, Coal wash plant"))
+}
