@@ -38,6 +38,8 @@ body { background: var(--paper); }
   overflow-wrap: break-word;
 }
 
+.desk:has(.unsaved) { padding-bottom: 7rem; }
+
 .masthead { display: flex; flex-wrap: wrap; gap: 1rem 2.5rem; align-items: center; }
 .masthead hgroup { flex: 1 1 18rem; margin: 0; }
 .masthead h1 { font-size: 1.9rem; }

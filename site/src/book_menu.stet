@@ -47,7 +47,7 @@ pub view BookNotices() {
     </p>
   }
   if desk.is_unsaved {
-    <p class="alert danger" role="alert">
+    <p class="alert danger unsaved" role="alert">
       "This browser won't save your changes. Download a backup from the Book menu before you leave."
     </p>
   }
