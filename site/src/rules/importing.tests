@@ -88,3 +88,16 @@ test "a damaged sheet never loses a logged run" (cut: u8, junk: Text) {
   outcome = bring_in(edit book, :runs, "{shifts[..place]}{junk}{shifts[place..]}")
   expect book.runs.size == 4 + outcome.taken
 }
+
+test "ditto marks don't swallow a blast" {
+  var book = quarry.new_book()
+  text = """
+    activity\tdate\tstart\tend\tnote
+    Dozer\t7/12/26\t6am\t7am\tTop lift
+    Dozer\t8/12/26\t6am\t7am\t"
+    Blast\t8/12/26\t1pm\t\t"
+    """
+  expect bring_in(edit book, :runs, text).problems
+    == ["A quote mark on line 3 runs it together with the next. Take out any ditto marks."]
+  expect book == quarry.new_book()
+}
