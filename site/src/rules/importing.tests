@@ -101,3 +101,42 @@ test "ditto marks don't swallow a blast" {
     == ["A quote mark on line 3 runs it together with the next. Take out any ditto marks."]
   expect book == quarry.new_book()
 }
+
+const remarks: List<Text> = [
+  "",
+  "Wet, slow",
+  `"`,
+  `6" holes`,
+  "Top lift,\nthen the ramp",
+  "8/12/26",
+]
+
+type Remark = Size where it < 6
+
+// A spreadsheet puts quotes round a cell when it writes a file, and someone who types one doesn't.
+fn as_cell(remark: Str, is_quoted: Bool) -> Text {
+  if is_quoted { `"` + remark.replace(`"`, `""`) + `"` } else { remark }
+}
+
+test "each line of a sheet arrives as it's written, or else there's a problem to show" (
+  lines: [(Remark, Remark)],
+  is_quoted: Bool,
+  is_pasted: Bool,
+) {
+  gap = if is_pasted { "\t" } else { "," }
+  var text = ["activity", "crew", "date", "start", "end", "note"].join(gap), meant = List<Run>()
+  for index, (crew, note) in lines {
+    from = at(7, "06:00") + index * clock.day
+    (activity, name) = if index % 2 == 0 { (dozer, "Dozer") } else { (blasting, "Blast") }
+    meant.push(Run { activity, span: clock.Span { from, to: from + 60 }, note: remarks[note] })
+    text += "\n{name}{gap}{as_cell(remarks[crew], is_quoted)}{gap}{clock.date_of(from)}{gap}"
+    text += "6am{gap}7am{gap}{as_cell(remarks[note], is_quoted)}"
+  }
+
+  var book = quarry.new_book()
+  outcome = bring_in(edit book, :runs, text)
+  arrived = book.runs.values()[4..]
+  if is_quoted { expect outcome.problems.is_empty() }
+  if outcome.problems.is_empty() { expect arrived == meant }
+  expect arrived.all(run => meant.any(it => it.activity == run.activity and it.span == run.span))
+}
