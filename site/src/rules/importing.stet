@@ -96,34 +96,50 @@ fn Outcome.record(edit self, row: Row, add: fn() -> Bool fails Problem) {
 }
 
 fn read_rows(text: Str, sheet: Sheet) -> List<Row> {
-  lines = split_lines(text) catch error {
+  separator = csv.guess_separator(text)
+  lines = split_lines(text, separator) catch error {
     fail Problem { message: "That isn't valid CSV: {error}" }
   }
 
-  names = (lines.first() else return []).1.map(name => name.lower_ascii().replace("_", " "))
+  for (line, texts) in lines {
+    if texts.any(cell => has_swallowed_a_line(cell, separator)) {
+      fail Problem {
+        message: "A quote mark on line {line} runs it together with the next. Take out any ditto marks.",
+      }
+    }
+  }
+
+  names = (lines.first() else return []).1.map(name => name.trim().lower_ascii().replace("_", " "))
   if not sheet.needed_columns.split_text(", ").all(needed => names.count(it => it == needed) == 1) {
     fail Problem { message: "The first line has to name these columns: {sheet.needed_columns}." }
   }
 
   lines[1..].map(((line, texts)) => {
     var values = Map<Text, Text>()
-    for index, name in names { values[name] = texts.get(index) else "" }
+    for index, name in names { values[name] = texts.get(index)?.trim() else "" }
     Row {
       line,
       values,
-      has_extra_cells: texts[min(names.size, texts.size)..].any(it => not it.is_empty()),
+      has_extra_cells: texts[min(names.size, texts.size)..].any(it => not it.is_blank()),
     }
   })
 }
 
+// Two ditto marks read as quotes round all that's between them. A note may have several lines too,
+// but it doesn't have a date in a column of its own, as each line of a log does.
+fn has_swallowed_a_line(cell: Str, separator: csv.Separator) -> Bool {
+  cell.has('\n') and cell.lines().any(line => {
+    line.has(separator) and line.split(separator).any(part => cells.date(part.trim()) is not none)
+  })
+}
+
 // The number and the cells of each line that isn't blank.
-fn split_lines(text: Str) -> List<(Int, List<Text>)> {
-  separator = csv.guess_separator(text)
+fn split_lines(text: Str, separator: csv.Separator) -> List<(Int, List<Text>)> {
   repaired = csv.repair(text, separator, leniency: csv.Leniency { quotes: :allow_bare })
   var reader = csv.reader(repaired, separator), lines = List<(Int, List<Text>)>()
   while reader.next() {
-    texts = reader.row.map(cell => "{cell.trim()}")
-    if texts.any(cell => not cell.is_empty()) { lines.push((reader.line, texts)) }
+    texts = reader.row.map(cell => "{cell}")
+    if texts.any(cell => not cell.is_blank()) { lines.push((reader.line, texts)) }
   }
 
   lines
