@@ -35,3 +35,12 @@ test "wind comes in from a dropped file, and one that isn't text is refused" {
   tab.click("Save")
   expect rows(tab, 4)[0] == "Wed 2 Dec 2026, 12 pm | E, 90° | 20 km/h"
 }
+
+test "she's told if the column with the end dates isn't being read" {
+  tab = open_book(busy_book(), address: "/?screen=log")
+  tab.click("Import")
+  tab.type(box, "activity,date,start,end,Finish date\nDozer,7/12/26,6am,7am,9/12/26")
+  expect tab.texts(css(".unread")) == ["These columns aren't read: Finish date."]
+  tab.type(box, "activity,date,start,end,End date\nDozer,7/12/26,6am,7am,9/12/26")
+  expect tab.count(css(".unread")) == 0
+}
