@@ -13,8 +13,14 @@ pub table Sheet | label: Str             | needed_columns: Str {
   wind          | "Wind"                 | "date, time, from, speed"
 }
 
-// Every line is taken, was in the book already, or has a problem.
-pub data Outcome { taken: Int = 0, known: Int = 0, problems: List<Text> = [] }
+// Every line is taken, was in the book already, or has a problem. An unread column has something in
+// it that's being left out, which matters if it's the end date under another name.
+pub data Outcome {
+  taken: Int = 0,
+  known: Int = 0,
+  problems: List<Text> = [],
+  unread_columns: List<Text> = [],
+}
 
 data Problem { message: Text }
 

@@ -140,3 +140,31 @@ test "each line of a sheet arrives as it's written, or else there's a problem to
   if outcome.problems.is_empty() { expect arrived == meant }
   expect arrived.all(run => meant.any(it => it.activity == run.activity and it.span == run.span))
 }
+
+const headings: List<Text> = [
+  "End date",
+  "end_date",
+  "End date\u{a0}",
+  "EndDate",
+  "Note",
+  "note",
+  "Crew",
+  "",
+]
+
+type Heading = Size where it < 8
+
+test "whatever a sheet has in a further column is read, or else she's told" (
+  further: [Heading; 3],
+) {
+  filled = each(0..3)
+  names = further.map(it => headings[it]).join(",")
+  values = [0, 1, 2].map(it => if it == filled { "9/12/26" } else { "" }).join(",")
+  var book = quarry.new_book()
+  outcome =
+    bring_in(edit book, :runs, "activity,date,start,end,{names}\nDozer,7/12/26,6am,7am,{values}")
+  is_read =
+    book.runs.values()[4..].any(run => run.span.to == at(9, "07:00") or run.note == "9/12/26")
+  is_refused = outcome.taken == 0 and not outcome.problems.is_empty()
+  expect is_refused or is_read == outcome.unread_columns.is_empty()
+}
