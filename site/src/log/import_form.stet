@@ -102,6 +102,11 @@ view Preview(outcome: Outcome) {
   <p class="outcome" role="status">
     "{outcome.taken} new, {outcome.known} already logged, {problems.size.with_noun("problem", "problems")}"
   </p>
+  if not outcome.unread_columns.is_empty() {
+    <p class="alert warning unread">
+      "These columns aren't read: {outcome.unread_columns.join(", ")}."
+    </p>
+  }
   if not problems.is_empty() {
     <ul class="problems">
       for index, message in problems[..min(problems.size, most_problems_shown)] key index {

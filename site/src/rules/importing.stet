@@ -1,5 +1,6 @@
 // Brings the site's logs into the book, from a CSV file or from cells that were pasted.
 import csv
+import unicode
 import ./book { Book }
 import ./cells
 import ./clock
@@ -8,9 +9,9 @@ import ./log_times
 import ./records { ActivityId, Run }
 import ./wind { Reading, Wind }
 
-pub table Sheet | label: Str             | needed_columns: Str {
-  runs          | "Machinery and blasts" | "activity, date, start, end"
-  wind          | "Wind"                 | "date, time, from, speed"
+pub table Sheet | label: Str             | needed_columns: Str          | optional_columns: List<Text> {
+  runs          | "Machinery and blasts" | "activity, date, start, end" | ["end date", "note"]
+  wind          | "Wind"                 | "date, time, from, speed"    | []
 }
 
 // Every line is taken, was in the book already, or has a problem. An unread column has something in
@@ -26,6 +27,8 @@ data Problem { message: Text }
 
 // One line's cells, by their column's name in lower case.
 data Row { line: Int, values: Map<Text, Text>, has_extra_cells: Bool }
+
+data Contents { rows: List<Row> = [], unread_columns: List<Text> = [] }
 
 spec fn only_adds_runs(before: Book, after: Book) -> Bool {
   has_same_work(before, after)
@@ -48,11 +51,16 @@ pub fn bring_in(edit book: Book, sheet: Sheet, text: Str) -> Outcome {
     has_same_work(old book, book) and identical(book.runs, old book.runs)
   }
 
-  rows = read_rows(text, sheet) catch problem { return Outcome { problems: [problem.message] } }
-  match sheet {
-    :runs => add_runs(edit book, rows)
-    :wind => add_readings(edit book, rows)
+  contents = read_sheet(text, sheet) catch problem {
+    return Outcome { problems: [problem.message] }
   }
+
+  outcome = match sheet {
+    :runs => add_runs(edit book, contents.rows)
+    :wind => add_readings(edit book, contents.rows)
+  }
+
+  Outcome { ..outcome, unread_columns: contents.unread_columns }
 }
 
 fn add_runs(edit book: Book, rows: [Row]) -> Outcome {
@@ -101,7 +109,7 @@ fn Outcome.record(edit self, row: Row, add: fn() -> Bool fails Problem) {
   if is_new { @taken += 1 } else { @known += 1 }
 }
 
-fn read_rows(text: Str, sheet: Sheet) -> List<Row> {
+fn read_sheet(text: Str, sheet: Sheet) -> Contents {
   separator = csv.guess_separator(text)
   lines = split_lines(text, separator) catch error {
     fail Problem { message: "That isn't valid CSV: {error}" }
@@ -115,20 +123,33 @@ fn read_rows(text: Str, sheet: Sheet) -> List<Row> {
     }
   }
 
-  names = (lines.first() else return []).1.map(name => name.trim().lower_ascii().replace("_", " "))
-  if not sheet.needed_columns.split_text(", ").all(needed => names.count(it => it == needed) == 1) {
+  headings = (lines.first() else return Contents {}).1.map(heading => unicode.trim(heading))
+  names = headings.map(heading => heading.lower_ascii().replace("_", " "))
+  needed = sheet.needed_columns.split_text(", ").list()
+  if not needed.all(name => names.count(it => it == name) == 1) {
     fail Problem { message: "The first line has to name these columns: {sheet.needed_columns}." }
   }
 
-  lines[1..].map(((line, texts)) => {
-    var values = Map<Text, Text>()
-    for index, name in names { values[name] = texts.get(index)?.trim() else "" }
-    Row {
-      line,
-      values,
-      has_extra_cells: texts[min(names.size, texts.size)..].any(it => not it.is_blank()),
+  var unread_columns = List<Text>()
+  for index, name in names {
+    is_read = (needed.has(name) or sheet.optional_columns.has(name)) and names.find(name) == index
+    if not is_read and lines[1..].any(line => line.1.get(index)?.is_blank() == false) {
+      unread_columns.push(if name.is_empty() { "column {index + 1}" } else { headings[index] })
     }
-  })
+  }
+
+  Contents { rows: lines[1..].map(((line, texts)) => Row.of(line, names, texts)), unread_columns }
+}
+
+// Of two columns that have one name, the first is read.
+fn Row.of(line: Int, names: [Text], texts: [Text]) -> Row {
+  var values = Map<Text, Text>()
+  for index, name in reverse names { values[name] = texts.get(index)?.trim() else "" }
+  Row {
+    line,
+    values,
+    has_extra_cells: texts[min(names.size, texts.size)..].any(it => not it.is_blank()),
+  }
 }
 
 // Two ditto marks read as quotes round all that's between them. A note may have several lines too,
