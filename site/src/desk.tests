@@ -1,4 +1,5 @@
 import json
+import random
 import test_tabs { css, open_tab, wait }
 import ./browsing { busy_book, crowded_book, open_book, saved_book, totals }
 
@@ -63,12 +64,13 @@ test "coming back to a tab keeps its undo, and any work that the browser wouldn'
 
 type Act = decide | type_reply | pause | undo | redo | heard_report | missed_report
 
-test "whatever she does in one tab, it keeps every report that another has taken down" (
-  acts: [Act; 8],
-) {
+test "whatever she does in one tab, it keeps every report that another has taken down" {
+  set_time_limit(120s)
+  var chance = random.new(each(1, 2, 3, 4))
   tab = open_book(busy_book(), address: "/?report=1")
   var reports = busy_book().cases.size
-  for step, act in acts {
+  for step in 0..80 {
+    act = Act.all[chance.below(Act.all.size)]
     match act {
       :decide => {
         tab.click("Sources")
