@@ -1,5 +1,5 @@
 import test_tabs { css }
-import ../browsing { busy_book, open_book, rows, totals }
+import ../browsing { busy_book, open_book, rows, saved_book, totals }
 import ../rules/helpers { at }
 import ../rules/wind { Wind }
 
@@ -26,4 +26,16 @@ test "removing a reading leaves the others" with test_tabs {
   tab.click("Edit Tue 1 Dec 2026, 10 pm")
   tab.click("Remove")
   expect rows(tab, 4) == ["Wed 2 Dec 2026, 12 pm | E, 90° | 20 km/h"]
+}
+
+test "moving a reading to another's minute doesn't erase that one" with test_tabs {
+  var book = busy_book()
+  book.add_readings([Reading { at: at(1, "23:00"), wind: Wind { from: 90, speed: 20 } }])
+  tab = open_book(book, address: "/?screen=log")
+  tab.click("Wind")
+  tab.click("Edit Tue 1 Dec 2026, 10 pm")
+  tab.type("Time", "23:00")
+  tab.click("Save")
+  expect saved_book(tab) == book
+  expect tab.is_visible("The log already has a reading for that minute.")
 }

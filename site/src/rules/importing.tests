@@ -168,3 +168,10 @@ test "whatever a sheet has in a further column is read, or else she's told" (
   is_refused = outcome.taken == 0 and not outcome.problems.is_empty()
   expect is_refused or is_read == outcome.unread_columns.is_empty()
 }
+
+test "the hour that repeats when daylight saving ends doesn't lose a reading unseen" {
+  var book = Book()
+  text = "date,time,from,speed\n4/4/27,2:00,N,12\n4/4/27,2:00,S,20"
+  expect bring_in(edit book, :wind, text)
+    == Outcome { taken: 1, problems: ["Line 3: An earlier line has another wind for that minute."] }
+}
