@@ -2,7 +2,7 @@
 import time
 import ../desk
 import ../form_dialog { FormDialog }
-import ../rules/clock
+import ../rules/clock { Minute }
 import ../rules/compass
 import ../rules/wind { Reading, Wind }
 import ../today
@@ -20,16 +20,17 @@ pub view ReadingForm(original: Reading? = none, on.close) {
       else return refuse("Give degrees, or a point such as NW.")
     speed =
       wind.read_speed(@km_an_hour.trim()) else return refuse("Give a speed from 0 to 500 km/h.")
-    replace_with([Reading { at: clock.minute_at(day, at), wind: Wind { from, speed } }])
+    (target, reading) =
+      (original?.at, Reading { at: clock.minute_at(day, at), wind: Wind { from, speed } })
+    desk.change(book => book.save_reading(target, reading)) catch refusal {
+      return refuse(refusal.message)
+    }
+
+    on.close()
   }
 
-  fn replace_with(readings: List<Reading>) {
-    replaced = original?.at
-    desk.attempt(book => {
-      if replaced is some(at) { book.remove_reading(at) }
-      book.add_readings(readings)
-    })
-
+  fn remove(at: Minute) {
+    desk.attempt(book => book.remove_reading(at))
     on.close()
   }
 
@@ -49,8 +50,8 @@ pub view ReadingForm(original: Reading? = none, on.close) {
       <label>"Speed in km/h" <input inputmode="decimal" value={edit @km_an_hour}/></label>
     </div>
     view buttons() {
-      if original is not none {
-        <button type="button" class="danger" on.click={replace_with([])}>"Remove"</button>
+      if original is some(known) {
+        <button type="button" class="danger" on.click={remove(known.at)}>"Remove"</button>
       }
     }
   </FormDialog>

@@ -265,6 +265,18 @@ pub fn Book.add_readings(edit self, readings: [Reading]) {
   @readings = by_minute.values()
 }
 
+// Corrects the reading that was taken at this minute, or adds one if there's no minute.
+pub fn Book.save_reading(edit self, at: Minute?, reading: Reading) {
+  claim identical(self, Book { ..old self, readings: @readings })
+  claim if succeeds { @readings.has(reading) }
+
+  // No other reading is lost.
+  claim every other in old @readings { other.at == at or @readings.has(other) }
+
+  if at is some(minute) { @remove_reading(minute) }
+  @add_readings([reading])
+}
+
 pub fn Book.remove_reading(edit self, at: Minute) {
   claim identical(self, Book { ..old self, readings: @readings })
   claim @readings == (old @readings).filter(reading => reading.at != at)

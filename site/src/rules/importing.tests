@@ -175,3 +175,34 @@ test "the hour that repeats when daylight saving ends doesn't lose a reading uns
   expect bring_in(edit book, :wind, text)
     == Outcome { taken: 1, problems: ["Line 3: An earlier line has another wind for that minute."] }
 }
+
+type Few = u8 where it < 4
+
+test "the wind in the log is the sheet's, less its problems, and what was there before" (
+  earlier: [(Few, Few)],
+  lines: [(Few, Few)],
+) {
+  var book = Book(), text = "date,time,from,speed"
+  book.add_readings(earlier.map(((hour, strength)) => reading_at(hour, strength)))
+  before = copy book.readings
+  for (hour, strength) in lines { text += "\n1/12/26,{hour}:00,E,{strength + 1}" }
+
+  outcome = bring_in(edit book, :wind, text)
+  expect outcome.taken == book.readings.count(it => not before.has(it))
+  expect outcome.taken + outcome.known + outcome.problems.size == lines.size
+  for index, (hour, strength) in lines {
+    is_problem = outcome.problems.any(it => it.starts_with("Line {index + 2}:"))
+    expect book.readings.has(reading_at(hour, strength)) == not is_problem
+  }
+
+  for reading in before {
+    is_corrected = lines.any(((hour, _)) => reading_at(hour, 0).at == reading.at)
+    expect is_corrected or book.readings.has(reading)
+  }
+
+  expect bring_in(edit book, :wind, text).taken == 0
+}
+
+fn reading_at(hour: Few, strength: Few) -> Reading {
+  Reading { at: at(1, "00:00") + Int(hour) * 60, wind: Wind { from: 90, speed: strength + 1 } }
+}
