@@ -9,6 +9,7 @@ pub table Refusal | message: Str {
   gone            | "That's no longer in the book. It may have been undone, or changed in another tab."
   outside_window  | "That run is outside the report's time window."
   clash           | "The log already has this activity running at that time."
+  minute_taken    | "The log already has a reading for that minute."
   name_taken      | "Another activity has that name."
   home_in_use     | "This home has made reports, and those always stay in the book."
   activity_in_use | "This activity has runs in the log. Remove those first."
@@ -268,13 +269,16 @@ pub fn Book.add_readings(edit self, readings: [Reading]) {
 // Corrects the reading that was taken at this minute, or adds one if there's no minute.
 pub fn Book.save_reading(edit self, at: Minute?, reading: Reading) {
   claim identical(self, Book { ..old self, readings: @readings })
-  claim if succeeds { @readings.has(reading) }
+  claim fails == any other in old @readings { other.at == reading.at and other.at != at }
+  claim @readings
+    == if fails { old @readings } else { (old @readings).filter(it => it.at != at) + [reading] }
 
   // No other reading is lost.
   claim every other in old @readings { other.at == at or @readings.has(other) }
 
-  if at is some(minute) { @remove_reading(minute) }
-  @add_readings([reading])
+  if reading.at != at and @readings.any(it => it.at == reading.at) { fail Refusal.minute_taken }
+  @readings.retain(it => it.at != at)
+  @readings.push(reading)
 }
 
 pub fn Book.remove_reading(edit self, at: Minute) {

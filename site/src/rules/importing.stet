@@ -3,7 +3,7 @@ import csv
 import unicode
 import ./book { Book }
 import ./cells
-import ./clock
+import ./clock { Minute }
 import ./compass
 import ./log_times
 import ./records { ActivityId, Run }
@@ -84,10 +84,16 @@ fn add_runs(edit book: Book, rows: [Row]) -> Outcome {
 fn add_readings(edit book: Book, rows: [Row]) -> Outcome {
   var outcome = Outcome {}
   var by_minute = Map.of(book.readings, reading => (reading.at, reading))
+  var given = Set<Minute>()
   for row in rows {
     outcome.record(row, () => {
       reading = row.reading()
       is_new = by_minute.get(reading.at) != reading
+      if is_new and given.has(reading.at) {
+        fail Problem { message: "An earlier line has another wind for that minute." }
+      }
+
+      given.add(reading.at)
       by_minute[reading.at] = reading
       is_new
     })
