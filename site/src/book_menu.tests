@@ -1,6 +1,7 @@
 import json
 import test_tabs { css, open_tab, role }
 import ./browsing { busy_book, open_book, saved_book, totals }
+import ./rules/helpers { at }
 
 with test_tabs
 
@@ -46,6 +47,18 @@ test "a backup carries the book to another browser, and a damaged one changes no
   other.drop_files(css(".drop-zone"), ["whole.json"])
   other.click("Replace")
   expect totals(other) == "5 2 2 1"
+}
+
+test "a backup that was edited to have one blast twice is refused" {
+  set_time_limit(120s)
+  twice = json.encode(busy_book()).replace("{at(3, "12:00")}", "{at(2, "12:00")}")
+  tab = open_tab("/")
+  tab.add_file("twice.json", "application/json", twice.bytes)
+  tab.click("Book")
+  tab.click("Restore a backup")
+  tab.drop_files(css(".drop-zone"), ["twice.json"])
+  expect not tab.is_visible("Replace")
+  expect tab.is_visible("That backup logs Blast twice at Wed 2 Dec 2026, 12 pm.")
 }
 
 test "a saved book that can't be read isn't passed over in silence" {
