@@ -1,7 +1,6 @@
 // What can be done with the book as a whole: naming it, backing it up and starting another.
 import browser
 import icons { Icon }
-import json
 import router
 import uploads
 import widgets/dialog
@@ -9,6 +8,7 @@ import widgets/menus
 import widgets/toasts
 import ./desk
 import ./form_dialog { FormDialog }
+import ./rules/backups
 import ./rules/book { Book }
 import ./sample
 import ./today
@@ -91,8 +91,9 @@ action restore(files: List<File>) {
   skip if running
 
   text = await Files.read_text(files.first() else return)
-  backup = json.try_decode<Book>(text else "")
-    else return toasts.show("That file isn't an Earshot backup, or it's damaged.", kind: :warning)
+  backup = backups.restore(text else "") catch flaw {
+    return toasts.show(flaw.message, kind: :warning)
+  }
 
   offer(backup, "a backup of {backup.cases.size.with_noun("report", "reports")}")
 }

@@ -153,7 +153,7 @@ fn are_clashing(a: Run, b: Run) -> Bool {
 }
 
 // The same work begins in the same minute, or one run begins while the other is under way.
-spec fn is_same_event(a: Run, b: Run) -> Bool {
+pub spec fn is_same_event(a: Run, b: Run) -> Bool {
   (first, second) = if a.span.from <= b.span.from { (a.span, b.span) } else { (b.span, a.span) }
   a.activity == b.activity and (second.from == first.from or second.from < first.to)
 }
