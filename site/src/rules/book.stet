@@ -147,7 +147,7 @@ pub fn Book.remove_activity(edit self, id: ActivityId) {
 }
 
 // An event that was logged twice could be counted twice. One shift may begin as the last one ends.
-fn are_clashing(a: Run, b: Run) -> Bool {
+pub fn are_clashing(a: Run, b: Run) -> Bool {
   a.activity == b.activity
     and (a.span.from == b.span.from or (a.span.from < b.span.to and b.span.from < a.span.to))
 }
