@@ -93,6 +93,13 @@ test "her own choice of sound isn't overruled by the words" {
   expect tab.is_checked("Hum")
 }
 
+test "choosing Other noise counts as a choice, though it's already marked" {
+  tab = start_report()
+  tab.click("Other noise")
+  tab.type("In their words", "Not a thump")
+  expect tab.is_checked("Other noise")
+}
+
 test "a time that hasn't come yet is queried" {
   tab = start_report()
   tab.click("Part of the day")
