@@ -88,9 +88,15 @@ test "a half-filled report says what's missing, and cancelling it saves nothing"
 
 test "her own choice of sound isn't overruled by the words" {
   tab = start_report()
-  tab.click("Hum")
-  tab.type("In their words", "Not a thump")
-  expect tab.is_checked("Hum")
+  chosen = each(Sound.all)
+  for words in ["", "A hum", "A thump", "Beeping", "A rumble", "A clatter"] {
+    tab.type("In their words", words)
+    tab.click(chosen.label)
+    tab.type("In their words", if chosen == :thump { "Not a hum" } else { "Not a thump" })
+    expect tab.is_checked(chosen.label)
+    tab.click("Cancel")
+    tab.click("New report")
+  }
 }
 
 test "choosing Other noise counts as a choice, though it's already marked" {
