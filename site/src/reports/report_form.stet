@@ -21,7 +21,8 @@ pub view ReportForm(position: Size? = none, original: Report? = none, on.close) 
   var is_adding_home = false
   var problem = ""
 
-  // The sound follows the resident's words until the liaison chooses one herself.
+  // The sound follows the resident's words until the liaison chooses one herself. A click on the
+  // one that's suggested is a choice too, though it changes nothing.
   live sound = @chosen_sound else sounds.suggested_by(@words) else :other
 
   fn save() {
@@ -65,6 +66,7 @@ pub view ReportForm(position: Size? = none, original: Report? = none, on.close) 
             name="sound"
             checked={@sound == choice}
             on.change={@chosen_sound = choice}
+            on.click={@chosen_sound = choice}
           />
           {choice.label}
         </label>
