@@ -25,3 +25,8 @@ test "a span of a day or more always gives its dates" {
 expect time_text(at(1, "00:00")) == "12 am"
 expect time_text(at(1, "12:30")) == "12:30 pm"
 expect span(1, "13:05", "13:05").full_text() == "Tue 1 Dec 2026, 1:05 pm"
+
+test "a run whose end date has the wrong year doesn't pass for one night" {
+  expect Span { from: at(7, "22:00"), to: at(8, "06:00") + 365 * day }.full_text()
+    == "Mon 7 Dec 2026, 10 pm to Wed 8 Dec 2027, 6 am"
+}
