@@ -1,4 +1,4 @@
-import ./helpers { span }
+import ./helpers { december, span }
 import ./quarry { bo, dozer_night, first_blast, heard, trucks_evening }
 
 fn with_beeps() -> Book {
@@ -41,5 +41,17 @@ test "a draft names no source that hasn't been confirmed" {
   expect holding.contains("will write again") and unexplained.contains("stays open")
   for text in [holding, unexplained] {
     expect not text.contains("Dozer") and not text.contains("Trucks")
+  }
+}
+
+test "a span gives the year of each of its ends, on the page and in a reply" (
+  start: u16,
+  days: u16,
+) {
+  from = clock.midnight(december(1)) + Int(start) * clock.day
+  ran = Span { from, to: from + Int(days) * clock.day + 60 }
+  for text in [ran.full_text(), when(ran)] {
+    expect text.contains(" {clock.date_of(ran.from).year}")
+      and text.contains(" {clock.date_of(ran.to).year}")
   }
 }
