@@ -85,6 +85,11 @@ pub fn day_text(minute: Minute) -> Text {
 // As in "Tue 1 Dec 2026".
 pub fn date_text(minute: Minute) -> Text { "{day_text(minute)} {date_of(minute).year}" }
 
+// A day that's written beside another's date needs its year only if that differs.
+pub fn day_beside(minute: Minute, other: Minute) -> Text {
+  if date_of(minute).year == date_of(other).year { day_text(minute) } else { date_text(minute) }
+}
+
 // As in "2026-12-01 22:00:00", which sorts as the times do.
 pub fn sortable_text(minute: Minute) -> Text { "{date_of(minute)} {time_of(minute)}" }
 
@@ -100,7 +105,7 @@ pub fn Span.full_text(self) -> Text {
   start = "{date_text(@from)}, {time_text(@from)}"
   if @from == @to { return start }
   if date_of(@from) == date_of(@to) { return "{start} to {time_text(@to)}" }
-  "{start} to {day_text(@to)}, {time_text(@to)}"
+  "{start} to {day_beside(@to, @from)}, {time_text(@to)}"
 }
 
 // As in "2 h 5 min".

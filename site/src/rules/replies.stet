@@ -85,5 +85,5 @@ fn when(span: Span) -> Text {
     return "between {start} and {end} on {date}"
   }
 
-  "between {start} on {clock.day_text(span.from)} and {end} on {date}"
+  "between {start} on {clock.day_beside(span.from, span.to)} and {end} on {date}"
 }
