@@ -22,7 +22,7 @@ pub view Rates() {
   live columns = [
     column("name", "Activity", width: 240, cell_class: "wrap"),
     column("share", "Share of its runs", width: 280),
-    column("counts.events", "Runs with complaints"),
+    column("counts.events", "Runs with complaints", width: 200),
     column("counts.runs", "All runs"),
     column("counts.minutes", "Time running"),
     column("counts.reports", "Reports"),
