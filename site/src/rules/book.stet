@@ -128,6 +128,14 @@ pub fn Book.save_activity(edit self, id: ActivityId?, activity: Activity) -> ign
     only_saves(old @activities, @activities, id, result, activity)
   }
 
+  // An activity is refused for no other reason than a missing record, or a name that's in use.
+  spec is_gone = id is some(asked) and not (old @activities).has(asked)
+  spec is_taken = any other, named in old @activities {
+    id != other and unicode.name_key(named.name) == unicode.name_key(activity.name)
+  }
+
+  claim if fails { is_gone or is_taken }
+
   if id is some(known) and not @activities.has(known) { fail Refusal.gone }
   saved = id else ActivityId(@next_id)
   if @activity_named(activity.name) is some(named) and named != saved { fail Refusal.name_taken }
@@ -255,6 +263,11 @@ pub fn Book.add_readings(edit self, readings: [Reading]) {
   // No minute loses its reading, and none is made up.
   claim every earlier in old @readings { @readings.any(it => it.at == earlier.at) }
   claim every kept in @readings { readings.has(kept) or (old @readings).has(kept) }
+
+  // No minute is left with two, so the one that was replaced can't go on being used.
+  claim every j in 0..@readings.size {
+    every i in 0..j { @readings[i].at != @readings[j].at }
+  }
 
   var by_minute = Map.of(@readings, reading => (reading.at, reading))
   for reading in readings {

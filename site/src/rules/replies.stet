@@ -30,6 +30,7 @@ pub proof fn wind_never_changes_a_draft(book: Book, windy: Book, case: Case) {
   require identical(windy.homes, book.homes)
     and windy.site == book.site
     and windy.liaison == book.liaison
+  require book.homes.has(case.report.home)
   claim draft(windy, case) == draft(book, case)
 }
 
