@@ -206,3 +206,13 @@ test "the wind in the log is the sheet's, less its problems, and what was there 
 fn reading_at(hour: Few, strength: Few) -> Reading {
   Reading { at: at(1, "00:00") + Int(hour) * 60, wind: Wind { from: 90, speed: strength + 1 } }
 }
+
+test "commas in the remarks don't hide that cells were pasted with tabs" {
+  var book = quarry.new_book()
+  text = """
+    activity\tcrew\tdate\tstart\tend\tnote
+    Dozer\t"Top lift,\nthen the ramp"\t7/12/26\t6am\t7am\t"Wet, slow"
+    Blast\t"Top lift,\nthen the ramp"\t8/12/26\t6am\t7am\t"Wet, slow"
+    """
+  expect bring_in(edit book, :runs, text) == Outcome { taken: 2, unread_columns: ["crew"] }
+}
