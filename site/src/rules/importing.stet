@@ -116,7 +116,7 @@ fn Outcome.record(edit self, row: Row, add: fn() -> Bool fails Problem) {
 }
 
 fn read_sheet(text: Str, sheet: Sheet) -> Contents {
-  separator = csv.guess_separator(text)
+  separator = separator_of(text)
   lines = split_lines(text, separator) catch error {
     fail Problem { message: "That isn't valid CSV: {error}" }
   }
@@ -145,6 +145,15 @@ fn read_sheet(text: Str, sheet: Sheet) -> Contents {
   }
 
   Contents { rows: lines[1..].map(((line, texts)) => Row.of(line, names, texts)), unread_columns }
+}
+
+// Every sheet has a column of dates, so its first line shows what parts the cells. A guess from
+// the other lines can be misled by commas in their notes.
+fn separator_of(text: Str) -> csv.Separator {
+  first_line = text.trim().cut('\n').0.lower_ascii()
+  others: List<csv.Separator> = ['\t', ';']
+  others.first_where(it => first_line.split(it).any(heading => heading.trim() == "date"))
+    else csv.guess_separator(text)
 }
 
 // Of two columns that have one name, the first is read.

@@ -207,12 +207,13 @@ fn reading_at(hour: Few, strength: Few) -> Reading {
   Reading { at: at(1, "00:00") + Int(hour) * 60, wind: Wind { from: 90, speed: strength + 1 } }
 }
 
-test "commas in the remarks don't hide that cells were pasted with tabs" {
+test "commas in the remarks don't hide that tabs or semicolons part the cells" {
   var book = quarry.new_book()
   text = """
     activity\tcrew\tdate\tstart\tend\tnote
     Dozer\t"Top lift,\nthen the ramp"\t7/12/26\t6am\t7am\t"Wet, slow"
     Blast\t"Top lift,\nthen the ramp"\t8/12/26\t6am\t7am\t"Wet, slow"
     """
-  expect bring_in(edit book, :runs, text) == Outcome { taken: 2, unread_columns: ["crew"] }
+  expect bring_in(edit book, :runs, text.replace("\t", each("\t", ";")))
+    == Outcome { taken: 2, unread_columns: ["crew"] }
 }
