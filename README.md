@@ -10,6 +10,28 @@ written in Stet, whose pages are experimental, and has only been tried in Chromi
     stet test           # runs the tests, some of which need Chromium
     stet release        # writes the site to site/dist
 
+## Questions for the owner
+
+SPEC.md doesn't settle these. Each says what the page does now, and what it might do instead.
+
+1. **Are a thump and a rumble at the same time one event?** While they're unexplained they count as
+   two, though the sample has one blast heard as both. Similar sounds could be joined.
+2. **Do the evening and the night share 10 pm?** They do, as the other parts of the day share their
+   ends. So an unexplained hum in each counts as one event, and a shift that ends at 6 am is proposed
+   for the morning. Each part could end a minute sooner.
+3. **What should a reply say while the log is behind?** It says that the log was checked and nothing
+   was found, and only the list of sources warns that the log stops short. It could be the holding
+   reply instead, but the page would have to be told how far the log is complete.
+4. **Should mending a name ask for follow-ups?** Changing a resident's or an activity's name asks
+   for one on every reply that used it, and only marking another as sent clears that.
+5. **Should a rejection outlast a change to the report's sound or home?** It does, and so does a
+   confirmation. They could be taken back, as they are when a run is given another activity.
+6. **Does daylight saving matter?** On the night that it ends, a run from 2:40 to the second 2:10 is
+   read as lasting 23½ hours, and the repeated hour's second reading is refused. To do better, the
+   page would need the site's time zone.
+7. **May Undo remove a report?** It takes back one that was just entered without saying so, and the
+   next change puts it beyond Redo. It could ask first.
+
 ## Using it
 
 The page opens on a sample fortnight at an invented mine. **Start your own book** clears that.
@@ -90,22 +112,34 @@ that's refused changes nothing, and that each of the others does this and no mor
 | Editing or removing a run | That run, and its pairing with any report whose window it's no longer in. Giving it another activity takes back every decision on it. |
 | Editing a report | What the resident said, and its pairing if the window no longer has the run |
 | Confirming, rejecting or taking back | That report's decision on that run. Confirming replaces any other source. |
-| Editing a reply, or marking it as sent or not | That report's draft and its latest sent reply |
-| Adding, removing or importing wind | The readings |
+| Editing a reply, or marking it as sent or not | That report's draft and its latest sent reply. A sent reply can't be reopened over a draft. |
+| Adding, editing or removing a wind reading | That reading. A second one for the same minute is refused. |
+| Importing wind | Only the readings |
 | Importing runs | Only new runs |
 | Naming the site and the liaison | Those names |
 
-That an import brings in what the sheet says, and keeps the earlier wind readings, is only tested. A
-kind of change that's added later will need such a claim of its own.
+That an import brings in what the sheet says, and keeps the earlier wind readings, is only tested.
+Its preview names any column that it doesn't read, and a sheet is refused if ditto marks have run
+its lines together. A kind of change that's added later will need such a claim of its own.
 
 **A draft gives away no unconfirmed source, and no neighbour.** It's proved that a draft depends only
 on its own report and home, the signature, and either its standing or its confirmed run and activity.
-Its wording, and asking for a follow-up, are only tested.
+That's the page's own draft. One that she has edited keeps her words, with a warning if the facts
+change. That warning, the wording, and asking for a follow-up are only tested.
 
-Saving, backups and undo are only tested. A saved book or a backup is checked at run time, as it's
-read, and is refused if a pairing is outside its window, or if a report's home or a run's activity is
-missing. One that was edited by hand isn't checked for a run or a reading that's logged twice, or for
-a window of a day or more, which the report's form would shorten.
+**A backup that was edited by hand is held to the same rules.** A saved book or a backup is checked
+as it's read, and is refused if a pairing is outside its window, or if a report's home or a run's
+activity is missing. A backup is also checked for a run or a reading that's logged twice, and for a
+window of a day or more, and it's proved that this check refuses exactly those. That the page's own
+backups always pass is only tested.
+
+Saving and undo are only tested, and so are these guards on her work:
+
+- Escape, Back and a reload ask before they drop what was typed in a form.
+- A form can't be saved once another tab has changed its record, and Undo stops at another tab's
+  change.
+- If the saved book can't be read, the page shows nothing else until it's replaced, and a backup is
+  its text just as it was saved.
 
 ## Where the brief was silent
 
