@@ -13,7 +13,7 @@ pub view Reply(position: Size, case: Case) {
       <p class="alert warning">"The facts have changed since you replied. Here's a follow-up."</p>
     }
     if progress != :answered or case.edited is not none {
-      // A follow-up gets buttons of its own, so that a second Enter can't mark it as sent too.
+      // A follow-up gets buttons of its own, so that a second press can't mark it as sent too.
       <Editor key={case.sent.size} position={position} case={case}/>
     }
     for index, letter in reverse case.sent key index {
@@ -55,9 +55,7 @@ view Editor(position: Size, case: Case) {
     </button>
     <button
       disabled={letter.text.is_blank()}
-      on.click={
-        if event.click_count <= 1 { desk.attempt(book => book.mark_sent(position, letter)) }
-      }
+      on.click={desk.attempt(book => book.mark_sent(position, letter))}
     >
       "Mark as sent"
     </button>
