@@ -1,5 +1,5 @@
-import test_tabs { css }
-import ../browsing { busy_book, open_book }
+import test_tabs { BrowserTab, css, open_tab }
+import ../browsing { busy_book, open_book, totals }
 import ../rules/helpers { span }
 import ../rules/quarry { ann, heard }
 
@@ -16,4 +16,51 @@ test "a lone report in a gap in the log says neither" {
   tab = open_book(book, address: "/?report=6")
   expect tab.count(css(".nothing-logged")) == 1
   expect tab.count(css(".also-heard")) == 0 and not tab.is_visible("Bring it up to date")
+}
+
+const holding = "I'm checking your report against our site log"
+const checked = "I've checked our site log for that time"
+
+fn says_log_stops_short(tab: BrowserTab) -> Bool { tab.has_text(css(".case"), "log stops short") }
+
+test "the sample's Sunday hum gets the holding reply, since the log ends on Saturday" {
+  tab = open_tab("/?report=14")
+  tab.click("Reply")
+  draft = tab.value("Reply draft")
+  expect draft.contains(holding) and not draft.contains("I've checked")
+  expect says_log_stops_short(tab) and totals(tab) == "14 3 3 8"
+  tab.visit("/?report=8")
+  tab.click("Reply")
+  expect tab.value("Reply draft").contains(checked) and not says_log_stops_short(tab)
+}
+
+test "a holding reply asks for a follow-up once a later run is logged, and not for later wind" {
+  set_time_limit(120s)
+  progress = css(`a[href$="report=14"] .progress`)
+  tab = open_tab("/?report=14")
+  tab.click("Reply")
+  tab.click("Mark as sent")
+  tab.click("Site log")
+  tab.click("Wind")
+  tab.click("Add a reading")
+  tab.type("Date", "2026-12-07")
+  tab.type("Time", "09:00")
+  tab.type("Blowing from", "NW")
+  tab.type("Speed in km/h", "10")
+  tab.click("Save")
+  expect not tab.is_visible("Save")
+  tab.click("Reports")
+  expect tab.texts(progress) == ["Replied"]
+
+  tab.click("Site log")
+  tab.click("Log a run")
+  tab.type("What ran?", "Drill rig, east pit")
+  tab.type("Date", "2026-12-07")
+  tab.type("Start", "07:00")
+  tab.type("End", "12:00")
+  tab.click("Save")
+  tab.visit("/?report=14")
+  tab.click("Reply")
+  expect tab.texts(css(".standing")) == ["Unexplained"] and tab.texts(progress) == ["Follow up"]
+  expect tab.value("Reply draft").contains(checked)
 }
