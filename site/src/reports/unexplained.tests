@@ -1,7 +1,9 @@
 import test_tabs { BrowserTab, css, open_tab }
 import ../browsing { busy_book, open_book, totals }
-import ../rules/helpers { span }
+import ../rules/book { Book }
+import ../rules/helpers { at, span }
 import ../rules/quarry { ann, heard }
+import ../rules/records { Run }
 
 with test_tabs
 
@@ -63,4 +65,48 @@ test "a holding reply asks for a follow-up once a later run is logged, and not f
   tab.click("Reply")
   expect tab.texts(css(".standing")) == ["Unexplained"] and tab.texts(progress) == ["Follow up"]
   expect tab.value("Reply draft").contains(checked)
+}
+
+// The quarry with no log, and a hum that was heard from 10 pm on 1 Dec to 6 am.
+fn unlogged_night() -> Book {
+  var book = quarry.new_book()
+  for id in book.runs.keys() { book.remove_run(id) }
+  book.add_report(heard(ann, :hum, span(1, "22:00", "06:00")))
+  book
+}
+
+fn expect_both_tabs(book: Book, is_log_short: Bool) {
+  tab = open_book(book, address: "/?report=1")
+  expect totals(tab) == "1 1 0 0" and says_log_stops_short(tab) == is_log_short
+  tab.click("Reply")
+  expect says_log_stops_short(tab) == is_log_short
+  expect tab.value("Reply draft").contains(holding) == is_log_short
+  expect tab.value("Reply draft").contains("I've checked") == not is_log_short
+}
+
+test "an empty log stops short of any report" { expect_both_tabs(unlogged_night(), true) }
+
+test "the log stops short until a run ends in the window's last minute or later" {
+  set_time_limit(120s)
+  (end, is_log_short) = each(
+    (at(1, "21:59"), true),
+    (at(1, "23:15"), true),
+    (at(2, "05:59"), true),
+    (at(2, "06:00"), false),
+    (at(2, "06:01"), false),
+  )
+
+  // The run is a shift that sounds different, or a rejected lead that lasts just a minute.
+  var book = unlogged_night()
+  if each(true, false) {
+    book.save_run(none, Run {
+      activity: quarry.dozer,
+      span: Span { from: at(1, "14:00"), to: end },
+    })
+  } else {
+    lead = book.save_run(none, Run { activity: quarry.trucks, span: Span { from: end, to: end } })
+    book.reject(0, lead)
+  }
+
+  expect_both_tabs(book, is_log_short)
 }

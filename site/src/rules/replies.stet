@@ -6,6 +6,13 @@ import ./compass
 import ./records { Case, Letter, Run }
 import ./standing
 
+const holding_reply =
+  "I'm checking your report against our site log, and will write again when I know more."
+
+const nothing_found =
+  "I've checked our site log for that time, and haven't found anything that explains it. "
+    + "That doesn't mean that it wasn't us. Your report stays open on our records as unexplained."
+
 pub fn draft(book: Book, case: Case) -> Letter {
   report = case.report
   facts = "Dear {book.home(report.home).resident},\n\n"
@@ -59,14 +66,22 @@ spec fn are_addressed_alike(book: Book, other: Book, case: Case) -> Bool {
     and other.liaison == book.liaison
 }
 
+// Some run, of any activity, ends at or after the window's last minute.
+spec fn is_reached(book: Book, case: Case) -> Bool {
+  any _, run in book.runs { run.span.to >= case.report.window.to }
+}
+
 fn finding(book: Book, case: Case) -> Text {
-  if book.source_of(case) is some(run) { return explanation(book, case, run) }
-  if standing.of(book, case) == :to_review {
-    return "I'm checking your report against our site log, and will write again when I know more."
+  // A resident is never told that the log explains nothing for a time that it doesn't reach.
+  claim if case.confirmed is none and not is_reached(book, case) { result == holding_reply }
+
+  // Otherwise she's only kept waiting while there's a lead to review.
+  claim if case.confirmed is none and is_reached(book, case) {
+    result == if standing.of(book, case) == :to_review { holding_reply } else { nothing_found }
   }
 
-  "I've checked our site log for that time, and haven't found anything that explains it. "
-    + "That doesn't mean that it wasn't us. Your report stays open on our records as unexplained."
+  if book.source_of(case) is some(run) { return explanation(book, case, run) }
+  if standing.of(book, case) == :to_review { holding_reply } else { nothing_found }
 }
 
 fn explanation(book: Book, case: Case, run: Run) -> Text {
