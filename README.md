@@ -19,9 +19,6 @@ SPEC.md doesn't settle these. Each says what the page does now, and what it migh
 2. **Do the evening and the night share 10 pm?** They do, as the other parts of the day share their
    ends. So an unexplained hum in each counts as one event, and a shift that ends at 6 am is proposed
    for the morning. Each part could end a minute sooner.
-3. **What should a reply say while the log is behind?** It says that the log was checked and nothing
-   was found, and only the list of sources warns that the log stops short. It could be the holding
-   reply instead, but the page would have to be told how far the log is complete.
 4. **Should mending a name ask for follow-ups?** Changing a resident's or an activity's name asks
    for one on every reply that used it, and only marking another as sent clears that.
 5. **Should a rejection outlast a change to the report's sound or home?** It does, and so does a
@@ -122,10 +119,18 @@ That an import brings in what the sheet says, and keeps the earlier wind reading
 Its preview names any column that it doesn't read, and a sheet is refused if ditto marks have run
 its lines together. A kind of change that's added later will need such a claim of its own.
 
+**A draft never says that the log explains nothing for a time that the log doesn't reach.** The log
+*reaches* a report once some run, of any activity, ends at or after the window's last minute. Wind
+readings don't count. Until then an unexplained report gets the holding reply, as one to review does,
+and both of its tabs say that the log stops short. It's still unexplained in every list and total.
+Which of the two findings an unpaired report gets is proved, and the notice is only tested. The page
+can't tell that one crew's sheet is late if another's is in.
+
 **A draft gives away no unconfirmed source, and no neighbour.** It's proved that a draft depends only
-on its own report and home, the signature, and either its standing or its confirmed run and activity.
-That's the page's own draft. One that she has edited keeps her words, with a warning if the facts
-change. That warning, the wording, and asking for a follow-up are only tested.
+on its own report and home, the signature, and either its confirmed run and activity, or else its
+standing and whether the log reaches it. That's the page's own draft. One that she has edited keeps
+her words, with a warning if the facts change. That warning, the wording, and asking for a follow-up
+are only tested.
 
 **A backup that was edited by hand is held to the same rules.** A saved book or a backup is checked
 as it's read, and is refused if a pairing is outside its window, or if a report's home or a run's

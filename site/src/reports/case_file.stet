@@ -10,7 +10,7 @@ import ./candidates { Candidates }
 import ./reply { Reply }
 import ./report_form { ReportForm }
 import ./timeline { Timeline }
-import ./unexplained { AlsoHeard, NothingLogged }
+import ./unexplained { AlsoHeard, LogStopsShort, NothingLogged }
 
 table Part | label: Str {
   sources  | "Sources"
@@ -35,6 +35,7 @@ pub view CaseFile(position: Size, case: Case) {
       </tabs.Tabs>
       <p class="next-step" role="status">{next_step(case, @stands)}</p>
     </div>
+    if standing.is_waiting_for_log(desk.book, case) { <LogStopsShort/> }
     <tabs.Panel id="case">
       match @part {
         :sources => {
@@ -94,7 +95,7 @@ view Evidence(position: Size, case: Case) {
   live studied =
     @ranked.min_by(it => (it.id != @pointed_at, it.id != case.confirmed, case.rejected.has(it.id)))
 
-  if @ranked.is_empty() { <NothingLogged window={case.report.window}/> }
+  if @ranked.is_empty() { <NothingLogged/> }
 
   shown = @studied else return
 

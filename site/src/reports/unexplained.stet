@@ -1,11 +1,17 @@
 // What there is to go on when the log doesn't explain a report.
 import icons { Icon }
 import ../desk
-import ../rules/clock { Span }
 
-pub view NothingLogged(window: Span) {
-  is_log_behind = desk.book.runs.all((_, run) => run.span.to < window.from)
+pub view LogStopsShort() {
+  <p class="alert warning">
+    <span>
+      "The log stops short of the end of this window, so it may yet explain the report. "
+      <a href="?screen=log">"Bring it up to date"</a> "."
+    </span>
+  </p>
+}
 
+pub view NothingLogged() {
   <section class="nothing-logged">
     <span class="emblem"><Icon name={icons.search_x}/></span>
     <div>
@@ -14,13 +20,6 @@ pub view NothingLogged(window: Span) {
         "That doesn't make the report wrong. It stays in the totals, and at the top of your list."
       </p>
       <ul>
-        if is_log_behind {
-          <li>
-            "The log stops before this time. "
-            <a href="?screen=log">"Bring it up to date"</a>
-            " before you reply."
-          </li>
-        }
         <li>
           "Ask the shift supervisor about work that wasn't logged, such as repairs or deliveries."
         </li>

@@ -1,6 +1,7 @@
 import test_tabs { BrowserTab, css, open_tab }
 import ../browsing { busy_book, open_book, totals }
 import ../rules/book { Book }
+import ../rules/clock { Span }
 import ../rules/helpers { at, span }
 import ../rules/quarry { ann, heard }
 import ../rules/records { Run }
@@ -109,4 +110,12 @@ test "the log stops short until a run ends in the window's last minute or later"
   }
 
   expect_both_tabs(book, is_log_short)
+}
+
+test "a report that's to review or paired doesn't wait for the log" {
+  var book = unlogged_night()
+  lead = book.save_run(none, Run { activity: quarry.trucks, span: span(1, "22:00", "23:00") })
+  if each(true, false) { book.confirm(0, lead) }
+  tab = open_book(book, address: "/?report=1")
+  expect tab.count(css(".candidate")) == 1 and not says_log_stops_short(tab)
 }

@@ -41,10 +41,12 @@ pub proof fn wind_never_changes_a_draft(book: Book, windy: Book, case: Case) {
   claim draft(windy, case) == draft(book, case)
 }
 
-// Until she confirms a source, a draft shows nothing of the log but the report's standing, and
-// nothing of any other resident or report. The two books may differ in all else.
+// Until she confirms a source, a draft shows nothing of the log but the report's standing and, if
+// that's unexplained, whether the log reaches it. It shows nothing of any other resident or report.
+// The two books may differ in all else.
 pub proof fn an_unpaired_draft_gives_nothing_away(book: Book, other: Book, case: Case) {
   require case.confirmed is none and standing.of(other, case) == standing.of(book, case)
+  require standing.of(book, case) == :to_review or is_reached(other, case) == is_reached(book, case)
   require are_addressed_alike(book, other, case)
   require draft(book, case) returns _ and draft(other, case) returns _
   claim draft(other, case) == draft(book, case)
@@ -75,13 +77,17 @@ fn finding(book: Book, case: Case) -> Text {
   // A resident is never told that the log explains nothing for a time that it doesn't reach.
   claim if case.confirmed is none and not is_reached(book, case) { result == holding_reply }
 
-  // Otherwise she's only kept waiting while there's a lead to review.
+  // Otherwise a resident is only kept waiting while there's a lead to review.
   claim if case.confirmed is none and is_reached(book, case) {
     result == if standing.of(book, case) == :to_review { holding_reply } else { nothing_found }
   }
 
   if book.source_of(case) is some(run) { return explanation(book, case, run) }
-  if standing.of(book, case) == :to_review { holding_reply } else { nothing_found }
+  if standing.of(book, case) == :to_review or standing.is_waiting_for_log(book, case) {
+    return holding_reply
+  }
+
+  nothing_found
 }
 
 fn explanation(book: Book, case: Case, run: Run) -> Text {

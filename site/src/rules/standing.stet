@@ -42,6 +42,12 @@ pub fn of(book: Book, case: Case) -> Standing {
   if book.runs.any((id, run) => is_lead(book, case, id, run)) { :to_review } else { :unexplained }
 }
 
+// An unexplained report may yet be explained, until some run ends at or after its window's last
+// minute. That shows how far the log has been brought, whichever activity the run is of.
+pub fn is_waiting_for_log(book: Book, case: Case) -> Bool {
+  book.runs.all((_, run) => run.span.to < case.report.window.to) and of(book, case) == :unexplained
+}
+
 // A report's standing agrees with the list that's shown for it. Until it's paired, it's to review
 // exactly if some candidate hasn't been rejected and isn't set apart as sounding different.
 pub proof fn a_standing_agrees_with_the_candidates(book: Book, case: Case) {
