@@ -94,3 +94,28 @@ test "whatever she does in one tab, it keeps every report that another has taken
     expect saved_book(tab)?.cases.size == reports
   }
 }
+
+test "Undo asks before it removes a report, by button or by keyboard" {
+  tab = open_tab("/")
+  tab.click("New report")
+  tab.type("Who reported it?", "Tom Nguyen, 220 Quarry Lane")
+  tab.type("In their words", "A thump")
+  tab.click("Part of the day")
+  tab.click("Save")
+  tab.click("Undo")
+  expect tab.texts(css("dialog h2")) == ["Undo, and remove Tom Nguyen's report?"]
+  tab.click("Cancel")
+  expect totals(tab) == "15 4 3 8" and tab.is_disabled("Redo")
+  tab.press("ctrl+z")
+  expect tab.has_text(css("dialog"), "Tom Nguyen") and totals(tab) == "15 4 3 8"
+  tab.click("Remove")
+  expect totals(tab) == "14 3 3 8"
+  tab.click("Redo")
+  expect totals(tab) == "15 4 3 8" and tab.count(css("dialog")) == 0
+
+  tab.click(css(`a[href$="report=13"]`))
+  tab.click(css(`button[aria-label^="Confirm 1,"]`))
+  expect totals(tab) == "15 4 2 9"
+  tab.click("Undo")
+  expect totals(tab) == "15 4 3 8" and tab.count(css("dialog")) == 0
+}
