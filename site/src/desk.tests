@@ -1,7 +1,8 @@
 import json
 import random
-import test_tabs { css, open_tab, wait }
+import test_tabs { BrowserTab, css, open_tab, wait }
 import ./browsing { busy_book, crowded_book, open_book, saved_book, totals }
+import ./rules/quarry
 
 with test_tabs
 
@@ -118,4 +119,76 @@ test "Undo asks before it removes a report, by button or by keyboard" {
   expect totals(tab) == "15 4 2 9"
   tab.click("Undo")
   expect totals(tab) == "15 4 3 8" and tab.count(css("dialog")) == 0
+}
+
+fn replace_with(tab: BrowserTab, menu_item: Str) {
+  tab.click("Book")
+  tab.click(menu_item)
+  tab.click("Replace")
+  if tab.is_visible("Your name") { tab.click("Cancel") }
+}
+
+// The words tell one report from another, however it's been corrected.
+fn take_down(tab: BrowserTab, words: Str) {
+  tab.click("New report")
+  tab.click("Someone new")
+  tab.type("Resident", "Resident of {words}")
+  tab.type("Bearing from the site", "N")
+  tab.type("Distance in km", "2")
+  tab.click(css(`dialog[aria-label="New home"] .primary`))
+  tab.type("In their words", words)
+  tab.click("Part of the day")
+  tab.click("Save")
+}
+
+// Takes a step, and expects a question exactly if it takes a report out of the book.
+fn expect_a_fair_step(tab: BrowserTab, button: Str, keys: Str, is_by_keys: Bool) {
+  if tab.is_disabled(button) { return }
+  before = saved_book(tab) else panic("the book is saved")
+  if is_by_keys { tab.press(keys) } else { tab.click(button) }
+  question = tab.texts(css("dialog h2"))
+  if not question.is_empty() {
+    expect saved_book(tab) == before
+    tab.click("Cancel")
+    expect saved_book(tab) == before
+    tab.click(button)
+    tab.click("Remove")
+  }
+
+  after = saved_book(tab) else panic("the book is saved")
+  gone = before.cases.filter(was => after.cases.all(it => it.report.words != was.report.words))
+  expect after != before
+  expect question == match gone {
+    [] => []
+    [one] => ["{button}, and remove {before.home(one.report.home).resident}'s report?"]
+    else => ["{button}, and remove {gone.size} reports?"]
+  }
+}
+
+test "no Undo or Redo takes a report away without asking, and no other step asks" {
+  set_time_limit(120s)
+  var chance = random.new(each(1, 2, 3, 4))
+  tab = open_book(quarry.new_book())
+  for step in 0..30 {
+    is_by_keys = chance.below(2) == 0
+    match chance.below(8) {
+      0 => {
+        take_down(tab, "call {step}")
+        tab.click("Edit report")
+        tab.type("Which part", "Morning")
+        tab.click("Save")
+      }
+      1 => replace_with(tab, if is_by_keys { "Start an empty book" } else { "Load the sample" })
+      2..=5 => expect_a_fair_step(tab, "Undo", "ctrl+z", is_by_keys)
+      else => expect_a_fair_step(tab, "Redo", "ctrl+shift+z", is_by_keys)
+    }
+  }
+}
+
+test "a step between two books asks about the reports that go, even if more come in their place" {
+  tab = open_book(quarry.new_book())
+  take_down(tab, "a call")
+  replace_with(tab, each("Start an empty book", "Load the sample"))
+  expect_a_fair_step(tab, "Undo", "ctrl+z", false)
+  expect_a_fair_step(tab, "Redo", "ctrl+shift+z", true)
 }
