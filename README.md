@@ -26,8 +26,6 @@ SPEC.md doesn't settle these. Each says what the page does now, and what it migh
 6. **Does daylight saving matter?** On the night that it ends, a run from 2:40 to the second 2:10 is
    read as lasting 23½ hours, and the repeated hour's second reading is refused. To do better, the
    page would need the site's time zone.
-7. **May Undo remove a report?** It takes back one that was just entered without saying so, and the
-   next change puts it beyond Redo. It could ask first.
 
 ## Using it
 
@@ -89,8 +87,14 @@ no reply draft. Bearings, distances and the exact points for time, sound and dis
 unexplained, to-review and paired reports add up to all of them, and that only a confirmation makes
 one paired. It's proved that any other is to review exactly if its list has a candidate that isn't
 rejected and doesn't sound different, and that an activity's count of reports is those paired with
-its runs. The CSV download is only tested. Undo can take back a report that was just entered, and
-the whole book can be replaced after a warning.
+its runs. The CSV download is only tested.
+
+**No report leaves the book unless she has been asked first.** Replacing the book asks, and so does
+any Undo or Redo that would remove a report. That names the resident if one report would go, and
+otherwise says how many. Declining changes nothing, and other steps don't ask. A step across a
+replaced book removes each report that the other book doesn't have word for word, so it can ask even
+if the total wouldn't fall. Which reports a step would remove is proved. Asking, and telling a
+replaced book from an edited one, are only tested.
 
 **Several reports about one event count as one event.** It's proved that saving a run that's already
 logged is refused, that no run is two events, that an activity's count is the number of its runs that

@@ -5,7 +5,7 @@ import widgets/shortcuts
 import widgets/toasts
 import widgets/tooltips
 import ./book_menu { BookDialogs, BookMenu, BookNotices }
-import ./desk
+import ./desk { Step }
 import ./log/log_screen { LogScreen }
 import ./patterns/patterns_screen { PatternsScreen }
 import ./places/places_screen { PlacesScreen }
@@ -20,8 +20,6 @@ table Screen | label: Str {
   map        | "Map"
 }
 
-type Step = back | forward
-
 const commands = [
   shortcuts.Command { id: Step.back, label: "Undo", keys: "mod+z" },
   shortcuts.Command { id: Step.forward, label: "Redo", keys: "mod+shift+z" },
@@ -33,13 +31,7 @@ view Page() {
   live screen = Screen.from_name(router.query("screen") else "") else :reports
   live report = router.query("report")?.to_int()
 
-  fn press(key: KeyEvent) {
-    step = @listener.press(key, commands) else return
-    match step {
-      :back => desk.step_back()
-      :forward => desk.step_forward()
-    }
-  }
+  fn press(key: KeyEvent) { desk.take_step(@listener.press(key, commands) else return) }
 
   <title>"{@screen.label} · Earshot"</title>
   <div class="shell" on.keydown={press(event)}>
@@ -87,7 +79,7 @@ view UndoButtons() {
     aria-label="Undo"
     data-tip="Undo"
     disabled={not desk.can_undo}
-    on.click={desk.step_back()}
+    on.click={desk.take_step(:back)}
   >
     <Icon name={icons.undo_2}/>
   </button>
@@ -96,7 +88,7 @@ view UndoButtons() {
     aria-label="Redo"
     data-tip="Redo"
     disabled={not desk.can_redo}
-    on.click={desk.step_forward()}
+    on.click={desk.take_step(:forward)}
   >
     <Icon name={icons.redo_2}/>
   </button>

@@ -2,19 +2,27 @@
 import json
 import storage
 import extra/undo
+import widgets/dialog
 import widgets/toasts
 import ./rules/book { Book, Refusal }
 import ./rules/events
-import ./rules/records { Letter }
+import ./rules/records { Letter, Report }
 import ./rules/standing
+import ./rules/versions { Version }
 import ./sample
 
 const storage_key = "book"
 
+pub table Step | label: Str | way_back: Str {
+  back         | "Undo"     | "Redo reverses this, but only until your next change."
+  forward      | "Redo"     | "Undo reverses this, but only until you close or reload the page."
+}
+
 data Typed { position: Size, letter: Letter }
 
 var typed: Typed? = none
-var history = undo.History<Book>.new(max_steps: 50)
+var history = undo.History<Version>.new(max_steps: 50)
+var opening = 0
 
 // The case whose reply the latest step was typed in, if that's what the step was.
 var typing_in: Size? = none
@@ -42,9 +50,9 @@ pub live can_redo = @history.can_redo()
 pub fn change<R: Owned>(make_change: pure fn(edit Book) -> R fails Refusal) -> ignorable R
     fails Refusal {
   get_ready_for_a_step()
-  before = copy @book
+  before = version()
   outcome = @saved.change(make_change)
-  if @book != before { @history.record(before) }
+  if @book != before.book { @history.record(before) }
   outcome
 }
 
@@ -64,7 +72,13 @@ pub fn correct(make_change: pure fn(edit Book) fails Refusal) {
 }
 
 pub fn replace_book(replacement: Book) {
-  if not @is_unreadable { return attempt(it => it = replacement) }
+  if not @is_unreadable {
+    get_ready_for_a_step()
+    is_another = replacement != @book
+    attempt(it => it = replacement)
+    if is_another { @opening += 1 }
+    return
+  }
 
   // The slot would keep a copy of the old text, and save nothing if there's no room for both.
   _ = Storage.set(:unsent, storage_key, none)
@@ -97,7 +111,7 @@ pub fn typed_in(position: Size) -> Letter? {
 fn save_typing() {
   Typed { position, letter } = @typed.take() else return
   catch_up()
-  if @typing_in != position { @history.record(@book) }
+  if @typing_in != position { @history.record(version()) }
   @typing_in = position
   @saved.change(it => it.edit_reply(position, letter)) catch refusal { warn(refusal) }
 }
@@ -133,14 +147,53 @@ fn forget_history() {
   @history.clear()
 }
 
-pub fn step_back() {
+fn version() -> Version { Version { book: @book, opening: @opening } }
+
+pub action take_step(step: Step) {
+  skip if running
+
   get_ready_for_a_step()
-  var restored = copy @book
-  if @history.undo(edit restored) { @saved.set(restored) }
+  next = look_ahead(step) else return
+  lost = versions.reports_lost(version(), next)
+  if not lost.is_empty() {
+    if not await ask_to_remove(step, lost, next.book.cases.size) { return }
+
+    // If another tab has changed the book meanwhile, there's no longer a step to take.
+    catch_up()
+  }
+
+  restored = move_history(step, version()) else return
+  @opening = restored.opening
+  @saved.set(restored.book)
 }
 
-pub fn step_forward() {
-  get_ready_for_a_step()
-  var restored = copy @book
-  if @history.redo(edit restored) { @saved.set(restored) }
+fn move_history(step: Step, take from: Version) -> Version? {
+  has_moved = match step {
+    :back => @history.undo(edit from)
+    :forward => @history.redo(edit from)
+  }
+
+  if has_moved { from } else { none }
+}
+
+// The history only shows where a step leads by taking it, so this takes it and comes back.
+fn look_ahead(step: Step) -> Version? {
+  next = try move_history(step, version())
+  _ = move_history(if step == :back { :forward } else { :back }, next)
+  next
+}
+
+fn ask_to_remove(step: Step, lost: [Report], left: Size) -> Bool {
+  what = match lost {
+    [report] => "{@book.home(report.home).resident}'s report"
+    else => "{lost.size} reports"
+  }
+
+  await dialog.confirm(
+    "{step.label}, and remove {what}?",
+    detail: "The book would go from {@book.cases.size.with_noun("report", "reports")} to {left}. "
+      + step.way_back,
+    accept: "Remove",
+    is_destructive: true,
+  )
 }

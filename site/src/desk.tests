@@ -192,3 +192,12 @@ test "a step between two books asks about the reports that go, even if more come
   expect_a_fair_step(tab, "Undo", "ctrl+z", false)
   expect_a_fair_step(tab, "Redo", "ctrl+shift+z", true)
 }
+
+test "a yes doesn't undo what another tab saved while she was being asked" {
+  tab = open_book(busy_book())
+  take_down(tab, "a call")
+  tab.click("Undo")
+  tab.store(:unsent, "book", json.encode(crowded_book()), is_heard: each(true, false))
+  tab.click("Remove")
+  expect saved_book(tab) == crowded_book() and tab.is_disabled("Undo")
+}
