@@ -1,4 +1,4 @@
-import test_tabs { BrowserTab, css, wait }
+import test_tabs { BrowserTab, css, open_tab, wait }
 import ../browsing { busy_book, open_book }
 
 with test_tabs
@@ -93,4 +93,27 @@ test "marking an outdated reply as sent doesn't mark its follow-up too" {
   tab.press("enter")
   expect tab.texts(css(".sent p")) == ["Looking into it"]
   expect tab.texts(css(".progress")) == ["Follow up"]
+}
+
+fn progress_of(tab: BrowserTab, number: Int) -> List<Text> {
+  tab.texts(css(`a[href$="report=` + "{number}" + `"] .progress`))
+}
+
+test "a follow-up for a mended name can be cleared without recording a letter" {
+  set_time_limit(120s)
+  tab = open_tab("/?screen=map")
+  tab.click("Edit Margaret Doyle")
+  tab.type("Resident", "Margaret Doyal")
+  tab.click("Save")
+  tab.visit("/?report=1")
+  tab.click("Reply")
+  tab.click("No follow-up needed")
+  tab.reload()
+  tab.click("Reply")
+  expect progress_of(tab, 1) == ["Replied"] and progress_of(tab, 7) == ["Follow up"]
+  expect tab.texts(css(".sent p")) is [letter] and letter.starts_with("Dear Margaret Doyle,")
+  expect not tab.is_visible("No follow-up needed")
+  tab.click("Sources")
+  tab.click("Take back 1, Blasting, east pit")
+  expect progress_of(tab, 1) == ["Follow up"]
 }
