@@ -1,5 +1,10 @@
 import test_tabs { BrowserTab, css, open_tab, wait }
-import ../browsing { busy_book, open_book }
+import ../browsing { busy_book, open_book, saved_book, totals }
+import ../rules/book { Book }
+import ../rules/helpers { span }
+import ../rules/quarry { ann, dozer, dozer_night }
+import ../rules/records { Activity, Home, Report, Run }
+import ../rules/replies
 
 with test_tabs
 
@@ -116,4 +121,63 @@ test "a follow-up for a mended name can be cleared without recording a letter" {
   tab.click("Sources")
   tab.click("Take back 1, Blasting, east pit")
   expect progress_of(tab, 1) == ["Follow up"]
+}
+
+type Mending = resident | activity | report | run | pairing
+
+// Ann's first two reports have been answered, and then a fact in the first reply was changed.
+fn mended_book(mending: Mending) -> Book {
+  var book = busy_book()
+  book.confirm(0, dozer_night)
+  for position in 0..2 {
+    book.mark_sent(position, replies.draft(book, book.cases[position]))
+  }
+
+  match mending {
+    :resident => _ = book.save_home(ann, Home { ..book.home(ann), resident: "Anne" })
+    :activity => _ = book.save_activity(dozer, Activity { ..book.activity(dozer), name: "D11" })
+    :report => book.correct_report(0, Report { ..book.cases[0].report, sound: :clatter })
+    :run => _ = book.save_run(dozer_night, Run { activity: dozer, span: span(1, "21:00", "04:00") })
+    :pairing => book.reconsider(0, dozer_night)
+  }
+
+  book
+}
+
+test "any follow-up can be cleared, with every letter and all that she has typed kept" {
+  set_time_limit(120s)
+  book = mended_book(each(Mending.all))
+  typed: Text? = each(none, some("Half a thought"))
+  tab = open_book(book, address: "/?report=1")
+  tab.click("Reply")
+  (totals_before, other_before) = (totals(tab), progress_of(tab, 2))
+  if typed is some(words) { tab.type("Reply draft", words) }
+  tab.click("No follow-up needed")
+  expect progress_of(tab, 1) == ["Replied"] and progress_of(tab, 2) == other_before
+  expect totals(tab) == totals_before
+  saved = saved_book(tab) else panic("the book is saved")
+  expect saved.cases[0].sent == book.cases[0].sent and saved.cases[1..] == book.cases[1..]
+  expect saved.cases[0].edited?.text == typed
+  if typed is some(words) { expect tab.value("Reply draft") == words }
+
+  tab.click("Undo")
+  expect progress_of(tab, 1) == ["Follow up"] and saved_book(tab)?.cases[0].edited?.text == typed
+  tab.click("Redo")
+  tab.click("Sources")
+
+  // For a pairing that was taken back, this brings back the very facts that she sent.
+  is_paired = book.cases[0].confirmed is not none
+  tab.click(
+    css(`button[aria-label^="` + (if is_paired { "Take back 1," } else { "Confirm 1," }) + `"]`)
+  )
+  expect progress_of(tab, 1) == ["Follow up"]
+}
+
+test "a reply that's reopened is still known to be out of date, though it needed no follow-up" {
+  tab = open_book(mended_book(:resident), address: "/?report=1")
+  tab.click("Reply")
+  tab.click("No follow-up needed")
+  tab.click("Mark as not sent")
+  expect tab.value("Reply draft").starts_with("Dear Ann,") and tab.is_visible(stale)
+  expect not tab.is_visible("No follow-up needed")
 }
