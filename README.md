@@ -19,8 +19,6 @@ SPEC.md doesn't settle these. Each says what the page does now, and what it migh
 2. **Do the evening and the night share 10 pm?** They do, as the other parts of the day share their
    ends. So an unexplained hum in each counts as one event, and a shift that ends at 6 am is proposed
    for the morning. Each part could end a minute sooner.
-4. **Should mending a name ask for follow-ups?** Changing a resident's or an activity's name asks
-   for one on every reply that used it, and only marking another as sent clears that.
 5. **Should a rejection outlast a change to the report's sound or home?** It does, and so does a
    confirmation. They could be taken back, as they are when a run is given another activity.
 6. **Does daylight saving matter?** On the night that it ends, a run from 2:40 to the second 2:10 is
@@ -34,6 +32,8 @@ The page opens on a sample fortnight at an invented mine. **Start your own book*
 - **Reports.** Take down a report, however rough its time. Each possible source has a score with its
   working, and a place on the bearing diagram. Confirm one or reject them, and then copy the draft
   under **Reply**. If the facts change after you've replied, the report asks for a follow-up.
+  **No follow-up needed** clears that without recording a letter. It asks again if the facts change
+  again, even back to those that you sent.
 - **Patterns** shows how often each activity drew complaints when it ran, and lists every event.
 - **Site log** takes runs and wind readings, typed in or imported from a spreadsheet. A *run* is one
   line of the log, such as a blast or a shift on the dozer.
@@ -113,7 +113,8 @@ that's refused changes nothing, and that each of the others does this and no mor
 | Editing or removing a run | That run, and its pairing with any report whose window it's no longer in. Giving it another activity takes back every decision on it. |
 | Editing a report | What the resident said, and its pairing if the window no longer has the run |
 | Confirming, rejecting or taking back | That report's decision on that run. Confirming replaces any other source. |
-| Editing a reply, or marking it as sent or not | That report's draft and its latest sent reply. A sent reply can't be reopened over a draft. |
+| Editing a reply, or marking it as sent or not | That report's draft and its latest sent reply. A sent reply can't be reopened over a draft. Marking either way ends an earlier **No follow-up needed**. |
+| No follow-up needed | That report's note of the facts that need none. Its sent replies and its draft stay word for word. |
 | Adding, editing or removing a wind reading | That reading. A second one for the same minute is refused. |
 | Importing wind | Only the readings |
 | Importing runs | Only new runs |

@@ -31,8 +31,9 @@ test "a button that's pressed twice by mistake makes just one change" {
     ("Reply", "I've checked it"),
     ("Reply", "Use a fresh draft"),
     ("Reply", "Mark as not sent"),
+    ("Reply", "No follow-up needed"),
   ] {
-    book = book_under_way(button == "Mark as not sent")
+    book = book_under_way(button is "Mark as not sent" | "No follow-up needed")
     tab.store(:unsent, "book", json.encode(book))
     tab.click(part)
     if is_by_mouse {

@@ -10,7 +10,16 @@ pub view Reply(position: Size, case: Case) {
 
   <div class="reply stack" tabindex="-1">
     if progress == :outdated {
-      <p class="alert warning">"The facts have changed since you replied. Here's a follow-up."</p>
+      facts = replies.draft(desk.book, case).facts
+      <p class="alert warning row">
+        "The facts have changed since you replied. Here's a follow-up."
+        <button
+          class="small end"
+          on.click={desk.attempt(book => book.waive_follow_up(position, facts))}
+        >
+          "No follow-up needed"
+        </button>
+      </p>
     }
     if progress != :answered or case.edited is not none {
       // A follow-up gets buttons of its own, so that a second press can't mark it as sent too.

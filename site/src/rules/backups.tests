@@ -2,6 +2,7 @@ import ./clock { Span }
 import ./helpers { at, span }
 import ./quarry { ann, blasting, dozer, heard }
 import ./records { Letter, Report, Run, RunId }
+import ./replies
 import ./wind { Reading, Wind }
 
 test "a backup with two readings for a minute, or a window of a day, says which" {
@@ -20,6 +21,18 @@ test "a backup with two readings for a minute, or a window of a day, says which"
   }
 }
 
+test "a book from before follow-ups could be waived still opens, and comes back with a waiver" {
+  earlier = `{"site":"","liaison":"","homes":[[1,{"resident":"Ann","address":"","place":`
+    + `{"bearing":180,"metres":3000}}]],"activities":[],"runs":[],"readings":[],"cases":[{"report":`
+    + `{"home":1,"window":{"from":29940540,"to":29940600},"sound":"hum","words":""},"rejected":[],`
+    + `"sent":[{"text":"Hi","facts":"Old"}]}],"next_id":2}`
+  var kept = restore(earlier)
+  expect replies.progress(kept, kept.cases[0]) == :outdated
+  kept.waive_follow_up(0, replies.draft(kept, kept.cases[0]).facts)
+  restored = restore(json.encode(kept))
+  expect replies.progress(restored, restored.cases[0]) == :answered
+}
+
 type Few = Int where 0 <= it < 4
 
 type Change =
@@ -31,6 +44,7 @@ type Change =
   | confirm(position: Few, run: Few)
   | reject(position: Few, run: Few)
   | send(position: Few, text: Text)
+  | waive(position: Few, facts: Text)
 
 fn minute(offset: Few) -> Minute { at(9, "00:00") + offset }
 
@@ -59,6 +73,7 @@ fn make(edit kept: Book, change: Change) {
     :confirm(position, run) => kept.confirm(position, run_id(run))
     :reject(position, run) => kept.reject(position, run_id(run))
     :send(position, text) => kept.mark_sent(position, Letter { text, facts: text })
+    :waive(position, facts) => kept.waive_follow_up(position, facts)
   }
 }
 

@@ -423,12 +423,25 @@ pub fn Book.mark_sent(edit self, position: Size, letter: Letter) {
   claim if fails { identical(self, old self) }
   claim if succeeds {
     (was, sent) = (old @cases[position], @cases[position].sent)
-    sent == was.sent + [letter]
-      and only_changes(old self, self, position, Case { ..was, edited: none, sent })
+    answered = Case { ..was, edited: none, sent, waived_facts: none }
+    sent == was.sent + [letter] and only_changes(old self, self, position, answered)
   }
 
   @edit_reply(position, none)
   @cases[position].sent.push(letter)
+  @cases[position].waived_facts = none
+}
+
+// Says that the latest reply needs no follow-up, for as long as these are the facts.
+pub fn Book.waive_follow_up(edit self, position: Size, facts: Text) {
+  claim succeeds == ((old @cases).get(position) is some(it) and it.sent.size > 0)
+  claim if fails { identical(self, old self) }
+  claim if succeeds {
+    only_changes(old self, self, position, Case { ..old @cases[position], waived_facts: facts })
+  }
+
+  if position >= @cases.size or @cases[position].sent.is_empty() { fail Refusal.gone }
+  @cases[position].waived_facts = facts
 }
 
 spec fn has_letter(case: Case, letter: Letter) -> Bool {
@@ -443,8 +456,8 @@ pub fn Book.mark_unsent(edit self, position: Size) {
   claim if fails { identical(self, old self) }
   claim if succeeds {
     (was, sent) = (old @cases[position], @cases[position].sent)
-    sent == was.sent[..was.sent.size - 1]
-      and only_changes(old self, self, position, Case { ..was, edited: was.sent.last(), sent })
+    reopened = Case { ..was, edited: was.sent.last(), sent, waived_facts: none }
+    sent == was.sent[..was.sent.size - 1] and only_changes(old self, self, position, reopened)
   }
 
   // Whatever she has written, sent or not, is still in the book.
@@ -458,4 +471,5 @@ pub fn Book.mark_unsent(edit self, position: Size) {
   if @cases[position].edited is not none { fail Refusal.has_draft }
   letter = @cases[position].sent.pop() else fail Refusal.gone
   @cases[position].edited = letter
+  @cases[position].waived_facts = none
 }

@@ -31,6 +31,9 @@ pub data Case {
   rejected: List<RunId> = [],
   edited: Letter? = none,
   sent: List<Letter> = [],
+  // The facts as they stood when she said that the latest reply needed no follow-up. They're kept
+  // apart from that letter's own, so that it's still known to be out of date if it's reopened.
+  waived_facts: Text? = none,
 }
 
 pub type Decision = undecided | confirmed | rejected

@@ -23,12 +23,13 @@ pub fn draft(book: Book, case: Case) -> Letter {
   Letter { text: "{facts}\n\n{closing}\n\nKind regards,\n{signature.trim()}", facts }
 }
 
-// A reply is outdated if the facts have changed since it was sent.
+// A reply is outdated if the facts have changed since it was sent, or since she last said that it
+// needed no follow-up.
 pub type Progress = unanswered | answered | outdated
 
 pub fn progress(book: Book, case: Case) -> Progress {
   last = case.sent.last() else return :unanswered
-  if last.facts == draft(book, case).facts { :answered } else { :outdated }
+  if (case.waived_facts else last.facts) == draft(book, case).facts { :answered } else { :outdated }
 }
 
 // The wind is never offered to a resident as an excuse.

@@ -55,3 +55,21 @@ test "a span gives the year of each of its ends, on the page and in a reply" (
       and text.contains(" {clock.date_of(ran.to).year}")
   }
 }
+
+test "a waiver ends when a follow-up is sent, or when its reply is reopened" {
+  var book = with_beeps()
+  for _ in 0..2 { book.mark_sent(0, draft(book, book.cases[0])) }
+  book.confirm(0, dozer_night)
+  book.waive_follow_up(0, draft(book, book.cases[0]).facts)
+  expect progress(book, book.cases[0]) == :answered
+  if each(true, false) {
+    book.confirm(0, trucks_evening)
+    book.mark_sent(0, draft(book, book.cases[0]))
+    expect progress(book, book.cases[0]) == :answered
+    book.confirm(0, dozer_night)
+  } else {
+    book.mark_unsent(0)
+  }
+
+  expect progress(book, book.cases[0]) == :outdated
+}
