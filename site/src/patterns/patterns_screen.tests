@@ -1,7 +1,11 @@
 import test_tabs { BrowserTab, css }
 import ../browsing { busy_book, crowded_book, open_book, rows, totals }
 import ../rules/book { Book }
-import ../rules/quarry { first_blast }
+import ../rules/clock { Span }
+import ../rules/helpers { span }
+import ../rules/quarry { ann, first_blast, heard }
+import ../rules/records { Run }
+import ../rules/sounds { Sound }
 
 with test_tabs
 
@@ -74,4 +78,43 @@ test "no figure on the screen or in the download is mistaken for another" {
 test "an empty book has no patterns" {
   tab = open_book(Book(), address: "/?screen=patterns")
   expect totals(tab) == "0 0 0 0" and tab.is_visible("There are no activities yet.")
+}
+
+const morning = span(9, "06:00", "12:00")
+const afternoon = span(9, "12:00", "18:00")
+
+// Nothing is logged for the day of these reports.
+fn unlogged(sound: Sound, windows: [Span]) -> Book {
+  var book = quarry.new_book()
+  for window in windows { book.add_report(heard(ann, sound, window)) }
+  book
+}
+
+test "a morning thump and an afternoon thump are two events, even with a third around noon" {
+  set_time_limit(120s)
+  windows = [morning, afternoon, span(9, "11:55", "12:05")]
+  reports = each(2, 3)
+  tab = open_book(unlogged(:thump, windows[..reports]), address: "/?screen=patterns")
+  expect tab.texts(css(".is-unexplained h2")) == ["Unexplained: 2 events from {reports} reports"]
+  tab.click("Download CSV")
+  expect tab.downloads()[0].text().lines().has("Unexplained,,,2,,{reports}")
+}
+
+test "windows that share one minute that counts are one event, shown with all that they share" {
+  set_time_limit(120s)
+  (book, shown) = each(
+    (unlogged(:hum, [span(9, "13:00", "14:01"), span(9, "14:00", "15:00")]), "2 pm to 2:01 pm"),
+    (unlogged(:thump, [span(9, "16:00", "16:00"), span(9, "16:00", "16:00")]), "4 pm"),
+  )
+
+  tab = open_book(book, address: "/?screen=patterns")
+  expect tab.texts(css(".is-unexplained h2")) == ["Unexplained: 1 event from 2 reports"]
+  expect tab.texts(css(".halves small")) == ["Wed 9 Dec 2026, {shown}"]
+}
+
+test "a blast at noon is proposed for both the morning and the afternoon" {
+  var book = unlogged(:thump, [morning, afternoon])
+  book.save_run(none, Run { activity: quarry.blasting, span: span(9, "12:00", "12:00") })
+  tab = open_book(book, address: "/?report={each(1, 2)}")
+  expect tab.texts(css(".candidate h4")) == ["Blast"] and totals(tab) == "2 0 2 0"
 }
