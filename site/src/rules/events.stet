@@ -35,7 +35,13 @@ pub fn traced(cases: [Case]) -> List<Traced> {
 // Unexplained reports that seem to be about one thing. `when` is the time that they all share.
 pub data Mystery { sound: Sound, when: Span, cases: List<Size> }
 
+// A window's last minute doesn't count, unless it's the window's only minute.
+spec fn counts(window: Span, minute: Int) -> Bool {
+  window.from <= minute < window.to or window.from == minute == window.to
+}
+
 // Every report has the mystery's sound, and `when` is all of the time that their windows share.
+// Its first minute counts in each of them.
 spec fn fits_its_reports(book: Book, mystery: Mystery) -> Bool {
   (cases, when) = (book.cases, mystery.when)
   all_fit = every position in mystery.cases {
@@ -43,6 +49,7 @@ spec fn fits_its_reports(book: Book, mystery: Mystery) -> Bool {
       and report.sound == mystery.sound
       and report.window.from <= when.from
       and when.to <= report.window.to
+      and counts(report.window, when.from)
   }
 
   one_starts_it = any it in mystery.cases { cases.get(it)?.report.window.from == when.from }
@@ -53,7 +60,9 @@ spec fn fits_its_reports(book: Book, mystery: Mystery) -> Bool {
 spec fn are_all_apart(found: [Mystery]) -> Bool {
   every j in 0..found.size {
     every i in 0..j {
-      found[i].sound != found[j].sound or not found[i].when.overlaps(found[j].when)
+      (a, b) = (found[i], found[j])
+      a.sound != b.sound
+        or every minute: Int { not (counts(a.when, minute) and counts(b.when, minute)) }
     }
   }
 }
@@ -66,10 +75,20 @@ pub fn mysteries(book: Book, unexplained: [Size]) -> List<Mystery> {
   claim result.sum(mystery => mystery.cases.size) == unexplained.size
   claim every position in unexplained { result.any(mystery => mystery.cases.has(position)) }
 
-  // Reports are only joined if they name one sound and share a minute, and no two events could be
-  // joined in turn.
+  // Reports are only joined if they name one sound and share a minute that counts, and no two
+  // events could be joined in turn.
   claim every mystery in result { fits_its_reports(book, mystery) }
   claim are_all_apart(result)
+
+  // A stretch of time that's over when another report's begins is never the same event.
+  claim every mystery in result {
+    every first in mystery.cases {
+      every second in mystery.cases {
+        (a, b) = (book.cases[first].report.window, book.cases[second].report.window)
+        a.from == a.to or b.from < a.to
+      }
+    }
+  }
 
   var found = List<Mystery>()
   by_end = unexplained.sorted_by(it => book.cases[it].report.window.to)

@@ -24,6 +24,11 @@ test "a vague report doesn't join two mysteries, and nor does a different sound"
   ]
 }
 
+// Every minute of a window but its last, or else its only one.
+fn minutes_that_count(window: Span) -> List<Int> {
+  List.filled_by(max(window.minutes(), 1), offset => window.from + offset)
+}
+
 test "each report is in one mystery, and no two mysteries could be one" (
   given: List<(u8, u8, Bool)>,
 ) {
@@ -39,11 +44,24 @@ test "each report is in one mystery, and no two mysteries could be one" (
   for index, mystery in found {
     for position in mystery.cases {
       report = book.cases[position].report
-      expect report.sound == mystery.sound and report.window.has(mystery.when.from)
+      expect report.sound == mystery.sound
+      expect minutes_that_count(report.window).has(mystery.when.from)
     }
 
+    minutes = minutes_that_count(mystery.when)
     expect not found[..index].any(
-      it => it.sound == mystery.sound and it.when.overlaps(mystery.when)
+      it => it.sound == mystery.sound and minutes_that_count(it.when).any(own => minutes.has(own))
     )
   }
+}
+
+test "any two windows are one event exactly if some minute counts in both" {
+  start = at(9, "12:00")
+  a = Span { from: start, to: start + each(0..4) }
+  from = start + each(-3..5)
+  b = Span { from, to: from + each(0..4) }
+  var book = quarry.new_book()
+  positions = [book.add_report(heard(ann, :hum, a)), book.add_report(heard(bo, :hum, b))]
+  is_shared = minutes_that_count(a).any(minute => minutes_that_count(b).has(minute))
+  expect mysteries(book, positions).size == if is_shared { 1 } else { 2 }
 }
