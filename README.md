@@ -16,9 +16,6 @@ SPEC.md doesn't settle these. Each says what the page does now, and what it migh
 
 1. **Are a thump and a rumble at the same time one event?** While they're unexplained they count as
    two, though the sample has one blast heard as both. Similar sounds could be joined.
-2. **Do the evening and the night share 10 pm?** They do, as the other parts of the day share their
-   ends. So an unexplained hum in each counts as one event, and a shift that ends at 6 am is proposed
-   for the morning. Each part could end a minute sooner.
 5. **Should a rejection outlast a change to the report's sound or home?** It does, and so does a
    confirmation. They could be taken back, as they are when a run is given another activity.
 6. **Does daylight saving matter?** On the night that it ends, a run from 2:40 to the second 2:10 is
@@ -100,8 +97,10 @@ replaced book from an edited one, are only tested.
 logged is refused, that no run is two events, that an activity's count is the number of its runs that
 have a confirmed report, that a further report about such a run adds nothing to it, and that
 gathering reports into events loses none. It's proved that unexplained reports go together only if
-they name one sound and share a minute, and that no two such events could be joined. Which event a
-vague report joins, if it fits two, is only tested.
+they name one sound and share a minute, that their event's time is all that their windows share, and
+that no two such events could be joined. For this alone, a window's last minute doesn't count unless
+it's the only one, so a morning thump and an afternoon thump are two events. Which event a vague
+report joins, if it fits two, is only tested.
 
 **A change to the book leaves the rest of the liaison's work alone.** It's proved that a change
 that's refused changes nothing, and that each of the others does this and no more:
@@ -157,7 +156,8 @@ Saving and undo are only tested, and so are these guards on her work:
 - A report is unexplained if all that ran in its window is rejected or sounds different. Work that
   sounds different is listed last, and can still be confirmed.
 - A run is one event however long it lasts. Unexplained reports are one event if they name the same
-  sound and their windows all share a minute. Reports still to review aren't counted as events yet.
+  sound and their windows all share a minute that counts. Reports still to review aren't counted as
+  events yet.
 - Two runs of one activity can't overlap or begin in the same minute, since that would be one event
   logged twice. One may begin as the last ends.
 - Times are the site's wall clock, so a run's length ignores a change to or from daylight saving.

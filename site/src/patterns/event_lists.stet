@@ -19,7 +19,8 @@ pub view EventLists() {
   <div class="halves">
     <section class="sheet-of-paper is-unexplained">
       <Events title="Unexplained" lines={unexplained_lines()}>
-        "Reports of the same sound, at times that overlap, count as one event."
+        "Reports of the same sound, at times that overlap, count as one event. "
+        "One time that ends as another begins doesn't overlap it."
       </Events>
     </section>
     <section class="sheet-of-paper is-paired">

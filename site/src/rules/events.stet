@@ -67,6 +67,11 @@ spec fn are_all_apart(found: [Mystery]) -> Bool {
   }
 }
 
+// Each part of the day ends in the minute when the next begins, which mustn't make them one event.
+fn without_last_minute(window: Span) -> Span {
+  Span { from: window.from, to: max(window.from, window.to - 1) }
+}
+
 // There's no run to tie unexplained reports together, so they count as one event if they name the
 // same sound and could all have been heard in the same minute. Taking the windows in the order that
 // they end stops one vague report from chaining two separate events into one.
@@ -91,12 +96,15 @@ pub fn mysteries(book: Book, unexplained: [Size]) -> List<Mystery> {
   }
 
   var found = List<Mystery>()
-  by_end = unexplained.sorted_by(it => book.cases[it].report.window.to)
+  by_end = unexplained.sorted_by(it => without_last_minute(book.cases[it].report.window).to)
   for done, position in by_end {
     invariant every earlier in by_end[..done] { found.any(it => it.cases.has(earlier)) }
 
     (sound, window) = (book.cases[position].report.sound, book.cases[position].report.window)
-    if found.find_where(it => it.sound == sound and it.when.overlaps(window)) is some(index) {
+    counted = without_last_minute(window)
+    fitting =
+      found.find_where(it => it.sound == sound and without_last_minute(it.when).overlaps(counted))
+    if fitting is some(index) {
       found[index].when = found[index].when.shared_with(window)
       found[index].cases.push(position)
     } else {
