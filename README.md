@@ -10,18 +10,6 @@ written in Stet, whose pages are experimental, and has only been tried in Chromi
     stet test           # runs the tests, some of which need Chromium
     stet release        # writes the site to site/dist
 
-## Questions for the owner
-
-SPEC.md doesn't settle these. Each says what the page does now, and what it might do instead.
-
-1. **Are a thump and a rumble at the same time one event?** While they're unexplained they count as
-   two, though the sample has one blast heard as both. Similar sounds could be joined.
-5. **Should a rejection outlast a change to the report's sound or home?** It does, and so does a
-   confirmation. They could be taken back, as they are when a run is given another activity.
-6. **Does daylight saving matter?** On the night that it ends, a run from 2:40 to the second 2:10 is
-   read as lasting 23½ hours, and the repeated hour's second reading is refused. To do better, the
-   page would need the site's time zone.
-
 ## Using it
 
 The page opens on a sample fortnight at an invented mine. **Start your own book** clears that.
@@ -123,12 +111,13 @@ That an import brings in what the sheet says, and keeps the earlier wind reading
 Its preview names any column that it doesn't read, and a sheet is refused if ditto marks have run
 its lines together. A kind of change that's added later will need such a claim of its own.
 
-**A draft never says that the log explains nothing for a time that the log doesn't reach.** The log
-*reaches* a report once some run, of any activity, ends at or after the window's last minute. Wind
-readings don't count. Until then an unexplained report gets the holding reply, as one to review does,
-and both of its tabs say that the log stops short. It's still unexplained in every list and total.
-Which of the two findings an unpaired report gets is proved, and the notice is only tested. The page
-can't tell that one crew's sheet is late if another's is in.
+**The page's own draft never says that the log explains nothing for a time that it doesn't reach.**
+The log *reaches* a report once some run, of any activity, ends at or after the window's last minute.
+Wind readings don't count. Until then an unexplained report gets the holding reply, as one to review
+does, and both of its tabs say that the log stops short. It's still unexplained in every list and
+total. The choice between the holding reply and saying that nothing was found is proved. Putting that
+into the letter, and the notice, are only tested. The page can't tell that one crew's sheet is late
+if another's is in.
 
 **A draft gives away no unconfirmed source, and no neighbour.** It's proved that a draft depends only
 on its own report and home, the signature, and either its confirmed run and activity, or else its
@@ -155,13 +144,19 @@ Saving and undo are only tested, and so are these guards on her work:
 - A report has one sound and at most one source. A resident who heard two things makes two reports.
 - A report is unexplained if all that ran in its window is rejected or sounds different. Work that
   sounds different is listed last, and can still be confirmed.
+- A run that ends as a window begins is proposed, and so is one that begins as it ends.
+- A confirmation or a rejection outlasts a change to the report's sound or home.
+- Unexplained reports of different sounds are different events, even if the sounds are similar.
 - A run is one event however long it lasts. Unexplained reports are one event if they name the same
   sound and their windows all share a minute that counts. Reports still to review aren't counted as
   events yet.
 - Two runs of one activity can't overlap or begin in the same minute, since that would be one event
   logged twice. One may begin as the last ends.
-- Times are the site's wall clock, so a run's length ignores a change to or from daylight saving.
-- Reports can be edited but not deleted. An edit that parts a report from its run unpairs them.
+- Times are the site's wall clock, with no allowance for daylight saving. On the night that it ends,
+  a run from 2:40 to the second 2:10 is read as lasting 23½ hours, and a second wind reading for a
+  repeated minute is refused.
+- Reports can be edited but not deleted, except by Undo. An edit that parts a report from its run
+  unpairs them.
 - A browser keeps about 5 MB. Two years at the sample's pace come to 1.5 MB, and the page says so if
   a save fails.
 
