@@ -232,7 +232,9 @@ pub fn Book.save_run(edit self, id: RunId?, run: Run) -> ignorable RunId {
   is_other_work = @runs.get(saved) is some(previous) and previous.activity != run.activity
   if id is none { @next_id += 1 }
   @runs[saved] = run
-  for edit case in @cases {
+  for done, edit case in @cases {
+    invariant if is_other_work { only_reopens((old @cases)[..done], @cases[..done], saved) }
+
     if is_other_work {
       case.take_back(saved)
     } else if case.confirmed == saved and not run.span.overlaps(case.report.window) {
