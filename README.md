@@ -19,7 +19,8 @@ The page opens on a sample fortnight at an invented mine. **Start your own book*
   under **Reply**. If the facts change after you've replied, the report asks for a follow-up.
   **No follow-up needed** clears that without recording a letter. It asks again if the facts change
   again, even back to those that you sent.
-- **Patterns** shows how often each activity drew complaints when it ran, and lists every event.
+- **Patterns** shows how often each activity drew complaints when it ran, and lists every event. It
+  covers the whole book or a period, and downloads the public complaints register.
 - **Site log** takes runs and wind readings, typed in or imported from a spreadsheet. A *run* is one
   line of the log, such as a blast or a shift on the dozer.
 - **Map** is where homes and activities are placed, and where an activity is given its sounds.
@@ -49,6 +50,35 @@ are similar: a hum and a rumble, a rumble and a thump, and a thump and a clatter
 while a run was in the window, the reading that's kindest to the report is used. With no reading
 then, it's the nearest within 90 minutes. A wind costs nothing if it's under 4 km/h or comes from
 within 60° of the source, and blows away from the home if it comes from 120° off or more.
+
+## Periods and the register
+
+Patterns opens on the whole book. To choose a period, give a first and a last date, which are both
+included, or press a month under **Month by month**. That table always has every month in which a
+report's window or a run begins. A period is refused if a date is missing or the last is before the
+first. It's kept in the page's address, so it outlasts a reload or going Back to Patterns, and
+changes neither the book nor any other screen. An address whose dates can't be used shows the whole
+book.
+
+| What's counted | Where it belongs |
+|-|-|
+| A report | Where its window begins. Its standing comes from the whole log. |
+| A run | Where it begins. It drew complaints if a report from any period is paired with it. |
+| Time running | Each period has the part that's inside it, from midnight to midnight. |
+| A traced event | With its run |
+| An unexplained event | Where its shared time begins. Events are gathered over the whole book. |
+
+So a period can have a report without its event, or an event without its reports. The lists show an
+event if either is in the period, with all of its reporters, and mark one that's **Counted in another
+period**. An activity with no run that began in the period has the share "None began".
+
+**Download register** gives a line for each of the period's reports, by the start of its window and
+then by number. It has the report's number, window, sound and finding, its confirmed source, the
+lowest report number in its event, and whether it's been replied to. With a period chosen, the names
+of the register and of the activity CSV end in its dates.
+
+**The register is public, and activities' names go out as they were typed.** Keep residents' names
+and addresses out of them. The only change is a `'` before what a spreadsheet would run as a formula.
 
 ## The rules that it keeps
 
@@ -89,6 +119,12 @@ they name one sound and share a minute, that their event's time is all that thei
 that no two such events could be joined. For this alone, a window's last minute doesn't count unless
 it's the only one, so a morning thump and an afternoon thump are two events. Which event a vague
 report joins, if it fits two, is only tested.
+
+**However the calendar is cut into periods, they add up to the whole book.** That goes for their
+reports, standings, events, runs and time running.
+
+**The register has each of the period's reports once, and gives nothing private away.** It has no
+resident's name, address or words, no letter, and no unconfirmed source.
 
 **A change to the book leaves the rest of the liaison's work alone.** It's proved that a change
 that's refused changes nothing, and that each of the others does this and no more:
