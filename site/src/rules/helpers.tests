@@ -1,5 +1,6 @@
 import time
 import ./clock { Minute, Span }
+import ./period { Period }
 
 pub fn december(day: Int) -> time.Date { time.Date.of(2026, 12, day) else panic("no such day") }
 
@@ -12,4 +13,10 @@ pub fn at(day: Int, text: Str) -> Minute { clock.minute_at(december(day), clock_
 
 pub fn span(day: Int, start: Str, end: Str) -> Span {
   Span.on(december(day), clock_time(start), clock_time(end)) else panic("no such span")
+}
+
+pub fn date(text: Str) -> time.Date { time.Date.parse(text) else panic("no such date") }
+
+pub fn days(first: Str, last: Str) -> Period {
+  Period.between(date(first), date(last)) else panic("no such period")
 }
