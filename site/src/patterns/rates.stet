@@ -13,7 +13,7 @@ pub Rate is fields.Fields
 
 fn all_rates() -> List<Rate> {
   desk.book.activities.map((id, activity) => {
-    counts = tally.of(desk.book, id)
+    counts = tally.of(desk.book, id, :whole_book)
     Rate { id: Int(id), name: activity.name, share: counts.share(), counts }
   })
 }
@@ -67,7 +67,7 @@ pub view Rates() {
 view Share(counts: Tally) {
   <span class="share">
     <span class="track"><span style.width="{100.0 * (counts.share() else 0.0)}%"></span></span>
-    <b>{counts.share_text()}</b>
+    <b>{counts.share_text(:whole_book)}</b>
   </span>
 }
 
@@ -83,7 +83,7 @@ fn download(rates: [Rate]) {
       "{counts.runs}",
       hours,
       "{counts.events}",
-      counts.share_text(),
+      counts.share_text(:whole_book),
       "{counts.reports}",
     ])
   }
