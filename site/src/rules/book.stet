@@ -56,6 +56,10 @@ pub fn Book.activity(self, id: ActivityId) -> read Activity {
   @activities.get(id) else panic("a run's activity is always in the book")
 }
 
+pub fn Book.run(self, id: RunId) -> read Run {
+  @runs.get(id) else panic("a confirmed run is always in the log")
+}
+
 pub fn Book.source_of(self, case: Case) -> Run? { @runs.get(try case.confirmed) }
 
 // Each change below claims all that it does, and so that it leaves the rest of the book alone.
