@@ -40,7 +40,6 @@ pub live book = @saved.value
 pub live piles = standing.sort_into_piles(@book)
 pub live traced = events.traced(@book.cases)
 pub live mysteries = events.mysteries(@book, @piles.unexplained)
-pub live event_count = @traced.size + @mysteries.size
 pub live is_unreadable = @saved.is_unreadable
 pub live is_unsaved = @saved.has_failed
 pub live can_undo = @history.can_undo() or @typed is not none

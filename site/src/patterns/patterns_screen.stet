@@ -1,5 +1,7 @@
 import ../totals { Totals }
+import ./chosen
 import ./event_lists { EventLists }
+import ./period_panel { PeriodPanel }
 import ./rates { Rates }
 
 pub view PatternsScreen() {
@@ -8,8 +10,9 @@ pub view PatternsScreen() {
       <h1>"Patterns"</h1>
       <p>"Which work gets heard, going by the pairings that you've confirmed."</p>
     </hgroup>
-    <Totals/>
+    <Totals reports={chosen.figures.reports} piles={chosen.figures.piles}/>
   </header>
+  <PeriodPanel/>
   <Rates/>
   <EventLists/>
 }

@@ -7,13 +7,14 @@ import extra/data_table { column }
 import ../desk
 import ../rules/clock
 import ../rules/tally { Tally }
+import ./chosen
 
 pub data Rate { id: Int, name: Text, share: F64?, counts: Tally }
 pub Rate is fields.Fields
 
 fn all_rates() -> List<Rate> {
   desk.book.activities.map((id, activity) => {
-    counts = tally.of(desk.book, id, :whole_book)
+    counts = tally.of(desk.book, id, chosen.period)
     Rate { id: Int(id), name: activity.name, share: counts.share(), counts }
   })
 }
@@ -57,8 +58,8 @@ pub view Rates() {
       }
     </data_table.Table>
     <p class="muted account">
-      "This table has {@rates.sum(rate => rate.counts.reports)} of {desk.book.cases.size.with_noun("report", "reports")}. "
-      "That leaves {desk.piles.unexplained.size} unexplained and {desk.piles.to_review.size} to review. "
+      "This table has {@rates.sum(rate => rate.counts.reports)} of {chosen.figures.reports.with_noun("report", "reports")}. "
+      "That leaves {chosen.figures.piles.unexplained.size} unexplained and {chosen.figures.piles.to_review.size} to review. "
       "A run is one line of the log, and counts once however many people report it."
     </p>
   </section>
@@ -67,11 +68,11 @@ pub view Rates() {
 view Share(counts: Tally) {
   <span class="share">
     <span class="track"><span style.width="{100.0 * (counts.share() else 0.0)}%"></span></span>
-    <b>{counts.share_text(:whole_book)}</b>
+    <b>{counts.share_text(chosen.period)}</b>
   </span>
 }
 
-// The file goes on past the activities, so that it too accounts for every report.
+// The file goes on past the activities, so that it too accounts for all the period's reports.
 fn download(rates: [Rate]) {
   var out = csv.Writer.for_people(',')
   out.write_row(["Activity", "Runs", "Hours running", "Events", "Share of runs", "Reports"])
@@ -83,7 +84,7 @@ fn download(rates: [Rate]) {
       "{counts.runs}",
       hours,
       "{counts.events}",
-      counts.share_text(:whole_book),
+      counts.share_text(chosen.period),
       "{counts.reports}",
     ])
   }
@@ -92,11 +93,13 @@ fn download(rates: [Rate]) {
     "Unexplained",
     "",
     "",
-    "{desk.mysteries.size}",
+    "{chosen.figures.mysteries}",
     "",
-    "{desk.piles.unexplained.size}",
+    "{chosen.figures.piles.unexplained.size}",
   ])
-  out.write_row(["Still to review", "", "", "", "", "{desk.piles.to_review.size}"])
-  out.write_row(["Total", "", "", "{desk.event_count}", "", "{desk.book.cases.size}"])
-  Files.download(File(["\u{feff}{out.take_text()}"], "complaints-by-activity.csv"))
+  out.write_row(["Still to review", "", "", "", "", "{chosen.figures.piles.to_review.size}"])
+  out.write_row(["Total", "", "", "{chosen.figures.events()}", "", "{chosen.figures.reports}"])
+  Files.download(
+    File(["\u{feff}{out.take_text()}"], chosen.period.csv_name("complaints-by-activity"))
+  )
 }

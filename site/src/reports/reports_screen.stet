@@ -28,7 +28,7 @@ pub view ReportsScreen(number: Int?) {
       <h1>"Noise reports"</h1>
       <p>"What residents heard, beside what the site was doing."</p>
     </hgroup>
-    <Totals/>
+    <Totals reports={desk.book.cases.size} piles={desk.piles}/>
     <button class="primary" on.click={@is_adding = true}>
       <Icon name={icons.plus}/>"New report"
     </button>

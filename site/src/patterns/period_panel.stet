@@ -1,0 +1,68 @@
+// Names the period that's showing, and lets her choose another.
+import time
+import ../desk
+import ../rules/period { Period }
+import ./chosen
+
+pub view PeriodPanel() {
+  <section class="sheet-of-paper period">
+    <hgroup>
+      <h2>{chosen.period.title()}</h2>
+      <p role="status">{left_out()}</p>
+    </hgroup>
+    <DatesForm/>
+  </section>
+}
+
+// A period mustn't hide that there are unexplained reports elsewhere.
+fn left_out() -> Text {
+  if chosen.period == :whole_book { return "Every report is counted." }
+  outside = desk.book.cases.size - chosen.figures.reports
+  unexplained = desk.piles.unexplained.size - chosen.figures.piles.unexplained.size
+  "{outside.with_noun("report is", "reports are")} outside the period, {unexplained} of them unexplained."
+}
+
+view DatesForm() {
+  var first: time.Date? = none
+  var last: time.Date? = none
+  var problem = ""
+
+  // A key would do this too, but would take the focus away each time that she chose a period.
+  task follow_the_period {
+    restart on chosen.period
+
+    fill_in(chosen.period)
+  }
+
+  fn fill_in(period: Period) {
+    @problem = ""
+    match period {
+      :whole_book => (@first, @last) = (none, none)
+      :dates(dates) => (@first, @last) = (dates.first, dates.last)
+    }
+  }
+
+  fn show_dates() {
+    (some(from), some(to)) = (@first, @last) else return refuse("Give a first and a last date.")
+    show(Period.between(from, to) else return refuse("The last date can't be before the first."))
+  }
+
+  fn show(period: Period) {
+    fill_in(period)
+    chosen.choose(period)
+  }
+
+  fn refuse(message: Str) { @problem = message }
+
+  <form on.submit={show_dates()}>
+    <div class="fields">
+      <label>"First date" <input type="date" value={edit @first}/></label>
+      <label>"Last date" <input type="date" value={edit @last}/></label>
+    </div>
+    if not @problem.is_empty() { <p class="alert danger" role="alert">{@problem}</p> }
+    <div class="row">
+      <button class="primary">"Show period"</button>
+      <button type="button" on.click={show(:whole_book)}>"Whole book"</button>
+    </div>
+  </form>
+}
