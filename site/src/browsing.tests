@@ -50,9 +50,9 @@ pub fn saved_book(tab: BrowserTab) -> Book? {
 // All the reports, and then those that are unexplained, to review and paired.
 pub fn totals(tab: BrowserTab) -> Text { tab.texts(css(".totals dd")).join(" ") }
 
-// The rows of the screen's table, which has this many columns.
-pub fn rows(tab: BrowserTab, columns: Size) -> List<Text> {
-  tab.texts(css("tbody td:not([colspan])"))
+// The rows of a table that has this many columns. If the screen has two, `within` says which.
+pub fn rows(tab: BrowserTab, columns: Size, within: Str = "main") -> List<Text> {
+  tab.texts(css("{within} tbody td:not([colspan])"))
     .chunks(columns)
     .map(cells => cells.filter(it => not it.is_empty()).join(" | "))
 }

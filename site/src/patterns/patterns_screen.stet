@@ -1,6 +1,7 @@
 import ../totals { Totals }
 import ./chosen
 import ./event_lists { EventLists }
+import ./months { Months }
 import ./period_panel { PeriodPanel }
 import ./rates { Rates }
 
@@ -12,7 +13,7 @@ pub view PatternsScreen() {
     </hgroup>
     <Totals reports={chosen.figures.reports} piles={chosen.figures.piles}/>
   </header>
-  <PeriodPanel/>
+  <div class="choosing"><PeriodPanel/><Months/></div>
   <Rates/>
   <EventLists/>
 }

@@ -21,7 +21,7 @@ fn after_one_blast() -> BrowserTab {
 test "two reports about one blast are one event, and the other reports are still accounted for" {
   tab = after_one_blast()
   expect totals(tab) == "5 2 1 2"
-  expect rows(tab, 6) == [
+  expect rows(tab, 6, within: ".rates") == [
     "Blast | 50% | 1 | 2 | – | 2",
     "Dozer | 0% | 0 | 1 | 6 h | 0",
     "Trucks | 0% | 0 | 1 | 4 h 20 min | 0",
@@ -55,7 +55,8 @@ test "the download accounts for every report" {
 test "no figure on the screen or in the download is mistaken for another" {
   tab = open_book(crowded_book(), address: "/?screen=patterns")
   expect totals(tab) == "12 4 1 7"
-  expect rows(tab, 6)[..2] == ["Dozer | 100% | 1 | 1 | 6 h | 1", "Blast | 50% | 1 | 2 | – | 6"]
+  expect rows(tab, 6, within: ".rates")[..2]
+    == ["Dozer | 100% | 1 | 1 | 6 h | 1", "Blast | 50% | 1 | 2 | – | 6"]
   expect tab.has_text(
     css(".account"),
     "has 7 of 12 reports. That leaves 4 unexplained and 1 to review.",

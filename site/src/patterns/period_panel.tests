@@ -67,7 +67,7 @@ test "a December report about a November run adds a report to one and an event t
 
   give_dates(tab, "2026-12-01", "2026-12-31")
   expect totals(tab) == "7 1 3 3" and download(tab, "Download CSV").last() == "Total,,,3,,7"
-  expect rows(tab, 6).has("Dozer, north dump | 33% | 1 | 3 | 25 h | 2")
+  expect rows(tab, 6, within: ".rates").has("Dozer, north dump | 33% | 1 | 3 | 25 h | 2")
   expect tab.texts(css(".is-paired h2")) == ["Traced to the site: 2 events from 3 reports"]
   expect tab.count(css(".is-paired li")) == 3
   expect tab.texts(css(".halves .badge")) == ["Counted in another period"]
@@ -75,7 +75,7 @@ test "a December report about a November run adds a report to one and an event t
 
   give_dates(tab, "2026-11-01", "2026-11-30")
   expect totals(tab) == "8 2 0 6" and download(tab, "Download CSV").last() == "Total,,,6,,8"
-  expect rows(tab, 6).has("Dozer, north dump | 50% | 2 | 4 | 24 h | 1")
+  expect rows(tab, 6, within: ".rates").has("Dozer, north dump | 50% | 2 | 4 | 24 h | 1")
   expect tab.texts(css(".is-paired h2")) == ["Traced to the site: 5 events from 6 reports"]
   expect tab.count(css(".is-paired li")) == 5 and tab.count(css(".halves .badge")) == 0
 }
@@ -119,7 +119,8 @@ test "a run that began earlier gives a period its time and its report, but no ru
   tab = open_book(book, address: "/?screen=patterns")
 
   give_dates(tab, "2026-12-01", "2026-12-01")
-  expect rows(tab, 6) == ["Blast | 0% | 0 | 1 | – | 0", "Pump | None began | 0 | 0 | 24 h | 1"]
+  expect rows(tab, 6, within: ".rates")
+    == ["Blast | 0% | 0 | 1 | – | 0", "Pump | None began | 0 | 0 | 24 h | 1"]
   first = download(tab, "Download CSV")
   expect first[2..4] == ["Blast,1,0.0,0,0%,0", "Pump,0,24.0,0,None began,1"]
   expect first.last() == "Total,,,0,,1"
@@ -142,7 +143,8 @@ test "dates in the wrong order are refused, and the period stays" {
     "Fri 1 Jan 2027 to Wed 31 Mar 2027: 14 reports are outside the period, 3 of them unexplained."
   expect totals(tab) == "0 0 0 0" and period_shown(tab) == quarter
   expect tab.count(css(".period .alert")) == 0 and tab.count(css(".halves li")) == 0
-  expect rows(tab, 6).count(it => it.ends_with("| None began | 0 | 0 | – | 0")) == 7
+  expect rows(tab, 6, within: ".rates").count(it => it.ends_with("| None began | 0 | 0 | – | 0"))
+    == 7
 
   give_dates(tab, "2026-12-06", "2026-12-05")
   expect tab.texts(css(".period .alert")) == ["The last date can't be before the first."]
