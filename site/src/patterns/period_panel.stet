@@ -1,15 +1,21 @@
-// Names the period that's showing, and lets her choose another.
+// Names the period that's showing, gives its register, and lets her choose another.
+import browser
+import icons { Icon }
 import time
 import ../desk
 import ../rules/period { Period }
+import ../rules/register
 import ./chosen
 
 pub view PeriodPanel() {
   <section class="sheet-of-paper period">
-    <hgroup>
+    <header class="row">
       <h2>{chosen.period.title()}</h2>
-      <p role="status">{left_out()}</p>
-    </hgroup>
+      <button class="end" on.click={download_register()}>
+        <Icon name={icons.download}/>"Download register"
+      </button>
+    </header>
+    <p class="muted" role="status">{left_out()}</p>
     <DatesForm/>
   </section>
 }
@@ -20,6 +26,11 @@ fn left_out() -> Text {
   outside = desk.book.cases.size - chosen.figures.reports
   unexplained = desk.piles.unexplained.size - chosen.figures.piles.unexplained.size
   "{outside.with_noun("report is", "reports are")} outside the period, {unexplained} of them unexplained."
+}
+
+fn download_register() {
+  text = register.csv_text(register.lines(desk.book, desk.mysteries, chosen.period))
+  Files.download(File(["\u{feff}{text}"], chosen.period.csv_name("complaints-register")))
 }
 
 view DatesForm() {

@@ -8,6 +8,8 @@ import ../rules/records { Activity, Run }
 
 with test_tabs
 
+const register_heading = "Report,From,To,Sound,Finding,Source,Event,Reply"
+
 pub fn give_dates(tab: BrowserTab, first: Str, last: Str) {
   tab.type("First date", first)
   tab.type("Last date", last)
@@ -15,7 +17,9 @@ pub fn give_dates(tab: BrowserTab, first: Str, last: Str) {
 }
 
 // The period's name, and what it leaves out.
-pub fn period_shown(tab: BrowserTab) -> Text { tab.texts(css(".period hgroup > *")).join(": ") }
+pub fn period_shown(tab: BrowserTab) -> Text {
+  tab.texts(css(".period :is(h2, [role=status])")).join(": ")
+}
 
 // The name of the file that a button downloads, and then its lines.
 pub fn download(tab: BrowserTab, button: Str) -> List<Text> {
@@ -97,11 +101,15 @@ test "a hum across the new year is listed in both months, and counted in one" {
     == "December 2026: 1 report is outside the period, 1 of them unexplained."
   expect tab.texts(css(".is-unexplained h2")) == ["Unexplained: 0 events from 1 report"]
   expect totals(tab) == "1 1 0 0" and tab.is_visible("Counted in another period")
+  expect download(tab, "Download register")[2..]
+    == ["1,2026-12-31 22:00,2027-01-01 06:00,Hum,Unexplained (log stops short),,1,Not replied"]
   expect tab.texts(css(".reporters a")).sorted() == ["Ann", "Bo"]
 
   give_dates(tab, "2027-01-01", "2027-01-31")
   expect tab.texts(css(".is-unexplained h2")) == ["Unexplained: 1 event from 1 report"]
   expect totals(tab) == "1 1 0 0" and not tab.is_visible("Counted in another period")
+  expect download(tab, "Download register")[2..]
+    == ["2,2027-01-01 01:00,2027-01-01 02:00,Hum,Unexplained (log stops short),,1,Not replied"]
   expect tab.texts(css(".reporters a")).sorted() == ["Ann", "Bo"]
 }
 
@@ -145,6 +153,8 @@ test "dates in the wrong order are refused, and the period stays" {
   expect tab.count(css(".period .alert")) == 0 and tab.count(css(".halves li")) == 0
   expect rows(tab, 6, within: ".rates").count(it => it.ends_with("| None began | 0 | 0 | – | 0"))
     == 7
+  expect download(tab, "Download register")
+    == ["complaints-register-2027-01-01-to-2027-03-31.csv", register_heading]
 
   give_dates(tab, "2026-12-06", "2026-12-05")
   expect tab.texts(css(".period .alert")) == ["The last date can't be before the first."]
@@ -172,4 +182,48 @@ test "an address whose dates can't be used shows the whole book, and says so" {
   query = each("first=2026-12-06&last=2026-12-05", "first=2026-12-01", "first=2026-02-30&last=x")
   tab = open_tab("/?screen=patterns&{query}")
   expect totals(tab) == "14 3 3 8" and period_shown(tab).starts_with("The whole book")
+}
+
+test "the sample's register has each month's reports" {
+  set_time_limit(120s)
+  tab = open_tab("/?screen=patterns")
+  tab.click("December 2026")
+  expect download(tab, "Download register") == [
+    "complaints-register-2026-12-01-to-2026-12-31.csv",
+    register_heading,
+    "12,2026-12-01 04:00,2026-12-01 06:00,Rumble,To review,,,Not replied",
+    `10,2026-12-01 13:00,2026-12-01 13:30,Thump,Paired,"Blasting, east pit",10,Not replied`,
+    `9,2026-12-01 22:30,2026-12-01 23:30,Beeps,Paired,"Dozer, north dump",9,Not replied`,
+    "11,2026-12-02 22:00,2026-12-03 06:00,Hum,To review,,,Not replied",
+    "13,2026-12-03 22:30,2026-12-03 23:30,Beeps,To review,,,Not replied",
+    "14,2026-12-06 18:00,2026-12-06 22:00,Hum,Unexplained (log stops short),,14,Not replied",
+  ]
+
+  tab.click("November 2026")
+  november = download(tab, "Download register")[2..]
+  expect november[..3] == [
+    `3,2026-11-24 12:00,2026-11-24 18:00,Rumble,Paired,"Blasting, east pit",1,Replied`,
+    `1,2026-11-24 12:30,2026-11-24 13:30,Thump,Paired,"Blasting, east pit",1,Replied`,
+    `2,2026-11-24 12:45,2026-11-24 13:15,Thump,Paired,"Blasting, east pit",1,Replied`,
+  ]
+  expect november[7..] == ["8,2026-11-29 02:00,2026-11-29 02:30,Thump,Unexplained,,7,Not replied"]
+}
+
+test "the register says which follow-ups are due, and has neither name of a renamed resident" {
+  set_time_limit(120s)
+  tab = open_tab("/?screen=map")
+  tab.click("Edit Margaret Doyle")
+  tab.type("Resident", "Peggy Smythe")
+  tab.click("Save")
+  tab.visit("/?report=1")
+  tab.click("Reply")
+  tab.click("No follow-up needed")
+  tab.click("Patterns")
+  file = download(tab, "Download register")
+  expect file[..2] == ["complaints-register.csv", register_heading] and file[2..].size == 14
+  expect file.any(it => it.starts_with("1,") and it.ends_with(",Replied"))
+  expect file.any(it => it.starts_with("7,") and it.ends_with(",Follow-up due"))
+  for name in ["Margaret", "Doyle", "Peggy", "Smythe"] {
+    expect not file.any(it => it.contains(name))
+  }
 }

@@ -1,0 +1,2 @@
+.period { gap: 0.6rem; }
+.period > p { margin: 0; }
