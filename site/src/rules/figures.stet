@@ -2,10 +2,10 @@
 // out, so that where the calendar is cut can't change them.
 import time
 import ./book { Book }
-import ./clock
+import ./clock { Minute }
 import ./events { Mystery, Traced }
 import ./period { Period }
-import ./standing { Piles }
+import ./standing { Piles, Standing }
 
 // `traced` and `mysteries` are counts of events.
 pub data Figures { reports: Size, piles: Piles, traced: Size, mysteries: Size }
@@ -30,6 +30,30 @@ pub fn of(
   mysteries: [Mystery],
   period: Period,
 ) -> Figures {
+  claim result.reports == book.cases.count(case => period.has(case.report.window.from))
+  claim result.mysteries == mysteries.count(it => period.has(it.when.from))
+  claim result.traced
+    == traced.count(it => book.runs.get(it.run) is some(run) and period.has(run.span.from))
+
+  // A period changes no report's standing, and none of its reports is left without one.
+  claim if standing.are_piles_of(book, piles) {
+    every stands: Standing {
+      result.piles.of(stands).size == book.cases.count(
+        case => period.has(case.report.window.from) and standing.of(book, case) == stands
+      )
+    }
+  }
+
+  prove every stands: Standing {
+    if standing.are_piles_of(book, piles) {
+      piles.of(stands).count(it => has_report(period, book, it))
+        == range_list(0, book.cases.size).count(
+          it => period.has(book.cases[it].report.window.from)
+            and standing.of(book, book.cases[it]) == stands
+        )
+    }
+  }
+
   Figures {
     reports: book.cases.count(case => period.has(case.report.window.from)),
     piles: Piles {
@@ -42,13 +66,22 @@ pub fn of(
   }
 }
 
+fn month_of(minute: Minute) -> time.YearMonth { clock.date_of(minute).year_month() }
+
 // Each month in which a report's window or a run begins, newest first.
 pub fn months(book: Book) -> List<time.YearMonth> {
-  var found = Set<time.YearMonth>()
-  for case in book.cases {
-    found.add(clock.date_of(case.report.window.from).year_month())
+  claim every month: time.YearMonth {
+    is_reported = any case in book.cases { month_of(case.report.window.from) == month }
+    has_run = any _, run in book.runs { month_of(run.span.from) == month }
+    result.has(month) == (is_reported or has_run)
   }
 
-  for _, run in book.runs { found.add(clock.date_of(run.span.from).year_month()) }
-  found.keys().sorted().reversed()
+  claim every i in 1..result.size { result[i] < result[i - 1] }
+
+  begun = book.cases.map(case => month_of(case.report.window.from))
+    + book.runs.values().map(run => month_of(run.span.from))
+  prove every i, case in book.cases { begun[i] == month_of(case.report.window.from) }
+  found = Set.of(begun).keys().sorted().reversed()
+  prove every month in begun { found.has(month) }
+  found
 }

@@ -17,6 +17,10 @@ pub fn Period.between(first: time.Date, last: time.Date) -> Period? {
 }
 
 pub fn Period.of_month(month: time.YearMonth) -> Period {
+  claim every minute: Minute {
+    result.has(minute) == (clock.date_of(minute).year_month() == month)
+  }
+
   :dates(Dates { first: month.first_day(), last: month.last_day() })
 }
 
@@ -24,10 +28,10 @@ pub fn Period.of_month(month: time.YearMonth) -> Period {
 fn Dates.start(self) -> Int { clock.midnight(@first) }
 fn Dates.end(self) -> Int { clock.midnight(@last) + day }
 
-pub fn Period.has(self, minute: Minute) -> Bool {
-  claim result == match self {
-    :whole_book => true
-    :dates(chosen) => chosen.first <= clock.date_of(minute) <= chosen.last
+pub fn Period.has(self, minute: Int) -> Bool {
+  claim if self == :whole_book { result }
+  claim if self is :dates(dates) and Minute.of(minute) is some(at) {
+    result == (dates.first <= clock.date_of(at) <= dates.last)
   }
 
   :dates(chosen) = self else return true
@@ -36,8 +40,19 @@ pub fn Period.has(self, minute: Minute) -> Bool {
 
 // How much of a span's length falls inside the period.
 pub fn Period.minutes_of(self, span: Span) -> Int {
+  claim result == range_list(span.from, span.to).count(minute => @has(minute))
+
   :dates(chosen) = self else return span.minutes()
+  proof count_between(span.from, span.to, chosen.start(), chosen.end(), minute => @has(minute))
   max(0, min(span.to, chosen.end()) - max(span.from, chosen.start()))
+}
+
+proof fn count_between(from: Int, to: Int, start: Int, end: Int, is_inside: fn(Int) -> Bool) {
+  require every it in from..to { is_inside(it) == (start <= it < end) }
+  claim range_list(from, to).count(is_inside) == max(0, min(to, end) - max(from, start))
+  decreases to - from
+
+  if from < to { count_between(from, to - 1, start, end, is_inside) }
 }
 
 // As in "December 2026".

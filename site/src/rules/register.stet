@@ -50,6 +50,8 @@ fn first_in_event(book: Book, mysteries: [Mystery], position: Size) -> Size? {
 }
 
 fn line_for(book: Book, mysteries: [Mystery], position: Size) -> Line {
+  claim result.number == position + 1 and is_true_to(book, book.cases[position], result)
+
   case = book.cases[position]
   Line {
     number: position + 1,
@@ -62,10 +64,59 @@ fn line_for(book: Book, mysteries: [Mystery], position: Size) -> Line {
   }
 }
 
+// A line has its own report's facts, and names a source only if she has confirmed that one.
+spec fn is_true_to(book: Book, case: Case, line: Line) -> Bool {
+  is_reached = any _, run in book.runs { run.span.to >= case.report.window.to }
+  finding: Finding = match standing.of(book, case) {
+    :paired => :paired
+    :to_review => :to_review
+    :unexplained => if is_reached { :unexplained } else { :log_stops_short }
+  }
+
+  has_its_source = if case.confirmed is some(id) {
+    book.runs.get(id) is some(run) and line.source == book.activities.get(run.activity)?.name
+  } else {
+    line.source is none
+  }
+
+  line.window == case.report.window
+    and line.sound == case.report.sound
+    and line.finding == finding
+    and has_its_source
+    and line.reply == replies.progress(book, case)
+}
+
 // The mysteries are the whole book's.
 pub fn lines(book: Book, mysteries: [Mystery], period: Period) -> List<Line> {
+  // Each of the period's reports has one line, and there are no others.
+  claim every position, case in book.cases {
+    result.count(line => line.number == position + 1) == Int(period.has(case.report.window.from))
+  }
+
+  claim every line in result {
+    book.cases.get(line.number - 1) is some(case) and is_true_to(book, case, line)
+  }
+
+  claim every i in 1..result.size {
+    (result[i - 1].window.from, result[i - 1].number) <= (result[i].window.from, result[i].number)
+  }
+
+  // The public is never shown a name that's only a suspicion, or text from anywhere else in the
+  // book.
+  claim every line in result {
+    if line.source is some(text) {
+      line.finding == :paired and any _, activity in book.activities { activity.name == text }
+    }
+  }
+
   var found = List<Line>()
   for position, case in book.cases {
+    invariant every line in found { line.number <= position }
+    invariant every earlier in 0..position {
+      found.count(line => line.number == earlier + 1)
+        == Int(period.has(book.cases[earlier].report.window.from))
+    }
+
     if period.has(case.report.window.from) { found.push(line_for(book, mysteries, position)) }
   }
 

@@ -94,6 +94,14 @@ pub fn Piles.of(self, standing: Standing) -> [Size] {
   }
 }
 
+// Each pile has just the reports that have its standing, once each.
+pub spec fn are_piles_of(book: Book, piles: Piles) -> Bool {
+  every standing: Standing {
+    piles.of(standing)
+      == range_list(0, book.cases.size).filter(it => of(book, book.cases[it]) == standing)
+  }
+}
+
 pub fn sort_into_piles(book: Book) -> Piles {
   // Every report is in the pile for its standing, and the piles add up to all the reports.
   claim every position, case in book.cases { result.of(of(book, case)).has(position) }
@@ -102,8 +110,15 @@ pub fn sort_into_piles(book: Book) -> Piles {
     result.of(standing).size == book.cases.count(case => of(book, case) == standing)
   }
 
+  claim are_piles_of(book, result)
+
   var piles = Piles {}
   for position, case in book.cases {
+    invariant every standing: Standing {
+      piles.of(standing)
+        == range_list(0, position).filter(it => of(book, book.cases[it]) == standing)
+    }
+
     match of(book, case) {
       :unexplained => piles.unexplained.push(position)
       :to_review => piles.to_review.push(position)
