@@ -22,12 +22,6 @@ pub proof fn a_cut_at_midnight_will_do(before: Dates, after: Dates) {
   claim cuts_the_calendar([:dates(before), :dates(after)])
 }
 
-proof fn count_is_a_sum<T: Exact>(items: [T], is_counted: fn(T) -> Bool) {
-  claim items.count(is_counted) == items.sum(it => Int(is_counted(it)))
-
-  if items.size > 0 { count_is_a_sum(items[..items.size - 1], is_counted) }
-}
-
 // Anything that's counted where it begins is counted once.
 proof fn counts_add_up<T: Exact>(
   periods: [Period],
@@ -48,13 +42,6 @@ proof fn counts_add_up<T: Exact>(
   } by {
     minute = begins(it)
     prove periods.count(period => period.has(minute)) == 1
-    count_is_a_sum(periods, period => period.has(minute))
-  }
-
-  prove every period in periods {
-    figure(period) == items.sum(it => Int(is_counted(it) and period.has(begins(it))))
-  } by {
-    count_is_a_sum(items, it => is_counted(it) and period.has(begins(it)))
   }
 
   sum_by_rows_or_columns(
@@ -64,7 +51,6 @@ proof fn counts_add_up<T: Exact>(
     figure,
     it => Int(is_counted(it)),
   )
-  count_is_a_sum(items, is_counted)
 }
 
 proof fn a_length_adds_up(periods: [Period], span: Span) {
