@@ -34,6 +34,7 @@ test "every screen fits a phone" {
   tab.resize(360, 740)
   for query in [
     "screen=reports", "report=13", "report=7", "screen=patterns", "screen=log", "screen=map",
+    "screen=patterns&first=2026-12-02&last=2027-03-31",
   ] {
     tab.visit("/?{query}")
     expect not tab.overflows_horizontally(css("html"))
@@ -42,5 +43,6 @@ test "every screen fits a phone" {
 
 test "clicking about at random breaks nothing" {
   set_time_limit(120s)
-  open_book(busy_book(), address: "/?screen={each("reports", "log", "map")}").run_random_steps(60)
+  open_book(busy_book(), address: "/?screen={each("reports", "patterns", "log", "map")}")
+    .run_random_steps(60)
 }
