@@ -102,7 +102,8 @@ no reply draft. Bearings, distances and the exact points for time, sound and dis
 unexplained, to-review and paired reports add up to all of them, and that only a confirmation makes
 one paired. It's proved that any other is to review exactly if its list has a candidate that isn't
 rejected and doesn't sound different, and that an activity's count of reports is those paired with
-its runs. The CSV download is only tested.
+its runs. A period counts just its own reports, and the screen says how many it leaves out. The CSV
+download is only tested.
 
 **No report leaves the book unless she has been asked first.** Replacing the book asks, and so does
 any Undo or Redo that would remove a report. That names the resident if one report would go, and
@@ -120,11 +121,20 @@ that no two such events could be joined. For this alone, a window's last minute 
 it's the only one, so a morning thump and an afternoon thump are two events. Which event a vague
 report joins, if it fits two, is only tested.
 
-**However the calendar is cut into periods, they add up to the whole book.** That goes for their
-reports, standings, events, runs and time running.
+**However the calendar is cut into periods, they add up to the whole book.** That's proved of their
+reports, each standing and both kinds of event, and of each activity's runs, runs with complaints,
+reports and minutes running. It's proved that each of these is counted where the table above says,
+and that the list of months has just those in which something begins, newest first. Which events
+are listed and marked, the count of reports outside the period, and keeping the period in the address
+are only tested. The activity CSV rounds hours to a tenth, so several files' hours can add up to a
+little more or less than the whole book's. The screen gives them to the minute.
 
 **The register has each of the period's reports once, and gives nothing private away.** It has no
-resident's name, address or words, no letter, and no unconfirmed source.
+resident's name, address or words, no letter, and no unconfirmed source. It's proved that it has one
+line for each of those reports and no others, in order, and that each line has its own report's
+window, sound and finding. A line has room for just one piece of text, and it's proved that this is
+the confirmed activity's name, or nothing if there's none. The Event and Reply columns, and writing
+the lines as a CSV, are only tested.
 
 **A change to the book leaves the rest of the liaison's work alone.** It's proved that a change
 that's refused changes nothing, and that each of the others does this and no more:
@@ -205,4 +215,6 @@ tooltips and shortcuts. These might have fitted, and were left:
   five sounds are quickest as checkboxes.
 - panes, since the list of reports needs just one width, and gives way to the report on a phone.
 - diff_view, since a follow-up is a new letter and not a revision of the last.
+- data_table's cards, for **Month by month** on a phone, since a card for each month would bury the
+  rest of Patterns.
 - data_table's grid, since a run's dates and times have to be checked together.
