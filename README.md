@@ -22,7 +22,7 @@ The page opens on a sample fortnight at an invented mine. **Start your own book*
 - **Patterns** shows how often each activity drew complaints when it ran, and lists every event. It
   covers the whole book or a period, and downloads the public complaints register.
 - **Site log** takes runs and wind readings, typed in or imported from a spreadsheet. A *run* is one
-  line of the log, such as a blast or a shift on the dozer.
+  line of the log, such as a blast or a shift on the dozer. **Correct a clock** moves several at once.
 - **Map** is where homes and activities are placed, and where an activity is given its sounds.
 - **Book** downloads and restores a backup. The browser has the only other copy.
 
@@ -50,6 +50,25 @@ are similar: a hum and a rumble, a rumble and a thump, and a thump and a clatter
 while a run was in the window, the reading that's kindest to the report is used. With no reading
 then, it's the nearest within 90 minutes. A wind costs nothing if it's under 4 km/h or comes from
 within 60° of the source, and blows away from the home if it comes from 120° off or more.
+
+## Correcting a crew's clock
+
+Choose an activity, a first and a last date, a whole number of minutes from 1 to 720, and **Earlier**
+or **Later**. Every run of that activity that begins on those dates, both included, moves by that much
+at both ends, even into another day or month. The form says how many that is before it's saved. The
+dates are those that the log shows now, before the correction.
+
+A moved run keeps its note and her decisions. As with an edit, it loses its pairing with any report
+whose window it leaves, and the page says how many did. A sent reply whose facts have changed asks for
+a follow-up. The whole correction is one step for Undo and Redo.
+
+A correction is refused, and nothing moves, if:
+
+- anything is left blank, the minutes can't be used, or the last date is before the first;
+- no run of that activity begins on those dates;
+- a moved run would overlap, or begin in the same minute as, a run of that activity that isn't
+  moving. The message names that run;
+- a run would leave the calendar, which has the years 0 to 9999.
 
 ## Periods and the register
 
