@@ -96,6 +96,9 @@ then by number. It has the report's number, window, sound and finding, its confi
 lowest report number in its event, and whether it's been replied to. With a period chosen, the names
 of the register and of the activity CSV end in its dates.
 
+A register shows the book as it is on the day of the download, so a past month's can change. A later
+report, pairing, reply or correction can alter its lines, so keep the file that you published.
+
 **The register is public, and activities' names go out as they were typed.** Keep residents' names
 and addresses out of them. The only change is a `'` before what a spreadsheet would run as a formula.
 
