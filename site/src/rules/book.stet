@@ -2,6 +2,7 @@
 import json { Json }
 import unicode
 import ./clock { Minute, Span }
+import ./correction { Correction }
 import ./records { Activity, ActivityId, Case, Decision, Home, HomeId, Letter, Report, Run, RunId }
 import ./wind { Reading }
 
@@ -14,6 +15,9 @@ pub table Refusal | message: Str {
   home_in_use     | "This home has made reports, and those always stay in the book."
   activity_in_use | "This activity has runs in the log. Remove those first."
   has_draft       | "Your follow-up would be lost. To let it go, choose “Use a fresh draft” first."
+  nothing_to_move | "No run of that activity begins on those dates."
+  moved_onto_run  | "A moved run would overlap one of the same activity that isn't moving."
+  off_calendar    | "That would move a run off the end of the calendar."
 }
 
 // A case is known by its position, since none is ever removed.
@@ -258,6 +262,38 @@ pub fn Book.remove_run(edit self, id: RunId) {
   @runs.retain((other, _) => other != id)
   for edit case in @cases {
     if case.confirmed == id { case.confirmed = none }
+  }
+}
+
+// A run that isn't moving, and that a moved one would clash with. The moved runs can't get in each
+// other's way, since they all move together.
+pub fn Book.run_in_the_way(self, correction: Correction) -> Run? {
+  stretch = correction.stretch
+  moved = @runs.filter_map((_, run) => if stretch.has(run) { correction.moved(run) } else { none })
+  for _, run in @runs {
+    is_staying = run.activity == stretch.activity and not stretch.has(run)
+    if is_staying and moved.any(it => are_clashing(run, it)) { return run }
+  }
+
+  none
+}
+
+// Moves all of the chosen runs or none. As with an edit, a run that leaves a report's window loses
+// that pairing.
+pub fn Book.correct_clock(edit self, correction: Correction) {
+  if not @runs.any((_, run) => correction.stretch.has(run)) { fail Refusal.nothing_to_move }
+  if @run_in_the_way(correction) is not none { fail Refusal.moved_onto_run }
+
+  var corrected = copy @runs
+  for id, run in @runs {
+    if correction.stretch.has(run) {
+      corrected[id] = correction.moved(run) else fail Refusal.off_calendar
+    }
+  }
+
+  @runs = corrected
+  for edit case in @cases {
+    if not is_pairing_in_window(case, @runs) { case.confirmed = none }
   }
 }
 
