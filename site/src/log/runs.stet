@@ -1,10 +1,12 @@
 // The log of machinery and blasts.
 import fields
+import icons { Icon }
 import extra/data_table { DataTable, column }
 import ../desk
 import ../form_dialog { AddButton, EditButton }
 import ../rules/clock
 import ../rules/records { RunId }
+import ./clock_form { ClockForm }
 import ./run_form { RunForm }
 
 pub data Line {
@@ -34,6 +36,7 @@ fn all_lines() -> List<Line> {
 
 pub view Runs() {
   var is_adding = false
+  var is_correcting = false
   var editing: RunId? = none
   live columns = [
     column("activity", "Activity", filter: true),
@@ -48,7 +51,12 @@ pub view Runs() {
 
   <DataTable table={@table} label="Runs" empty="Nothing is logged yet.">
     view buttons() {
-      <AddButton label="Log a run" on.click={@is_adding = true}/>
+      <div class="row">
+        <AddButton label="Log a run" on.click={@is_adding = true}/>
+        <button on.click={@is_correcting = true}>
+          <Icon name={icons.clock}/>"Correct a clock"
+        </button>
+      </div>
     }
     view cell(line, field) {
       match field {
@@ -63,6 +71,7 @@ pub view Runs() {
     }
   </DataTable>
   if @is_adding { <RunForm on.close={@is_adding = false}/> }
+  if @is_correcting { <ClockForm on.close={@is_correcting = false}/> }
   if @editing is some(id) {
     <RunForm id={id} original={desk.book.runs.get(id)} on.close={@editing = none}/>
   }
