@@ -1,5 +1,6 @@
 import test_tabs { BrowserTab, css, open_tab }
 import ../browsing { busy_book, open_book, rows, saved_book, totals }
+import ../patterns/period_panel { download }
 import ../rules/quarry
 import ../sample
 
@@ -164,4 +165,71 @@ test "Escape asks before it drops a correction that's half typed" {
   tab.press("escape")
   tab.click("Keep editing")
   expect tab.value("Minutes") == "60"
+}
+
+fn correct_one_day(tab: BrowserTab, activity: Str, date: Str, minutes: Str, way: Way) {
+  prepare(tab, activity, date, date, minutes, way)
+  expect tab.is_visible("1 run will move.")
+  tab.click("Save")
+}
+
+test "replies about a moved blast ask for a follow-up, and keep their words" {
+  set_time_limit(120s)
+  tab = open_tab(log_address)
+  correct_one_day(tab, "Blasting, east pit", "2026-11-24", "5", :later)
+  expect times_of(tab, "Blasting").last() == "Tue 24 Nov 2026, 1:07 pm"
+  tab.click("Patterns")
+  expect download(tab, "Download register")[2..6] == [
+    `3,2026-11-24 12:00,2026-11-24 18:00,Rumble,Paired,"Blasting, east pit",1,Follow-up due`,
+    `1,2026-11-24 12:30,2026-11-24 13:30,Thump,Paired,"Blasting, east pit",1,Follow-up due`,
+    `2,2026-11-24 12:45,2026-11-24 13:15,Thump,Paired,"Blasting, east pit",1,Follow-up due`,
+    `4,2026-11-24 22:00,2026-11-25 06:00,Clatter,Paired,"Dozer, north dump",4,Replied`,
+  ]
+
+  tab.visit("/?report=1")
+  tab.click("Reply")
+  expect tab.has_text(css(".sent p"), "at 1:02 pm on Tue 24 Nov 2026")
+  expect tab.value("Reply draft").contains("at 1:07 pm on Tue 24 Nov 2026")
+}
+
+test "a train that moves into two unexplained reports' windows gives them a lead" {
+  set_time_limit(120s)
+  moved = "Sun 29 Nov 2026, 2:10 am to 3:40 am"
+  tab = open_tab(log_address)
+  correct_one_day(tab, "Train loading", "2026-11-29", "120", :earlier)
+  expect times_of(tab, "Train")[3] == moved
+  for number in [7, 8] {
+    tab.visit("/?report={number}")
+    expect tab.texts(css(".candidate header > div > *")) == ["Train loading", moved]
+  }
+
+  expect totals(tab) == "14 1 5 8"
+}
+
+test "a run that moves into December is counted there" {
+  set_time_limit(120s)
+  tab = open_tab(log_address)
+  correct_one_day(tab, "Dozer, north dump", "2026-11-30", "180", :later)
+  expect times_of(tab, "Dozer")[3] == "Tue 1 Dec 2026, 12 am to 7 am"
+  tab.click("Patterns")
+  tab.click("November 2026")
+  expect download(tab, "Download CSV").has(`"Dozer, north dump",3,21.0,1,33%,1`)
+  tab.click("December 2026")
+  expect download(tab, "Download CSV").has(`"Dozer, north dump",4,28.0,1,25%,1`)
+}
+
+test "a moved run keeps its note and its rejection, and the night before's stays" {
+  set_time_limit(120s)
+  moved = "Wed 2 Dec 2026, 5:45 pm to Thu 3 Dec, 5:45 am"
+  tab = open_tab("/?report=11")
+  tab.click("Reject 1, Coal wash plant")
+  tab.click("Site log")
+  tab.click("Edit Coal wash plant, Wed 2 Dec 2026, 6 pm to Thu 3 Dec, 6 am")
+  tab.type("Note, if any", "Screen 2 only")
+  tab.click("Save")
+  correct_one_day(tab, "Coal wash plant", "2026-12-02", "15", :earlier)
+  expect times_of(tab, "Coal")[2..4] == [moved, "Tue 1 Dec 2026, 6 pm to Wed 2 Dec, 6 am"]
+  tab.visit("/?report=11")
+  expect tab.texts(css(".candidate.mark-rejected :is(header h4, header div small, .verdict)"))
+    == ["Coal wash plant", moved, "Screen 2 only", "Rejected"]
 }
