@@ -4,8 +4,9 @@ import ../rules/book { Book }
 import ../rules/clock { Span }
 import ../rules/helpers { span }
 import ../rules/quarry { ann, first_blast, heard }
-import ../rules/records { Run }
+import ../rules/records { Activity, Run }
 import ../rules/sounds { Sound }
+import ../sample
 
 with test_tabs
 
@@ -118,4 +119,42 @@ test "a blast at noon is proposed for both the morning and the afternoon" {
   book.save_run(none, Run { activity: quarry.blasting, span: span(9, "12:00", "12:00") })
   tab = open_book(book, address: "/?report={each(1, 2)}")
   expect tab.texts(css(".candidate h4")) == ["Blast"] and totals(tab) == "2 0 2 0"
+}
+
+// A long name with no spaces, years of running, and in December a share of "None began".
+fn wide_book() -> Book {
+  var book = busy_book()
+  name = "Secondary_crusher_and_overland_conveyor_to_the_rail_loop_stockpile"
+  activity = book.save_activity(none, Activity { ..book.activity(quarry.dozer), name })
+  to = span(1, "00:00", "00:59").to
+  book.save_run(none, Run { activity, span: Span { from: to - 20_000 * 60 - 59, to } })
+  book
+}
+
+test "every column of the activity table shows in a narrow window" {
+  set_time_limit(120s)
+  (book, dates) = each(
+    (sample.new_book(), ""),
+    (wide_book(), ""),
+    (wide_book(), "&first=2026-12-01&last=2026-12-31"),
+  )
+
+  tab = open_book(book, address: "/?screen=patterns{dates}")
+  scroller = css(".rates :has(> table)")
+  for width in [800, 900, 1024, 1100, 1160, 1201] {
+    tab.resize(width, 800)
+    expect tab.count(css(".rates th")) == 6
+    expect not tab.overflows_horizontally(scroller)
+    expect not tab.overflows_horizontally(css("html"))
+    for column in 1..=6 {
+      heading = css(".rates th:nth-child({column}) button")
+      (box, frame) = (tab.bounding_box(heading), tab.bounding_box(scroller))
+      expect frame.x <= box.x and box.x + box.width <= frame.x + frame.width
+      expect not tab.overflows_horizontally(heading)
+      for row in 1..=book.activities.size {
+        cell = css(".rates tbody tr:nth-child({row} of :has(.share)) td:nth-child({column})")
+        expect not tab.overflows_horizontally(cell)
+      }
+    }
+  }
 }
