@@ -265,9 +265,19 @@ pub fn Book.remove_run(edit self, id: RunId) {
   }
 }
 
+// This run isn't moving, and one that is would become the same event.
+spec fn is_in_the_way(runs: Map<RunId, Run>, correction: Correction, run: Run) -> Bool {
+  not correction.stretch.has(run) and any _, other in runs {
+    correction.stretch.has(other) and correction.moved(other) is some(it) and is_same_event(run, it)
+  }
+}
+
 // A run that isn't moving, and that a moved one would clash with. The moved runs can't get in each
 // other's way, since they all move together.
 pub fn Book.run_in_the_way(self, correction: Correction) -> Run? {
+  claim (result is none) == every _, run in @runs { not is_in_the_way(@runs, correction, run) }
+  claim if result is some(found) { is_in_the_way(@runs, correction, found) }
+
   stretch = correction.stretch
   moved = @runs.filter_map((_, run) => if stretch.has(run) { correction.moved(run) } else { none })
   for _, run in @runs {
@@ -281,11 +291,54 @@ pub fn Book.run_in_the_way(self, correction: Correction) -> Run? {
 // Moves all of the chosen runs or none. As with an edit, a run that leaves a report's window loses
 // that pairing.
 pub fn Book.correct_clock(edit self, correction: Correction) {
+  claim if fails { identical(self, old self) }
+  claim identical(self, Book { ..old self, runs: @runs, cases: @cases })
+  claim every id: RunId { @runs.has(id) == (old @runs).has(id) }
+  claim if succeeds {
+    every id, run in old @runs {
+      @runs.get(id) == if correction.stretch.has(run) { correction.moved(run) } else { some(run) }
+    }
+  }
+
+  // A case loses its pairing just if the run has left its window, and nothing else about it
+  // changes.
+  claim @cases.size == old @cases.size
+  claim every i, case in old @cases {
+    is_parted = @source_of(case) is some(run) and not run.span.overlaps(case.report.window)
+    @cases[i] == if is_parted { Case { ..case, confirmed: none } } else { case }
+  }
+
+  // It's refused for these three reasons and no other.
+  spec has_nothing = every _, run in old @runs { not correction.stretch.has(run) }
+  spec is_blocked = any _, run in old @runs { is_in_the_way(old @runs, correction, run) }
+  spec leaves_calendar = any _, run in old @runs {
+    correction.stretch.has(run) and correction.moved(run) is none
+  }
+
+  claim fails == (has_nothing or is_blocked or leaves_calendar)
+
+  // No work is made longer or shorter, and no two runs become one event that's logged twice.
+  claim every id, run in old @runs {
+    @runs.get(id) is some(now) and now.span.minutes() == run.span.minutes()
+  }
+
+  claim every a, first in @runs {
+    every b, second in @runs {
+      if is_same_event(first, second) { is_same_event((old @runs)[a], (old @runs)[b]) }
+    }
+  }
+
   if not @runs.any((_, run) => correction.stretch.has(run)) { fail Refusal.nothing_to_move }
   if @run_in_the_way(correction) is not none { fail Refusal.moved_onto_run }
 
   var corrected = copy @runs
   for id, run in @runs {
+    invariant every other: RunId { corrected.has(other) == @runs.has(other) }
+    invariant every other, was in @runs {
+      has_moved = not _rest.has(other) and correction.stretch.has(was)
+      corrected.get(other) == if has_moved { correction.moved(was) } else { some(was) }
+    }
+
     if correction.stretch.has(run) {
       corrected[id] = correction.moved(run) else fail Refusal.off_calendar
     }

@@ -26,6 +26,14 @@ pub fn Stretch.has(self, run: Run) -> Bool {
 
 // This is none if the run would leave the calendar.
 pub fn Correction.moved(self, run: Run) -> Run? {
+  spec forward = if @way == :later { Int(@minutes) } else { 0 - @minutes }
+  spec from = run.span.from + forward
+  spec to = run.span.to + forward
+  claim (result is none) == (from < -719_528 * 24 * 60 or to >= 2_932_897 * 24 * 60)
+  claim if result is some(now) {
+    now.span.from == from and now.span.to == to and now == Run { ..run, span: now.span }
+  }
+
   shift = if @way == :earlier { -@minutes } else { @minutes }
   Run { ..run, span: try Span.between(run.span.from + shift, run.span.to + shift) }
 }
