@@ -158,6 +158,13 @@ window, sound and finding. A line has room for just one piece of text, and it's 
 the confirmed activity's name, or nothing if there's none. The Event and Reply columns, and writing
 the lines as a CSV, are only tested.
 
+**Correcting a clock moves all of the chosen runs, or changes nothing.** It's proved that just that
+activity's runs that begin on those dates move, each by those minutes in that direction at both ends,
+and that no two runs become one event logged twice. It's proved that a correction is refused exactly
+if there's no such run, or one would clash with a run that stays, or would leave the calendar. Reading
+the form and refusing what's blank or unusable in it, the count that it shows, and the correction
+being one step to undo are only tested.
+
 **A change to the book leaves the rest of the liaison's work alone.** It's proved that a change
 that's refused changes nothing, and that each of the others does this and no more:
 
@@ -166,6 +173,7 @@ that's refused changes nothing, and that each of the others does this and no mor
 | Saving or removing a home or an activity | That record |
 | Logging a run, or taking down a report | The new record |
 | Editing or removing a run | That run, and its pairing with any report whose window it's no longer in. Giving it another activity takes back every decision on it. |
+| Correcting a clock | The chosen runs' times, and their pairings with any reports whose windows they're no longer in |
 | Editing a report | What the resident said, and its pairing if the window no longer has the run |
 | Confirming, rejecting or taking back | That report's decision on that run. Confirming replaces any other source. |
 | Editing a reply, or marking it as sent or not | That report's draft and its latest sent reply. A sent reply can't be reopened over a draft. Marking either way ends an earlier **No follow-up needed**. |
@@ -203,7 +211,7 @@ Saving and undo are only tested, and so are these guards on her work:
 
 - Escape, Back and a reload ask before they drop what was typed in a form.
 - A form can't be saved once another tab has changed its record, and Undo stops at another tab's
-  change.
+  change. A correction's record is the runs that it would move.
 - If the saved book can't be read, the page shows nothing else until it's replaced, and a backup is
   its text just as it was saved.
 
