@@ -43,7 +43,7 @@ A rough time becomes a *window*, which includes both of its ends and is shorter 
 | Time | 15 to 30 | How much of the window the run fills. A blast inside it gets all 30. |
 | Sound | 0, 20 or 40 | A different sound, one that's similar or can't be told, or the same. |
 | Distance | 5 to 30 | How near it is, compared with how far it usually carries. |
-| Wind | 0 to −15 | A point for each km/h blowing away from the home, or a third of that across. |
+| Wind | 0 to −15 | A point for each km/h blowing away from the home, up to 15. A wind across costs a third as much, so 5 at most. |
 
 The weights are rules of thumb for ordering leads, and not an acoustic model. Three pairs of sounds
 are similar: a hum and a rumble, a rumble and a thump, and a thump and a clatter. If the wind turned
@@ -116,32 +116,37 @@ form or a spreadsheet is only tested.
 
 **Wind can lower a candidate's rank, but never dismisses a complaint.** It's proved that every run in
 the window is listed once and can be confirmed, and that the list goes by score, with work that
-sounds different last. It's proved that the reading is chosen and its points are taken as described
-above, that these are never all of a score, and that wind changes no other points, no standing and
-no reply draft. Bearings, distances and the exact points for time, sound and distance are only tested.
+sounds different last. It's proved that the wind is read and scored as described above, that it never
+takes a score to zero, and that it changes no other points, no standing and no reply draft. Bearings,
+distances and the exact points for time, sound and distance are only tested.
 
 **Every report stays in the totals.** It's proved that no edit to the book removes a report, that the
 unexplained, to-review and paired reports add up to all of them, and that only a confirmation makes
-one paired. It's proved that any other is to review exactly if its list has a candidate that isn't
-rejected and doesn't sound different, and that an activity's count of reports is those paired with
-its runs. A period counts just its own reports, and the screen says how many it leaves out. The CSV
-download is only tested.
+one paired. It's proved that an unpaired report is to review if it has a candidate that isn't rejected
+and doesn't sound different, and is otherwise unexplained. It's proved that an activity's count of
+reports is those paired with its runs. A period counts just its own reports, and the screen says how
+many it leaves out. The CSV download is only tested.
 
 **No report leaves the book unless she has been asked first.** Replacing the book asks, and so does
 any Undo or Redo that would remove a report. That names the resident if one report would go, and
-otherwise says how many. Declining changes nothing, and other steps don't ask. A step across a
-replaced book removes each report that the other book doesn't have word for word, so it can ask even
-if the total wouldn't fall. Which reports a step would remove is proved. Asking, and telling a
-replaced book from an edited one, are only tested.
+otherwise says how many. Declining changes nothing, and other steps don't ask. Undoing or redoing a
+replacement removes each report that the other book doesn't have word for word, so it can ask even if
+the total wouldn't fall. Which reports a step would remove is proved. Asking, and telling a replaced
+book from an edited one, are only tested. If the page has warned that it can't save, a reload loses
+the unsaved reports without asking.
 
-**Several reports about one event count as one event.** It's proved that saving a run that's already
-logged is refused, that no run is two events, that an activity's count is the number of its runs that
-have a confirmed report, that a further report about such a run adds nothing to it, and that
-gathering reports into events loses none. It's proved that unexplained reports go together only if
-they name one sound and share a minute, that their event's time is all that their windows share, and
-that no two such events could be joined. For this alone, a window's last minute doesn't count unless
-it's the only one, so a morning thump and an afternoon thump are two events. Which event a vague
-report joins, if it fits two, is only tested.
+**Several reports about one event count as one event.** It's proved that a run is one event however
+many reports are paired with it, that an activity's count is the number of its runs that have one,
+and that gathering reports into events loses none. It's proved that a run is refused if it overlaps
+another of that activity, or begins in the same minute. The page can't tell that a blast logged at
+two different times is one blast, so importing a sheet again after its times were corrected adds its
+blasts again.
+
+For unexplained reports, it's proved that they're one event only if they name one sound and share a
+minute, that the event's time is all that their windows share, and that no two such events could be
+joined. A window that ends as another begins shares no minute here, unless it's just that minute, so
+a morning thump and an afternoon thump are two events. Which event a vague report joins, if it fits
+two, is only tested.
 
 **However the calendar is cut into periods, they add up to the whole book.** That's proved of their
 reports, each standing and both kinds of event, and of each activity's runs, runs with complaints,
@@ -151,12 +156,12 @@ are listed and marked, the count of reports outside the period, and keeping the 
 are only tested. The activity CSV rounds hours to a tenth, so several files' hours can add up to a
 little more or less than the whole book's. The screen gives them to the minute.
 
-**The register has each of the period's reports once, and gives nothing private away.** It has no
+**The register has each of the period's reports once, and leaves out residents' details.** It has no
 resident's name, address or words, no letter, and no unconfirmed source. It's proved that it has one
 line for each of those reports and no others, in order, and that each line has its own report's
-window, sound and finding. A line has room for just one piece of text, and it's proved that this is
-the confirmed activity's name, or nothing if there's none. The Event and Reply columns, and writing
-the lines as a CSV, are only tested.
+window, sound and finding. It's proved that the only typed text in a line is the confirmed activity's
+name, which nothing checks for private details. The Event and Reply columns, and writing the lines as
+a CSV, are only tested.
 
 **Correcting a clock moves all of the chosen runs, or changes nothing.** It's proved that just that
 activity's runs that begin on those dates move, each by those minutes in that direction at both ends,
@@ -165,8 +170,9 @@ if there's no such run, or one would clash with a run that stays, or would leave
 the form and refusing what's blank or unusable in it, the count that it shows, and the correction
 being one step to undo are only tested.
 
-**A change to the book leaves the rest of the liaison's work alone.** It's proved that a change
-that's refused changes nothing, and that each of the others does this and no more:
+**A change to the book leaves the rest of the liaison's work alone.** It's proved that a refused change
+does nothing, and that each change below touches just what's listed. Scores, standings and drafts are
+worked out afresh, so editing a home or an activity can still alter those, and ask for follow-ups.
 
 | Change | What it touches |
 |-|-|
@@ -183,17 +189,19 @@ that's refused changes nothing, and that each of the others does this and no mor
 | Importing runs | Only new runs |
 | Naming the site and the liaison | Those names |
 
-That an import brings in what the sheet says, and keeps the earlier wind readings, is only tested.
-Its preview names any column that it doesn't read, and a sheet is refused if ditto marks have run
-its lines together. A kind of change that's added later will need such a claim of its own.
+It's only tested that an import brings in what the sheet says, and keeps the wind readings for other
+minutes. Its preview names any column that it doesn't read. A sheet is refused if ditto marks have run
+its lines together, but a line with no readable date can be lost that way unnoticed, so take the
+marks out. A kind of change that's added later will need a claim of its own.
 
-**The page's own draft never says that the log explains nothing for a time that it doesn't reach.**
+**The page's own draft never says that nothing was found until the log has reached the report.**
 The log *reaches* a report once some run, of any activity, ends at or after the window's last minute.
 Wind readings don't count. Until then an unexplained report gets the holding reply, as one to review
 does, and both of its tabs say that the log stops short. It's still unexplained in every list and
 total. The choice between the holding reply and saying that nothing was found is proved. Putting that
-into the letter, and the notice, are only tested. The page can't tell that one crew's sheet is late
-if another's is in.
+into the letter, and the notice, are only tested. Any later run is enough, even another crew's or one
+with a mistyped date. So the draft can say that nothing was found while a crew's sheet is late, or
+for a time before the log begins.
 
 **A draft gives away no unconfirmed source, and no neighbour.** It's proved that a draft depends only
 on its own report and home, the signature, and either its confirmed run and activity, or else its
@@ -201,13 +209,14 @@ standing and whether the log reaches it. That's the page's own draft. One that s
 her words, with a warning if the facts change. That warning, the wording, and asking for a follow-up
 are only tested.
 
-**A backup that was edited by hand is held to the same rules.** A saved book or a backup is checked
+**A backup that was edited by hand is checked before it's used.** A saved book or a backup is checked
 as it's read, and is refused if a pairing is outside its window, or if a report's home or a run's
 activity is missing. A backup is also checked for a run or a reading that's logged twice, and for a
 window of a day or more, and it's proved that this check refuses exactly those. That the page's own
 backups always pass is only tested.
 
-Saving and undo are only tested, and so are these guards on her work:
+Saving and undo are only tested, and so are the guards on her work below. Undo goes back 50 steps at
+most, even to a book that was replaced, so download a backup before replacing one.
 
 - Escape, Back and a reload ask before they drop what was typed in a form.
 - A form can't be saved once another tab has changed its record, and Undo stops at another tab's
