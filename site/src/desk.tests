@@ -2,6 +2,8 @@ import json
 import random
 import test_tabs { BrowserTab, css, open_tab, wait }
 import ./browsing { busy_book, crowded_book, open_book, saved_book, totals }
+import ./rules/clock
+import ./rules/helpers { at }
 import ./rules/quarry
 
 with test_tabs
@@ -200,4 +202,73 @@ test "a yes doesn't undo what another tab saved while she was being asked" {
   tab.store(:unsent, "book", json.encode(crowded_book()), is_heard: each(true, false))
   tab.click("Remove")
   expect saved_book(tab) == crowded_book() and tab.is_disabled("Undo")
+}
+
+const col = "Col Hartley, Glenrowan, Back Creek Road"
+const tom = "Tom Nguyen, 220 Quarry Lane"
+
+fn take_down_a_thump(tab: BrowserTab, resident: Str) {
+  tab.click("New report")
+  tab.type("Who reported it?", resident)
+  tab.type("In their words", "A thump")
+  tab.click("Part of the day")
+  tab.type("Date", "2026-12-07")
+  tab.type("Which part", "Evening")
+  tab.click("Save")
+}
+
+// Four months of readings a minute apart, which is more than a browser will keep.
+fn import_too_much_wind(tab: BrowserTab) {
+  var text = "date,time,from,speed"
+  for day in 0..122 {
+    date = "{clock.date_of(at(8, "00:00") + day * clock.day)}"
+    for minute in 0..clock.day {
+      text += "\n{date},{minute / 60}:{(minute % 60).zero_pad(2)},N,9"
+    }
+  }
+
+  tab.add_file("wind.csv", "text/csv", text.bytes)
+  tab.click("Site log")
+  tab.click("Wind")
+  tab.click("Import")
+  tab.type(css("input[type=file]"), "wind.csv")
+  tab.click("Save")
+}
+
+test "after a failed save, Undo stops at another tab's report, and so does the next change" {
+  set_time_limit(300s)
+  (first, second) = (open_tab("/"), open_tab("/"))
+  import_too_much_wind(first)
+  expect first.has_text(css(".unsaved"), "won't save")
+  take_down_a_thump(second, tom)
+  first.press("ctrl+z")
+  expect totals(second) == "15 4 3 8" and first.is_disabled("Undo")
+  first.click("Reports")
+  first.click(css(`a[href$="report=13"]`))
+  first.click("Confirm 1, Dozer, north dump")
+  expect totals(second) == "15 4 3 8" and totals(open_tab("/")) == "15 4 3 8"
+}
+
+test "a report that couldn't be saved outlasts another tab's, and a reload asks first" {
+  (first, second) = (open_tab("/"), open_tab("/"))
+  first.set_storage_full(true)
+  take_down_a_thump(first, col)
+  first.set_storage_full(false)
+  take_down_a_thump(second, tom)
+  first.hide()
+  first.show()
+  first.click("Map")
+  first.click("Reports")
+  expect first.texts(css(".entry strong"))[0] == "Col Hartley" and totals(first) == "15 4 3 8"
+  expect first.has_text(css(".unsaved"), "won't save")
+  first.click("Book")
+  first.click("Download a backup")
+  backup = json.decode<Book>(first.downloads()[0].text())
+  expect backup.home(backup.cases[14].report.home).resident == "Col Hartley"
+  expect open_tab("/").texts(css(".entry strong"))[0] == "Tom Nguyen"
+
+  expect first.browser_messages().is_empty()
+  first.reload()
+  expect first.browser_messages() == ["Leave site?"]
+  expect first.texts(css(".entry strong"))[0] == "Tom Nguyen" and first.count(css(".unsaved")) == 0
 }
