@@ -272,3 +272,87 @@ test "a report that couldn't be saved outlasts another tab's, and a reload asks 
   expect first.browser_messages() == ["Leave site?"]
   expect first.texts(css(".entry strong"))[0] == "Tom Nguyen" and first.count(css(".unsaved")) == 0
 }
+
+type Move = report | decide | undo | redo | replace | reload
+
+// Returns whether she was asked something, to which she always says yes.
+fn make(tab: BrowserTab, move: Move, words: Str) -> Bool {
+  match move {
+    :report => take_down(tab, words)
+    :decide => {
+      button = css(".candidate:last-child button:last-child")
+      if tab.is_visible(button) { tab.click(button) }
+    }
+    :undo | :redo => {
+      tab.press(if move == :undo { "ctrl+z" } else { "ctrl+shift+z" })
+      if not tab.is_visible("Remove") { return false }
+      tab.click("Remove")
+      return true
+    }
+    :replace => {
+      replace_with(tab, "Start an empty book")
+      return true
+    }
+    :reload => {
+      asked = tab.browser_messages().size
+      tab.reload()
+      return tab.browser_messages().size > asked
+    }
+  }
+
+  false
+}
+
+// The reports that each tab has, by their words, and last those that the browser has saved.
+fn reports_kept(tabs: [BrowserTab]) -> List<Set<Text>> {
+  backups = tabs.map(tab => {
+    tab.click("Book")
+    tab.click("Download a backup")
+    json.try_decode<Book>(tab.downloads().last()?.text() else "")
+  })
+
+  (backups + [saved_book(tabs[0])]).map(
+    kept => Set.of((kept else panic("that's a book")).cases.map(case => case.report.words))
+  )
+}
+
+test "whatever two tabs do, and whichever saves fail, a report goes only if she has let it go" {
+  set_time_limit(120s)
+  var chance = random.new(each(0..8))
+  tabs = [open_book(busy_book(), address: "/?report=1"), open_tab("/?report=1")]
+  moves: List<Move> = [:report, :report, :report, :decide, :undo, :undo, :redo, :replace, :reload]
+  var before = reports_kept(tabs), let_go = Set<Text>()
+  for step in 0..24 {
+    acting = chance.below(2)
+    tabs[acting].set_storage_full(chance.below(3) == 0)
+    was_asked = make(tabs[acting], moves[chance.below(moves.size)], "call {step}")
+    tabs[acting].set_storage_full(false)
+    after = reports_kept(tabs)
+    if was_asked { let_go.add_all(before[acting].difference(after[acting])) }
+    for place, had in before {
+      expect had.difference(after[place]).difference(let_go).keys() == []
+    }
+
+    before = after
+  }
+}
+
+test "after a failed save, another tab's change ends both Undo and Redo, heard or not" {
+  tab = open_book(busy_book(), address: "/?report=1")
+  tab.click("Reject 2, Trucks")
+  tab.set_storage_full(true)
+  tab.click("Confirm 1, Dozer")
+  tab.click("Take back 2, Trucks")
+  tab.click("Undo")
+  tab.set_storage_full(false)
+  tab.store(:unsent, "book", json.encode(crowded_book()), is_heard: each(true, false))
+  tab.press(each("ctrl+z", "ctrl+shift+z"))
+  expect saved_book(tab) == crowded_book()
+  expect tab.is_disabled("Undo") and tab.is_disabled("Redo")
+  expect totals(tab) == "5 2 2 1" and tab.is_visible("Take back 2, Trucks")
+
+  // What she does next can be undone, but only in this tab.
+  tab.click("Take back 1, Dozer")
+  tab.click("Undo")
+  expect totals(tab) == "5 2 2 1" and saved_book(tab) == crowded_book()
+}
