@@ -132,8 +132,13 @@ any Undo or Redo that would remove a report. That names the resident if one repo
 otherwise says how many. Declining changes nothing, and other steps don't ask. Undoing or redoing a
 replacement removes each report that the other book doesn't have word for word, so it can ask even if
 the total wouldn't fall. Which reports a step would remove is proved. Asking, and telling a replaced
-book from an edited one, are only tested. If the page has warned that it can't save, a reload loses
-the unsaved reports without asking.
+book from an edited one, are only tested.
+
+A tab that can't save says so, and keeps its changes on the screen and in its backup. It has the
+browser ask before it's closed or reloaded, though a phone's may not. If another tab saves meanwhile,
+the first one's Undo and Redo end there, and nothing that it does is saved over the other's work. The
+two books aren't merged, so she downloads a backup, reloads, and enters what's missing. All of that is
+only tested.
 
 **Several reports about one event count as one event.** It's proved that a run is one event however
 many reports are paired with it, that an activity's count is the number of its runs that have one,

@@ -48,7 +48,12 @@ pub view BookNotices() {
   }
   if desk.is_unsaved {
     <p class="alert danger unsaved" role="alert">
-      "This browser won't save your changes. Download a backup from the Book menu before you leave."
+      if desk.is_left_behind {
+        "This tab won't save your changes, since another tab has changed the book. Download a "
+        "backup from the Book menu. Then reload, and enter again whatever is missing."
+      } else {
+        "This browser won't save your changes. Download a backup from the Book menu before you leave."
+      }
     </p>
   }
   if desk.book.site == sample.site_name and not desk.is_unreadable {

@@ -1,4 +1,5 @@
 // The book that's open, as this browser has saved it, and the figures that every screen shares.
+import browser
 import json
 import storage
 import extra/undo
@@ -27,6 +28,10 @@ var opening = 0
 // The case whose reply the latest step was typed in, if that's what the step was.
 var typing_in: Size? = none
 
+// What the browser held when a save last failed, and whether another tab has saved since.
+var stored_at_failure: Text? = none
+pub var is_left_behind = false
+
 // Undoing past another tab's change would erase that change, so the history ends there.
 live saved = storage.slot(
   storage_key,
@@ -50,7 +55,7 @@ pub fn change<R: Owned>(make_change: pure fn(edit Book) -> R fails Refusal) -> i
     fails Refusal {
   get_ready_for_a_step()
   before = version()
-  outcome = @saved.change(make_change)
+  outcome = save(make_change)
   if @book != before.book { @history.record(before) }
   outcome
 }
@@ -82,12 +87,22 @@ pub fn replace_book(replacement: Book) {
   // The slot would keep a copy of the old text, and save nothing if there's no room for both.
   _ = Storage.set(:unsent, storage_key, none)
   catch_up()
-  @saved.set(replacement)
+  save(it => it = replacement)
 }
+
+// Every save comes through here. The slot's `change` won't write over a book that this tab hasn't
+// taken in, as its `set` would.
+fn save<R: Owned, E>(make_change: pure fn(edit Book) -> R fails E) -> R fails E {
+  outcome = @saved.change(make_change)
+  @stored_at_failure = if @is_unsaved { stored() } else { none }
+  outcome
+}
+
+fn stored() -> Text? { Storage.get(:unsent, storage_key) }
 
 // A book that can't be read is backed up just as it was saved.
 pub fn backup() -> Text {
-  if @is_unreadable and Storage.get(:unsent, storage_key) is some(text) { return text }
+  if @is_unreadable and stored() is some(text) { return text }
   json.encode(@book)
 }
 
@@ -112,7 +127,7 @@ fn save_typing() {
   catch_up()
   if @typing_in != position { @history.record(version()) }
   @typing_in = position
-  @saved.change(it => it.edit_reply(position, letter)) catch refusal { warn(refusal) }
+  save(it => it.edit_reply(position, letter)) catch refusal { warn(refusal) }
 }
 
 // A step has to start from the whole of the newest book, or undoing it would erase the rest.
@@ -129,14 +144,32 @@ task save_typing_on_leaving {
   }
 }
 
-// A tab that the browser froze has missed what the others saved meanwhile.
-fn catch_up() { @saved.read_again() }
+// A tab that the browser froze has missed what the others saved meanwhile. After a failed save the
+// slot keeps this tab's book and says nothing of theirs, but the history has to end all the same.
+fn catch_up() {
+  @saved.read_again()
+  if not @is_unsaved {
+    @is_left_behind = false
+  } else if stored() != @stored_at_failure {
+    @stored_at_failure = stored()
+    @is_left_behind = true
+    forget_history()
+  }
+}
 
-task catch_up_on_returning {
+task keep_up_with_other_tabs {
   loop {
-    await Window.wait_for(["focus", "pageshow", "visibilitychange"])
+    await Window.wait_for(["focus", "pageshow", "visibilitychange", "storage"])
     catch_up()
   }
+}
+
+// `router.ask_before_leaving` would ask at each of the page's own links too, which lose nothing.
+task ask_before_dropping_changes {
+  window.on_beforeunload(event => {
+    save_typing()
+    if @is_unsaved { event.prevent_default() }
+  })
 }
 
 fn warn(refusal: Refusal) { toasts.show(refusal.message, kind: :warning) }
@@ -163,7 +196,7 @@ pub action take_step(step: Step) {
 
   restored = move_history(step, version()) else return
   @opening = restored.opening
-  @saved.set(restored.book)
+  save(it => it = restored.book)
 }
 
 fn move_history(step: Step, take from: Version) -> Version? {

@@ -241,8 +241,9 @@ test "after a failed save, Undo stops at another tab's report, and so does the n
   import_too_much_wind(first)
   expect first.has_text(css(".unsaved"), "won't save")
   take_down_a_thump(second, tom)
+  expect first.is_disabled("Undo")
   first.press("ctrl+z")
-  expect totals(second) == "15 4 3 8" and first.is_disabled("Undo")
+  expect totals(second) == "15 4 3 8"
   first.click("Reports")
   first.click(css(`a[href$="report=13"]`))
   first.click("Confirm 1, Dozer, north dump")
@@ -303,17 +304,11 @@ fn make(tab: BrowserTab, move: Move, words: Str) -> Bool {
   false
 }
 
-// The reports that each tab has, by their words, and last those that the browser has saved.
+// Whose reports each tab lists, and last whose the browser has saved.
 fn reports_kept(tabs: [BrowserTab]) -> List<Set<Text>> {
-  backups = tabs.map(tab => {
-    tab.click("Book")
-    tab.click("Download a backup")
-    json.try_decode<Book>(tab.downloads().last()?.text() else "")
-  })
-
-  (backups + [saved_book(tabs[0])]).map(
-    kept => Set.of((kept else panic("that's a book")).cases.map(case => case.report.words))
-  )
+  kept = saved_book(tabs[0]) else panic("the book is saved")
+  tabs.map(tab => Set.of(tab.texts(css(".entry strong"))))
+    + [Set.of(kept.cases.map(case => kept.home(case.report.home).resident))]
 }
 
 test "whatever two tabs do, and whichever saves fail, a report goes only if she has let it go" {
@@ -350,9 +345,27 @@ test "after a failed save, another tab's change ends both Undo and Redo, heard o
   expect saved_book(tab) == crowded_book()
   expect tab.is_disabled("Undo") and tab.is_disabled("Redo")
   expect totals(tab) == "5 2 2 1" and tab.is_visible("Take back 2, Trucks")
+  expect tab.has_text(css(".unsaved"), "another tab has changed the book")
 
   // What she does next can be undone, but only in this tab.
-  tab.click("Take back 1, Dozer")
+  tab.click("Take back 2, Trucks")
   tab.click("Undo")
-  expect totals(tab) == "5 2 2 1" and saved_book(tab) == crowded_book()
+  expect tab.is_visible("Take back 2, Trucks") and saved_book(tab) == crowded_book()
+
+  // With all of its own changes taken back, it has nothing to lose by taking the other's book.
+  tab.click("Take back 1, Dozer")
+  expect totals(tab) == "12 4 1 7" and tab.count(css(".unsaved")) == 0
+  expect saved_book(tab) == crowded_book() and tab.is_disabled("Undo")
+}
+
+test "once there's room, Undo or the next change is saved, and a reload asks nothing" {
+  tab = open_book(busy_book(), address: "/?report=1")
+  tab.set_storage_full(true)
+  tab.click("Confirm 1, Dozer")
+  tab.set_storage_full(false)
+  (button, totals_after) = each(("Undo", "5 2 3 0"), ("Reject 2, Trucks", "5 2 2 1"))
+  tab.click(button)
+  expect tab.count(css(".unsaved")) == 0
+  tab.reload()
+  expect totals(tab) == totals_after and tab.browser_messages().is_empty()
 }
