@@ -1,4 +1,4 @@
-import test_tabs { css }
+import test_tabs { BrowserTab, css, open_tab }
 import ../browsing { busy_book, open_book, rows }
 
 with test_tabs
@@ -43,4 +43,102 @@ test "she's told if the column with the end dates isn't being read" {
   expect tab.texts(css(".unread")) == ["These columns aren't read: Finish date."]
   tab.type(box, "activity,date,start,end,End date\nDozer,7/12/26,6am,7am,9/12/26")
   expect tab.count(css(".unread")) == 0
+}
+
+// Opens Import on this sheet, and returns the preview's counts.
+fn preview(tab: BrowserTab, text: Str) -> Text {
+  if not tab.is_visible(box) { tab.click("Import") }
+  tab.type(box, text)
+  tab.texts(css(".outcome")).join(" ")
+}
+
+// The lines that the preview says matched only by earlier times, as in "Lines 2 and 3".
+fn named(tab: BrowserTab) -> List<Text> {
+  tab.texts(css(".earlier")).map(notice => notice.cut_text(" match").0)
+}
+
+fn move_blasts(tab: BrowserTab, minutes: Str, way: Str) {
+  tab.click("Correct a clock")
+  tab.type(css("dialog select"), "Blasting, east pit")
+  tab.type("First date", "2026-11-30")
+  tab.type("Last date", "2026-12-04")
+  tab.type("Minutes", minutes)
+  tab.click(way)
+  tab.click("Save")
+}
+
+const blasts = """
+  activity,date,start,end
+  "Blasting, east pit",30/11/2026,13:14,
+  "Blasting, east pit",1/12/2026,13:16,
+  "Blasting, east pit",4/12/2026,13:22,
+  """
+
+fn expect_no_new_blasts(tab: BrowserTab) {
+  expect preview(tab, blasts) == "0 new, 3 already logged, 0 problems"
+  expect named(tab) == ["Lines 2, 3 and 4"]
+  tab.click("Cancel")
+}
+
+test "a crew's sheet adds no blast twice after its clock is corrected, even from a backup" {
+  set_time_limit(120s)
+  first = open_tab("/?screen=log")
+  move_blasts(first, "10", "Earlier")
+  expect_no_new_blasts(first)
+  move_blasts(first, "5", "Later")
+  expect_no_new_blasts(first)
+  first.reload()
+  expect_no_new_blasts(first)
+  first.click("Book")
+  first.click("Download a backup")
+
+  tab = open_tab("/", browser: "laptop")
+  tab.add_file("backup.json", "application/json", first.downloads()[0].body)
+  tab.click("Book")
+  tab.click("Restore a backup")
+  tab.type(css("input[type=file]"), "backup.json")
+  tab.click("Replace")
+  tab.click("Site log")
+  expect_no_new_blasts(tab)
+  expect preview(tab, blasts + "\n" + `"Blasting, east pit",8/12/2026,13:05,`)
+    == "1 new, 3 already logged, 0 problems"
+  tab.click("Save")
+  tab.click("Patterns")
+  expect rows(tab, 6, within: ".rates").has("Blasting, east pit | 33% | 2 | 6 | – | 4")
+  tab.visit("/?report=10")
+  expect tab.count(css(".candidate h4", text: "Blasting, east pit")) == 1
+  expect tab.texts(css(".candidate.mark-confirmed header div small")) == ["Tue 1 Dec 2026, 1:11 pm"]
+}
+
+test "an edited run is known by its old times and its new ones, until it's removed" {
+  set_time_limit(120s)
+  as_sent = "activity,date,start,end\nTrain loading,29/11/2026,04:10,05:40"
+  as_edited = "activity,date,start,end\nTrain loading,29/11/2026,02:10,03:40"
+  tab = open_tab("/?screen=log")
+  tab.type("Search", "Train")
+  tab.click("Edit Train loading, Sun 29 Nov 2026, 4:10 am to 5:40 am")
+  tab.type("Start", "02:10")
+  tab.type("End", "03:40")
+  tab.click("Save")
+  expect preview(tab, as_sent) == "0 new, 1 already logged, 0 problems" and named(tab) == ["Line 2"]
+  expect preview(tab, as_edited) == "0 new, 1 already logged, 0 problems" and named(tab) == []
+  tab.click("Cancel")
+
+  tab.click("Edit Train loading, Sun 29 Nov 2026, 2:10 am to 3:40 am")
+  tab.click("Remove")
+  for text in [as_sent, as_edited] {
+    expect preview(tab, text) == "1 new, 0 already logged, 0 problems" and named(tab) == []
+  }
+
+  tab.click("Cancel")
+  tab.click("Undo")
+  expect preview(tab, as_sent) == "0 new, 1 already logged, 0 problems"
+  tab.click("Cancel")
+  tab.click("Log a run")
+  tab.type("What ran?", "Train loading")
+  tab.type("Date", "2026-11-29")
+  tab.type("Start", "04:10")
+  tab.type("End", "05:40")
+  tab.click("Save")
+  expect rows(tab, 6).count(row => row.contains("Sun 29 Nov")) == 2
 }
