@@ -1,5 +1,11 @@
-import ./helpers { at, span }
+import json
+import ./backups
+import ./book { Refusal }
+import ./correction { Correction, Stretch, Way }
+import ./helpers { at, december, span }
+import ./period { Dates }
 import ./quarry { blasting, dozer }
+import ./records { RunId }
 
 const shifts = """
   Date,Activity,Start,End,Note
@@ -216,4 +222,62 @@ test "commas in the remarks don't hide that tabs or semicolons part the cells" {
     """
   expect bring_in(edit book, :runs, text.replace("\t", each("\t", ";")))
     == Outcome { taken: 2, unread_columns: ["crew"] }
+}
+
+// Few enough lines that runs often have, or once had, each other's times.
+data Entry { is_blast: Bool, hour: Few, is_long: Bool }
+
+type Deed =
+  | import_sheet(List<Entry>)
+  | edit_run(Few, Entry)
+  | correct_clock(is_blast: Bool, way: Way)
+  | remove_run(Few)
+  | restore_backup
+
+fn Entry.run(self) -> Run {
+  from = at(9, "06:00") + Int(@hour) * 60
+  span = clock.Span { from, to: from + if @is_long { 30 } else { 0 } }
+  Run { activity: if @is_blast { blasting } else { dozer }, span }
+}
+
+fn Entry.line(self) -> Text {
+  (name, hour) = (if @is_blast { "Blast" } else { "Dozer" }, @hour + 6)
+  "\n{name},9/12/26,{hour}:00," + if @is_long { "{hour}:30" } else { "" }
+}
+
+fn sheet_of(entries: [Entry]) -> Text {
+  "activity,date,start,end" + entries.map(entry => entry.line()).join("")
+}
+
+fn carry_out(edit book: Book, deed: Deed) {
+  logged = book.runs.keys().filter(id => Int(id) > Int(quarry.second_blast))
+  match deed {
+    :import_sheet(entries) => _ = bring_in(edit book, :runs, sheet_of(entries))
+    :edit_run(index, entry) => _ = book.save_run(logged.get(index) else return, entry.run())
+    :correct_clock(is_blast, way) => {
+      dates = Dates { first: december(9), last: december(9) }
+      stretch = Stretch { activity: if is_blast { blasting } else { dozer }, dates }
+      book.correct_clock(Correction { stretch, minutes: 60, way })
+    }
+    :remove_run(index) => book.remove_run(logged.get(index) else return)
+    :restore_backup => book = backups.restore(json.encode(book))
+  }
+}
+
+test "a line is already logged exactly if a run in the book has ever read that way" (
+  first_sheet: List<Entry>,
+  deeds: List<Deed>,
+) {
+  var book = quarry.new_book(), seen = Set<(RunId, Run)>()
+  for deed in [Deed.import_sheet(first_sheet)] + deeds {
+    carry_out(edit book, deed) catch Refusal(_) { continue }
+    for id, run in book.runs { seen.add((id, run)) }
+  }
+
+  entry = Entry { is_blast: each(true, false), hour: each(0, 1, 2, 3), is_long: each(true, false) }
+  is_logged = book.runs.any((id, _) => seen.has((id, entry.run())))
+  before = copy book
+  outcome = bring_in(edit book, :runs, sheet_of([entry]))
+  expect outcome.known == Int(is_logged)
+  if is_logged { expect book == before }
 }
