@@ -70,6 +70,20 @@ A correction is refused, and nothing moves, if:
   moving. The message names that run;
 - a run would leave the calendar, which has the years 0 to 9999.
 
+## Importing a sheet
+
+The preview counts each line as new, already logged or a problem, and names any column that it
+doesn't read.
+
+A line is already logged, and changes nothing, if a run in the book has its activity and times, or had
+them before any correction or edit. The preview names the lines that match only by earlier times, since
+one could be a different run, which **Log a run** still takes. Past 40 or so, it counts the rest. A
+backup keeps the earlier times, and once a run is removed, its lines are new again.
+
+**Every other line comes in as it's written.** A correction isn't applied to later lines from the same
+wrong clock, so correct those too. A blast that the crew resends with times that it has never had in
+the book is logged again. So is one that was corrected before the page began to keep earlier times.
+
 ## Periods and the register
 
 Patterns opens on the whole book. To choose a period, give a first and a last date, which are both
@@ -143,15 +157,18 @@ only tested.
 **Several reports about one event count as one event.** It's proved that a run is one event however
 many reports are paired with it, that an activity's count is the number of its runs that have one,
 and that gathering reports into events loses none. It's proved that a run is refused if it overlaps
-another of that activity, or begins in the same minute. The page can't tell that a blast logged at
-two different times is one blast, so importing a sheet again after its times were corrected adds its
-blasts again.
+another of that activity, or begins in the same minute.
 
 For unexplained reports, it's proved that they're one event only if they name one sound and share a
 minute, that the event's time is all that their windows share, and that no two such events could be
 joined. A window that ends as another begins shares no minute here, unless it's just that minute, so
 a morning thump and an afternoon thump are two events. Which event a vague report joins, if it fits
 two, is only tested.
+
+**Importing a sheet again never doubles a run, however its times have been corrected.** It's proved
+that editing runs and correcting a clock keep every activity and time that a run has had, that
+removing a run forgets just its own, and that an import adds no run that has any of them. That other
+lines do come in, and which ones the preview names, are only tested.
 
 **However the calendar is cut into periods, they add up to the whole book.** That's proved of their
 reports, each standing and both kinds of event, and of each activity's runs, runs with complaints,
@@ -183,8 +200,8 @@ worked out afresh, so editing a home or an activity can still alter those, and a
 |-|-|
 | Saving or removing a home or an activity | That record |
 | Logging a run, or taking down a report | The new record |
-| Editing or removing a run | That run, and its pairing with any report whose window it's no longer in. Giving it another activity takes back every decision on it. |
-| Correcting a clock | The chosen runs' times, and their pairings with any reports whose windows they're no longer in |
+| Editing or removing a run | That run and its earlier times, and its pairing with any report whose window it's no longer in. Giving it another activity takes back every decision on it. |
+| Correcting a clock | The chosen runs' times and earlier times, and their pairings with any reports whose windows they're no longer in |
 | Editing a report | What the resident said, and its pairing if the window no longer has the run |
 | Confirming, rejecting or taking back | That report's decision on that run. Confirming replaces any other source. |
 | Editing a reply, or marking it as sent or not | That report's draft and its latest sent reply. A sent reply can't be reopened over a draft. Marking either way ends an earlier **No follow-up needed**. |
@@ -195,7 +212,7 @@ worked out afresh, so editing a home or an activity can still alter those, and a
 | Naming the site and the liaison | Those names |
 
 It's only tested that an import brings in what the sheet says, and keeps the wind readings for other
-minutes. Its preview names any column that it doesn't read. A sheet is refused if ditto marks have run
+minutes. A sheet is refused if ditto marks have run
 its lines together, but a line with no readable date can be lost that way unnoticed, so take the
 marks out. A kind of change that's added later will need a claim of its own.
 
@@ -215,10 +232,10 @@ her words, with a warning if the facts change. That warning, the wording, and as
 are only tested.
 
 **A backup that was edited by hand is checked before it's used.** A saved book or a backup is checked
-as it's read, and is refused if a pairing is outside its window, or if a report's home or a run's
-activity is missing. A backup is also checked for a run or a reading that's logged twice, and for a
-window of a day or more, and it's proved that this check refuses exactly those. That the page's own
-backups always pass is only tested.
+as it's read, and is refused if a pairing is outside its window, if a report's home or a run's
+activity is missing, or if it has earlier times for a run that's gone. A backup is also checked for a
+run or a reading that's logged twice, and for a window of a day or more, and it's proved that this
+check refuses exactly those. That the page's own backups always pass is only tested.
 
 Saving and undo are only tested, and so are the guards on her work below. Undo goes back 50 steps at
 most, even to a book that was replaced, so download a backup before replacing one.

@@ -7,6 +7,7 @@ import ../form_dialog { FormDialog }
 import ../rules/importing { Outcome, Sheet }
 
 const most_problems_shown = 8
+const most_lines_named = 40
 
 table example(sheet: Sheet) -> Str {
   :runs => "activity,date,start,end,note\nDozer,7/12/2026,21:00,04:00,Top lift\nBlasting,8/12/2026,13:05"
@@ -96,12 +97,32 @@ fn bring_in(sheet: Sheet, text: Text) {
   toasts.show("Brought in {outcome.taken.with_noun("line", "lines")}.", kind: :success)
 }
 
+fn earlier_times_notice(lines: [Int]) -> Text {
+  if lines is [line] {
+    return "Line {line} matches only the times that a run had before it was corrected or edited. "
+      + "If it's a different run, enter it by Log a run."
+  }
+
+  named = lines[..min(lines.size - 1, most_lines_named)].map(line => "{line}")
+  last = if named.size == lines.size - 1 {
+    "{lines[named.size]}"
+  } else {
+    "{lines.size - named.size} more"
+  }
+
+  "Lines {named.join(", ")} and {last} match only the times that runs had before they were corrected "
+    + "or edited. If one is a different run, enter it by Log a run."
+}
+
 view Preview(outcome: Outcome) {
   problems = outcome.problems
 
   <p class="outcome" role="status">
     "{outcome.taken} new, {outcome.known} already logged, {problems.size.with_noun("problem", "problems")}"
   </p>
+  if not outcome.known_by_earlier_times.is_empty() {
+    <p class="alert warning earlier">{earlier_times_notice(outcome.known_by_earlier_times)}</p>
+  }
   if not outcome.unread_columns.is_empty() {
     <p class="alert warning unread">
       "These columns aren't read: {outcome.unread_columns.join(", ")}."

@@ -142,3 +142,10 @@ test "an edited run is known by its old times and its new ones, until it's remov
   tab.click("Save")
   expect rows(tab, 6).count(row => row.contains("Sun 29 Nov")) == 2
 }
+
+test "a long list of lines is cut short with a count" {
+  lines = List.filled_by(41, index => index + 2)
+  expect earlier_times_notice(lines[..2]).starts_with("Lines 2 and 3 match ")
+  expect earlier_times_notice(lines).contains(" 40, 41 and 42 match ")
+  expect earlier_times_notice(lines + [50, 51]).contains(" 40, 41 and 3 more match ")
+}

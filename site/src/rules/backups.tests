@@ -85,3 +85,17 @@ test "any book that the page makes comes back whole from its backup" (changes: L
 
   expect restore(json.encode(kept)) == kept
 }
+
+test "a book from before runs kept their earlier times still opens, and keeps them from then on" {
+  earlier = `{"site":"","liaison":"","homes":[],"activities":[[1,{"name":"Blast","place":`
+    + `{"bearing":0,"metres":1000},"sounds":["thump"],"reach":9000}]],"runs":[[2,{"activity":1,`
+    + `"span":{"from":29940540,"to":29940540},"note":""}]],"readings":[],"cases":[],"next_id":3}`
+  var kept = restore(earlier)
+  was = copy kept.run(RunId(2))
+  kept.save_run(RunId(2), Run { ..was, span: span(9, "12:00", "12:00") })
+  text = json.encode(kept)
+  expect restore(text).earlier_timings.keys() == [(RunId(2), was.timing())]
+
+  // Earlier times that belong to no run would keep a line out for good.
+  expect restore(text.replace(`"earlier_timings":[[2,`, `"earlier_timings":[[1,`)) fails Flaw { .. }
+}

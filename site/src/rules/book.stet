@@ -3,7 +3,9 @@ import json { Json }
 import unicode
 import ./clock { Minute, Span }
 import ./correction { Correction }
-import ./records { Activity, ActivityId, Case, Decision, Home, HomeId, Letter, Report, Run, RunId }
+import ./records {
+  Activity, ActivityId, Case, Decision, Home, HomeId, Letter, Report, Run, RunId, Timing,
+}
 import ./wind { Reading }
 
 pub table Refusal | message: Str {
@@ -27,6 +29,8 @@ pub type Book {
   pub readonly homes: Map<HomeId, Home> = Map(),
   pub readonly activities: Map<ActivityId, Activity> = Map(),
   pub readonly runs: Map<RunId, Run> = Map(),
+  // What runs had before each correction or edit, which is how their crews' sheets still read.
+  pub readonly earlier_timings: Set<(RunId, Timing)> = Set(),
   pub readonly readings: List<Reading> = [],
   pub readonly cases: List<Case> = [],
   // This has no default, so that some other program's JSON doesn't read as an empty book.
@@ -37,6 +41,7 @@ pub type Book {
   claim every case in @cases { is_pairing_in_window(case, @runs) }
   claim every case in @cases { @homes.has(case.report.home) }
   claim every _, run in @runs { @activities.has(run.activity) }
+  claim every earlier in @earlier_timings { @runs.has(earlier.0) }
   // A new record never takes the place of an old one.
   claim every id, _ in @homes { Int(id) < @next_id }
   claim every id, _ in @activities { Int(id) < @next_id }
@@ -65,6 +70,23 @@ pub fn Book.run(self, id: RunId) -> read Run {
 }
 
 pub fn Book.source_of(self, case: Case) -> Run? { @runs.get(try case.confirmed) }
+
+// The run is in the book, and has this activity and these times, or once had them.
+pub spec fn has_had(book: Book, id: RunId, timing: Timing) -> Bool {
+  book.runs.get(id) is some(run)
+    and (run.activity == timing.activity and run.span == timing.span
+      or book.earlier_timings.has((id, timing)))
+}
+
+// Each run that's still in the book is known by all that it was known by, and by what it has now,
+// and by nothing else.
+spec fn remembers_timings(before: Book, after: Book) -> Bool {
+  every id, run in after.runs {
+    every timing: Timing {
+      has_had(after, id, timing) == (has_had(before, id, timing) or timing == run.timing())
+    }
+  }
+}
 
 // Each change below claims all that it does, and so that it leaves the rest of the book alone.
 
@@ -201,7 +223,15 @@ spec fn only_reopens(before: [Case], after: [Case], id: RunId) -> Bool {
 pub fn Book.save_run(edit self, id: RunId?, run: Run) -> ignorable RunId {
   claim have_same_reports(@cases, old @cases)
   claim if fails { identical(self, old self) }
-  claim identical(self, Book { ..old self, runs: @runs, cases: @cases, next_id: @next_id })
+  claim identical(self, Book {
+    ..old self,
+    runs: @runs,
+    earlier_timings: @earlier_timings,
+    cases: @cases,
+    next_id: @next_id,
+  })
+
+  claim remembers_timings(old self, self)
   claim if succeeds { only_saves(old @runs, @runs, id, result, run) }
   claim if succeeds {
     if (old @runs).get(result) is some(was) and was.activity != run.activity {
@@ -228,7 +258,9 @@ pub fn Book.save_run(edit self, id: RunId?, run: Run) -> ignorable RunId {
   }
 
   // Logging today's blast undoes none of the liaison's work.
-  claim if id is none { @cases == old @cases }
+  claim if id is none {
+    @cases == old @cases and identical(@earlier_timings, old @earlier_timings)
+  }
 
   if id is some(known) and not @runs.has(known) { fail Refusal.gone }
   if not @activities.has(run.activity) { fail Refusal.gone }
@@ -238,6 +270,10 @@ pub fn Book.save_run(edit self, id: RunId?, run: Run) -> ignorable RunId {
   }
 
   is_other_work = @runs.get(saved) is some(previous) and previous.activity != run.activity
+  if @runs.get(saved)?.timing() is some(earlier) and earlier != run.timing() {
+    @earlier_timings.add((saved, earlier))
+  }
+
   if id is none { @next_id += 1 }
   @runs[saved] = run
   for done, edit case in @cases {
@@ -255,11 +291,23 @@ pub fn Book.save_run(edit self, id: RunId?, run: Run) -> ignorable RunId {
 
 pub fn Book.remove_run(edit self, id: RunId) {
   claim have_same_reports(@cases, old @cases)
-  claim identical(self, Book { ..old self, runs: @runs, cases: @cases })
+  claim identical(self, Book {
+    ..old self,
+    runs: @runs,
+    earlier_timings: @earlier_timings,
+    cases: @cases,
+  })
+
+  claim remembers_timings(old self, self)
   claim only_removes(old @runs, @runs, id)
   claim only_unpairs(old @cases, @cases, id, none)
 
   @runs.retain((other, _) => other != id)
+  @earlier_timings.retain(earlier => earlier.0 != id)
+  prove every earlier: (RunId, Timing) {
+    @earlier_timings.has(earlier) == ((old @earlier_timings).has(earlier) and earlier.0 != id)
+  }
+
   for edit case in @cases {
     if case.confirmed == id { case.confirmed = none }
   }
@@ -292,7 +340,14 @@ pub fn Book.run_in_the_way(self, correction: Correction) -> Run? {
 // that pairing.
 pub fn Book.correct_clock(edit self, correction: Correction) {
   claim if fails { identical(self, old self) }
-  claim identical(self, Book { ..old self, runs: @runs, cases: @cases })
+  claim identical(self, Book {
+    ..old self,
+    runs: @runs,
+    earlier_timings: @earlier_timings,
+    cases: @cases,
+  })
+
+  claim remembers_timings(old self, self)
   claim every id: RunId { @runs.has(id) == (old @runs).has(id) }
   claim if succeeds {
     every id, run in old @runs {
@@ -342,6 +397,18 @@ pub fn Book.correct_clock(edit self, correction: Correction) {
     if correction.stretch.has(run) {
       corrected[id] = correction.moved(run) else fail Refusal.off_calendar
     }
+  }
+
+  for id, run in @runs {
+    invariant every earlier: (RunId, Timing) {
+      has_moved = not _rest.has(earlier.0)
+        and @runs.get(earlier.0) is some(was)
+        and correction.stretch.has(was)
+        and was.timing() == earlier.1
+      @earlier_timings.has(earlier) == ((old @earlier_timings).has(earlier) or has_moved)
+    }
+
+    if correction.stretch.has(run) { @earlier_timings.add((id, run.timing())) }
   }
 
   @runs = corrected

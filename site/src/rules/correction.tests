@@ -1,5 +1,4 @@
 import ./book { Book, Refusal }
-import ./clock { day }
 import ./helpers { at, date, december, span }
 import ./quarry { ann, blasting, bo, dozer, dozer_night, first_blast, heard, second_blast, trucks }
 import ./records { Case, Letter, RunId }
@@ -110,7 +109,7 @@ type Hours = Int where 0 <= it <= 12
 type DayOfMonth = Int where 10 <= it <= 12
 data Shift { is_dozer: Bool, start: Hour, length: Hours }
 
-// By hand, she would first park the runs a month on, so that they are out of each other's way.
+// By hand, she would begin with the run that leads the way, so that each leaves room for the next.
 test "a correction does what editing each run by hand would" (
   shifts: List<Shift>,
   a: DayOfMonth,
@@ -133,15 +132,11 @@ test "a correction does what editing each run by hand would" (
   })
 
   var by_hand = copy book, is_refused = chosen.is_empty()
-  for distance in [30 * day, if way == :later { minutes } else { -minutes }] {
-    for id, run in chosen {
-      moved = Run {
-        ..run,
-        span: Span { from: run.span.from + distance, to: run.span.to + distance },
-      }
-
-      _ = by_hand.save_run(id, moved) catch _ { is_refused = true }
-    }
+  distance = if way == :later { minutes } else { -minutes }
+  for id in chosen.keys().sorted_by(id => -distance * book.run(id).span.from) {
+    run = book.run(id)
+    moved = Run { ..run, span: Span { from: run.span.from + distance, to: run.span.to + distance } }
+    _ = by_hand.save_run(id, moved) catch _ { is_refused = true }
   }
 
   before = copy book

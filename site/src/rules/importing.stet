@@ -1,12 +1,12 @@
 // Brings the site's logs into the book, from a CSV file or from cells that were pasted.
 import csv
 import unicode
-import ./book { Book }
+import ./book { Book, has_had }
 import ./cells
 import ./clock { Minute }
 import ./compass
 import ./log_times
-import ./records { ActivityId, Run }
+import ./records { ActivityId, Run, Timing }
 import ./wind { Reading, Wind }
 
 pub table Sheet | label: Str             | needed_columns: Str          | optional_columns: List<Text> {
@@ -19,6 +19,8 @@ pub table Sheet | label: Str             | needed_columns: Str          | option
 pub data Outcome {
   taken: Int = 0,
   known: Int = 0,
+  // The known lines that match no run as it is now, but only one as it was.
+  known_by_earlier_times: List<Int> = [],
   problems: List<Text> = [],
   unread_columns: List<Text> = [],
 }
@@ -33,7 +35,15 @@ data Contents { rows: List<Row> = [], unread_columns: List<Text> = [] }
 spec fn only_adds_runs(before: Book, after: Book) -> Bool {
   has_same_work(before, after)
     and after.readings == before.readings
+    and identical(after.earlier_timings, before.earlier_timings)
     and every id, run in before.runs { after.runs.get(id) == run }
+}
+
+spec fn adds_no_run_again(before: Book, after: Book) -> Bool {
+  every id, run in after.runs {
+    before.runs.has(id)
+      or every other, _ in before.runs { not has_had(before, other, run.timing()) }
+  }
 }
 
 spec fn has_same_work(before: Book, after: Book) -> Bool {
@@ -47,8 +57,13 @@ spec fn has_same_work(before: Book, after: Book) -> Bool {
 pub fn bring_in(edit book: Book, sheet: Sheet, text: Str) -> Outcome {
   // Whatever is in the sheet, it undoes none of the liaison's work, and touches only its own log.
   claim if sheet == :runs { only_adds_runs(old book, book) }
+
+  // Nor does it double a run, however that has been corrected or edited.
+  claim adds_no_run_again(old book, book)
   claim if sheet == :wind {
-    has_same_work(old book, book) and identical(book.runs, old book.runs)
+    has_same_work(old book, book)
+      and identical(book.runs, old book.runs)
+      and book.earlier_timings == old book.earlier_timings
   }
 
   contents = read_sheet(text, sheet) catch problem {
@@ -65,20 +80,30 @@ pub fn bring_in(edit book: Book, sheet: Sheet, text: Str) -> Outcome {
 
 fn add_runs(edit book: Book, rows: [Row]) -> Outcome {
   claim only_adds_runs(old book, book)
+  claim adds_no_run_again(old book, book)
 
-  var outcome = Outcome {}
-  var logged = Set.of(book.runs.map((_, run) => (run.activity, run.span)))
+  var outcome = Outcome {}, known_by_earlier_times = List<Int>()
+  var logged = Set.of(book.runs.map((_, run) => run.timing()))
+  logged_earlier = Set.of(book.earlier_timings.map(earlier => earlier.1))
   for row in rows {
+    invariant only_adds_runs(old book, book) and adds_no_run_again(old book, book)
+    invariant every _, run in old book.runs { logged.has(run.timing()) }
+
     outcome.record(row, () => {
       run = row.run(book)
-      if logged.has((run.activity, run.span)) { return false }
+      if logged.has(run.timing()) { return false }
+      if logged_earlier.has(run.timing()) {
+        known_by_earlier_times.push(row.line)
+        return false
+      }
+
       _ = book.save_run(none, run) catch refusal { fail Problem { message: refusal.message } }
-      logged.add((run.activity, run.span))
+      logged.add(run.timing())
       true
     })
   }
 
-  outcome
+  Outcome { ..outcome, known_by_earlier_times }
 }
 
 fn add_readings(edit book: Book, rows: [Row]) -> Outcome {

@@ -280,4 +280,8 @@ test "a line is already logged exactly if a run in the book has ever read that w
   outcome = bring_in(edit book, :runs, sheet_of([entry]))
   expect outcome.known == Int(is_logged)
   if is_logged { expect book == before }
+
+  is_as_it_reads_now = before.runs.any((_, run) => run == entry.run())
+  expect outcome.known_by_earlier_times
+    == if is_logged and not is_as_it_reads_now { [2] } else { [] }
 }

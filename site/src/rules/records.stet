@@ -18,6 +18,11 @@ pub data Activity { name: Text, place: Place, sounds: List<Sound>, reach: Reach 
 // One line of the site's log: a blast, or a stretch of time when a machine was working.
 pub data Run { activity: ActivityId, span: Span, note: Text = "" }
 
+// What ran and when, which is all that a line of a sheet is known by.
+pub data Timing { activity: ActivityId, span: Span }
+
+pub fn Run.timing(self) -> Timing { Timing { activity: @activity, span: @span } }
+
 // What a resident said. The sound came at some time in `window`.
 pub data Report { home: HomeId, window: Span, sound: Sound, words: Text = "" }
 
