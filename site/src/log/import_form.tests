@@ -1,5 +1,5 @@
 import test_tabs { BrowserTab, css, open_tab }
-import ../browsing { busy_book, open_book, rows }
+import ../browsing { busy_book, open_book, rows, saved_book, totals }
 
 with test_tabs
 
@@ -148,4 +148,74 @@ test "a long list of lines is cut short with a count" {
   expect earlier_times_notice(lines[..2]).starts_with("Lines 2 and 3 match ")
   expect earlier_times_notice(lines).contains(" 40, 41 and 42 match ")
   expect earlier_times_notice(lines + [50, 51]).contains(" 40, 41 and 3 more match ")
+}
+
+const agreement = "They're meant as one line"
+
+fn with_dittos(last_date: Str, mark: Str) -> Text {
+  [
+    "activity\tdate\tstart\tend\tnote",
+    "Blasting, east pit\t28/11/2026\t13:00\t\tOverburden",
+    "Blasting, east pit\t29/11/2026\t01:00\t\t{mark}",
+    "Blasting, east pit\t{last_date}\t02:10\t\t{mark}",
+  ].join("\n")
+}
+
+fn choose_file(tab: BrowserTab, text: Str) {
+  tab.add_file("sheet.tsv", "text/plain", text.bytes)
+  tab.click("Import")
+  tab.type(css("input[type=file]"), "sheet.tsv")
+}
+
+test "ditto marks are pointed out, and nothing comes in until they're out" {
+  set_time_limit(120s)
+  tab = open_tab("/?screen=log")
+  choose_file(tab, with_dittos(each("", "29/11/2026"), `"`).replace("\n", each("\n", "\r\n", "\r")))
+  expect tab.texts(css(".joined li")) == ["Lines 3 and 4 are joined."]
+  expect tab.has_text(css(".joined"), "Any ditto marks must come out")
+  tab.click("Save")
+  expect tab.is_visible("Save") and tab.stored(:unsent, "book") is none
+
+  expect preview(tab, with_dittos("29/11/2026", "")) == "3 new, 0 already logged, 0 problems"
+  expect tab.count(css(".joined")) == 0 and not tab.is_visible(agreement)
+  tab.click("Save")
+  tab.click("Reports")
+  expect totals(tab) == "14 1 5 8"
+}
+
+const two_line_note = """
+  activity,date,start,end,note
+  "Blasting, east pit",29/11/2026,02:10,,"Misfire cleared.
+  Loaded on Saturday, 28/11/2026"
+  Train loading,7/12/2026,04:10,05:40,
+  """
+
+test "a note of two lines comes in whole, once she agrees to this very text" {
+  tab = open_tab("/?screen=log")
+  expect preview(tab, two_line_note) == "2 new, 0 already logged, 0 problems"
+  expect tab.texts(css(".joined li")) == ["Lines 2 and 3 are joined."]
+  tab.click(agreement)
+  tab.type(box, two_line_note + "Wet")
+  tab.click("Save")
+  expect not tab.is_checked(agreement) and tab.stored(:unsent, "book") is none
+
+  tab.click(agreement)
+  tab.click("Save")
+  expect saved_book(tab)?.runs.values().map(run => run.note).filter(note => note != "")
+    == some(["Misfire cleared.\nLoaded on Saturday, 28/11/2026", "Wet"])
+}
+
+test "joined lines of wind need her agreement too, and leaving out a problem isn't that" {
+  tab = open_book(busy_book(), address: "/?screen=log")
+  tab.click("Wind")
+  text = "date,time,from,speed,by\n2/12/26,1pm,E,9,\"\n,2pm,E,9,\"\n2/12/26,3pm,E,fast,"
+  expect preview(tab, text) == "1 new, 0 already logged, 1 problem"
+  expect tab.texts(css(".joined li")) == ["Lines 2 and 3 are joined."]
+  (one, other) = each(("Leave out those lines", agreement), (agreement, "Leave out those lines"))
+  tab.click(one)
+  tab.click("Save")
+  expect saved_book(tab) == busy_book()
+  tab.click(other)
+  tab.click("Save")
+  expect saved_book(tab)?.readings.size == 2
 }
