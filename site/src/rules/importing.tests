@@ -285,3 +285,61 @@ test "a line is already logged exactly if a run in the book has ever read that w
   expect outcome.known_by_earlier_times
     == if is_logged and not is_as_it_reads_now { [2] } else { [] }
 }
+
+table Ending | text: Str {
+  lf         | "\n"
+  cr_lf      | "\r\n"
+  cr         | "\r"
+}
+
+table Gap   | text: Str {
+  tab       | "\t"
+  comma     | ","
+  semicolon | ";"
+}
+
+// What someone might type in a cell. The last two can be the ends of a note of several lines.
+table Jotting | text: Str {
+  nothing     | ""
+  ditto       | `"`
+  words       | "Top lift"
+  quoted      | `"Wet, slow"`
+  inches      | `6" holes`
+  opening     | `"Misfire`
+  closing     | `on 8/12/26"`
+}
+
+type Line = logged(has_date: Bool, note: Jotting) | jotted(Jotting)
+
+fn cells_of(line: Line, sheet: Sheet, index: Int) -> List<Text> {
+  match line {
+    :jotted(note) => [note.text]
+    :logged(has_date, note) => {
+      date = if has_date { "{clock.date_of(at(7, "00:00") + index * clock.day)}" } else { "" }
+      if sheet == :runs {
+        ["Blast", date, "1pm", "", note.text]
+      } else {
+        [date, "1pm", "E", "9", note.text]
+      }
+    }
+  }
+}
+
+test "no line of a sheet is left out without the preview saying so" (
+  lines: List<Line>,
+  sheet: Sheet,
+  gap: Gap,
+  ending: Ending,
+) {
+  heading = "{sheet.needed_columns}, note".replace(", ", gap.text)
+  texts = List.filled_by(lines.size, i => cells_of(lines[i], sheet, i).join(gap.text))
+  var book = quarry.new_book()
+  outcome = bring_in(edit book, sheet, ([heading] + texts).join(ending.text))
+  expect book.runs.size - 4 + book.readings.size == outcome.taken
+
+  if outcome.problems.any(it => not it.starts_with("Line ")) {
+    expect outcome.taken == 0
+  } else {
+    expect outcome.taken + outcome.known + outcome.problems.size == texts.count(it => it != "")
+  }
+}
