@@ -84,6 +84,12 @@ backup keeps the earlier times, and once a run is removed, its lines are new aga
 wrong clock, so correct those too. A blast that the crew resends with times that it has never had in
 the book is logged again. So is one that was corrected before the page began to keep earlier times.
 
+A sheet can't show whether quote marks are dittos or hold a note of several lines. So whenever they
+join lines, of runs or of wind, the preview gives those lines' numbers and says that any ditto marks
+must come out. Past eight joins, it counts the rest. Nothing is imported until she agrees that they're
+meant as one line, and changing the text withdraws that. A quote mark that leaves the sheet unreadable
+refuses all of it, and the preview gives the joins as far as that mark. Lines may end in LF, CR LF or CR.
+
 ## Periods and the register
 
 Patterns opens on the whole book. To choose a period, give a first and a last date, which are both
@@ -170,6 +176,10 @@ that editing runs and correcting a clock keep every activity and time that a run
 removing a run forgets just its own, and that an import adds no run that has any of them. That other
 lines do come in, and which ones the preview names, are only tested.
 
+**No line of a sheet is left out without the preview saying so,** unless it's blank. It's proved
+that once joined lines have been found, an import changes nothing without her agreement. Finding them,
+accounting for the other lines, and asking her are only tested.
+
 **However the calendar is cut into periods, they add up to the whole book.** That's proved of their
 reports, each standing and both kinds of event, and of each activity's runs, runs with complaints,
 reports and minutes running. It's proved that each of these is counted where the table above says,
@@ -212,9 +222,7 @@ worked out afresh, so editing a home or an activity can still alter those, and a
 | Naming the site and the liaison | Those names |
 
 It's only tested that an import brings in what the sheet says, and keeps the wind readings for other
-minutes. A sheet is refused if ditto marks have run
-its lines together, but a line with no readable date can be lost that way unnoticed, so take the
-marks out. A kind of change that's added later will need a claim of its own.
+minutes. A kind of change that's added later will need a claim of its own.
 
 **The page's own draft never says that nothing was found until the log has reached the report.**
 The log *reaches* a report once some run, of any activity, ends at or after the window's last minute.

@@ -4,9 +4,9 @@ import uploads
 import widgets/toasts
 import ../desk
 import ../form_dialog { FormDialog }
-import ../rules/importing { Outcome, Sheet }
+import ../rules/importing { Join, Outcome, Sheet }
 
-const most_problems_shown = 8
+const most_items_shown = 8
 const most_lines_named = 40
 
 table example(sheet: Sheet) -> Str {
@@ -19,19 +19,22 @@ table hint(sheet: Sheet) -> Str {
   :wind => "Speeds are in km/h. A reading replaces any that's logged for the same minute."
 }
 
+// What the sheet would bring in, were she to agree to its joins.
 fn trial(sheet: Sheet, text: Str) -> Outcome {
   var scratch = copy desk.book
-  importing.bring_in(edit scratch, sheet, text)
+  importing.bring_in(edit scratch, sheet, text, joins_are_meant: true)
 }
 
 pub view ImportForm(sheet: Sheet, on.close) {
   var text = ""
+  var agrees_to_joins = false
   var skips_problems = false
   var problem = ""
   live outcome = trial(sheet, @text)
 
   fn set_text(entered: Str) {
     @text = entered
+    @agrees_to_joins = false
     @skips_problems = false
     @problem = ""
   }
@@ -50,10 +53,12 @@ pub view ImportForm(sheet: Sheet, on.close) {
   fn save() {
     if @outcome.taken == 0 {
       @problem = "There's nothing new to bring in."
+    } else if not @outcome.joins.is_empty() and not @agrees_to_joins {
+      @problem = "Take out any ditto marks, or agree that the joined lines are meant as one."
     } else if not @outcome.problems.is_empty() and not @skips_problems {
       @problem = "Mend those lines, or choose to leave them out."
     } else {
-      bring_in(sheet, @text)
+      bring_in(sheet, @text, @agrees_to_joins)
       on.close()
     }
   }
@@ -89,11 +94,19 @@ pub view ImportForm(sheet: Sheet, on.close) {
     if @outcome.taken > 0 and not @outcome.problems.is_empty() {
       <label><input type="checkbox" checked={edit @skips_problems}/>"Leave out those lines"</label>
     }
+    if not @outcome.joins.is_empty() { <Joins joins={@outcome.joins}/> }
+    if @outcome.taken > 0 and not @outcome.joins.is_empty() {
+      <label>
+        <input type="checkbox" checked={edit @agrees_to_joins}/>"The joined lines are meant as one"
+      </label>
+    }
   </FormDialog>
 }
 
-fn bring_in(sheet: Sheet, text: Text) {
-  outcome = desk.change(book => importing.bring_in(edit book, sheet, text))
+fn bring_in(sheet: Sheet, text: Text, joins_are_meant: Bool) {
+  outcome = desk.change(
+    book => importing.bring_in(edit book, sheet, text, joins_are_meant: joins_are_meant)
+  )
   toasts.show("Brought in {outcome.taken.with_noun("line", "lines")}.", kind: :success)
 }
 
@@ -128,14 +141,24 @@ view Preview(outcome: Outcome) {
       "These columns aren't read: {outcome.unread_columns.join(", ")}."
     </p>
   }
-  if not problems.is_empty() {
-    <ul class="problems">
-      for index, message in problems[..min(problems.size, most_problems_shown)] key index {
-        <li>{message}</li>
-      }
-      if problems.size > most_problems_shown {
-        <li>"And {problems.size - most_problems_shown} more."</li>
-      }
-    </ul>
-  }
+  if not problems.is_empty() { <ShortList class="problems" items={problems}/> }
+}
+
+view Joins(joins: [Join]) {
+  <div class="alert warning joined">
+    "Quote marks make several lines into one. Any ditto marks must come out, or lines will be lost."
+    <ShortList items={joins.map(join_text)}/>
+  </div>
+}
+
+fn join_text(join: Join) -> Text {
+  link = if join.last == join.first + 1 { "and" } else { "to" }
+  "Lines {join.first} {link} {join.last} are joined."
+}
+
+view ShortList(items: [Text], ...ul) {
+  <ul ...>
+    for index, item in items[..min(items.size, most_items_shown)] key index { <li>{item}</li> }
+    if items.size > most_items_shown { <li>"And {items.size - most_items_shown} more."</li> }
+  </ul>
 }

@@ -144,13 +144,17 @@ test "an edited run is known by its old times and its new ones, until it's remov
 }
 
 test "a long list of lines is cut short with a count" {
+  tab = open_book(busy_book(), address: "/?screen=log")
+  _ = preview(tab, "activity,date,start,end" + "\n\"\n\n\"".repeat(10))
+  expect tab.texts(css(".joined li"))[7..] == ["Lines 23 to 25 are joined.", "And 2 more."]
+
   lines = List.filled_by(41, index => index + 2)
   expect earlier_times_notice(lines[..2]).starts_with("Lines 2 and 3 match ")
   expect earlier_times_notice(lines).contains(" 40, 41 and 42 match ")
   expect earlier_times_notice(lines + [50, 51]).contains(" 40, 41 and 3 more match ")
 }
 
-const agreement = "They're meant as one line"
+const agreement = "The joined lines are meant as one"
 
 fn with_dittos(last_date: Str, mark: Str) -> Text {
   [

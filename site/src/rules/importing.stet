@@ -14,14 +14,20 @@ pub table Sheet | label: Str             | needed_columns: Str          | option
   wind          | "Wind"                 | "date, time, from, speed"    | []
 }
 
-// Every line is taken, was in the book already, or has a problem. An unread column has something in
-// it that's being left out, which matters if it's the end date under another name.
+// Lines that quote marks make into one. A sheet can't show whether those are ditto marks or hold a
+// note of several lines, so the liaison has to say.
+pub data Join { first: Int, last: Int }
+
+// Every line is taken, was in the book already, has a problem, or is joined to another. An unread
+// column has something in it that's being left out, which matters if it's the end date under another
+// name.
 pub data Outcome {
   taken: Int = 0,
   known: Int = 0,
   // The known lines that match no run as it is now, but only one as it was.
   known_by_earlier_times: List<Int> = [],
   problems: List<Text> = [],
+  joins: List<Join> = [],
   unread_columns: List<Text> = [],
 }
 
@@ -54,7 +60,9 @@ spec fn has_same_work(before: Book, after: Book) -> Bool {
     and after.liaison == before.liaison
 }
 
-pub fn bring_in(edit book: Book, sheet: Sheet, text: Str) -> Outcome {
+pub fn bring_in(edit book: Book, sheet: Sheet, text: Str, joins_are_meant: Bool = false) -> Outcome {
+  claim if not result.joins.is_empty() and not joins_are_meant { identical(book, old book) }
+
   // Whatever is in the sheet, it undoes none of the liaison's work, and touches only its own log.
   claim if sheet == :runs { only_adds_runs(old book, book) }
 
@@ -66,16 +74,18 @@ pub fn bring_in(edit book: Book, sheet: Sheet, text: Str) -> Outcome {
       and book.earlier_timings == old book.earlier_timings
   }
 
-  contents = read_sheet(text, sheet) catch problem {
-    return Outcome { problems: [problem.message] }
+  var joins = List<Join>()
+  contents = read_sheet(split_lines(text, edit joins), sheet) catch problem {
+    return Outcome { problems: [problem.message], joins }
   }
 
+  if not joins.is_empty() and not joins_are_meant { return Outcome { joins } }
   outcome = match sheet {
     :runs => add_runs(edit book, contents.rows)
     :wind => add_readings(edit book, contents.rows)
   }
 
-  Outcome { ..outcome, unread_columns: contents.unread_columns }
+  Outcome { ..outcome, joins, unread_columns: contents.unread_columns }
 }
 
 fn add_runs(edit book: Book, rows: [Row]) -> Outcome {
@@ -140,20 +150,7 @@ fn Outcome.record(edit self, row: Row, add: fn() -> Bool fails Problem) {
   if is_new { @taken += 1 } else { @known += 1 }
 }
 
-fn read_sheet(text: Str, sheet: Sheet) -> Contents {
-  separator = separator_of(text)
-  lines = split_lines(text, separator) catch error {
-    fail Problem { message: "That isn't valid CSV: {error}" }
-  }
-
-  for (line, texts) in lines {
-    if texts.any(cell => has_swallowed_a_line(cell, separator)) {
-      fail Problem {
-        message: "A quote mark on line {line} runs it together with the next. Take out any ditto marks.",
-      }
-    }
-  }
-
+fn read_sheet(lines: [(Int, List<Text>)], sheet: Sheet) -> Contents {
   headings = (lines.first() else return Contents {}).1.map(heading => unicode.trim(heading))
   names = headings.map(heading => heading.lower_ascii().replace("_", " "))
   needed = sheet.needed_columns.split_text(", ").list()
@@ -192,24 +189,26 @@ fn Row.of(line: Int, names: [Text], texts: [Text]) -> Row {
   }
 }
 
-// Two ditto marks read as quotes round all that's between them. A note may have several lines too,
-// but it doesn't have a date in a column of its own, as each line of a log does.
-fn has_swallowed_a_line(cell: Str, separator: csv.Separator) -> Bool {
-  cell.has('\n') and cell.lines().any(line => {
-    line.has(separator) and line.split(separator).any(part => cells.date(part.trim()) is not none)
-  })
-}
-
-// The number and the cells of each line that isn't blank.
-fn split_lines(text: Str, separator: csv.Separator) -> List<(Int, List<Text>)> {
+// The number and the cells of each line that isn't blank. `joins` gets those that were found even if
+// this fails, since ditto marks are often why it does.
+fn split_lines(written: Str, edit joins: List<Join>) -> List<(Int, List<Text>)> {
+  text = written.replace("\r\r\n", "\n").replace("\r\n", "\n").replace("\r", "\n")
+  separator = separator_of(text)
   repaired = csv.repair(text, separator, leniency: csv.Leniency { quotes: :allow_bare })
   var reader = csv.reader(repaired, separator), lines = List<(Int, List<Text>)>()
-  while reader.next() {
+  loop {
+    has_row = reader.next() catch error {
+      last = if error.kind == :unclosed_quote { text.trim_end().lines().size } else { error.line }
+      if last > reader.line { joins.push(Join { first: reader.line, last }) }
+      fail Problem { message: "That isn't valid CSV: {error}" }
+    }
+
+    if not has_row { return lines }
+    breaks = reader.row.sum(cell => cell.bytes.count(byte => byte == '\n'))
+    if breaks > 0 { joins.push(Join { first: reader.line, last: reader.line + breaks }) }
     texts = reader.row.map(cell => "{cell}")
     if texts.any(cell => not cell.is_blank()) { lines.push((reader.line, texts)) }
   }
-
-  lines
 }
 
 fn Row.run(self, book: Book) -> Run {

@@ -95,7 +95,7 @@ test "a damaged sheet never loses a logged run" (cut: u8, junk: Text) {
   expect book.runs.size == 4 + outcome.taken
 }
 
-test "ditto marks don't swallow a blast" {
+test "lines that ditto marks join are given, even in a sheet that can't be read" {
   var book = quarry.new_book()
   text = """
     activity\tdate\tstart\tend\tnote
@@ -103,8 +103,17 @@ test "ditto marks don't swallow a blast" {
     Dozer\t8/12/26\t6am\t7am\t"
     Blast\t8/12/26\t1pm\t\t"
     """
-  expect bring_in(edit book, :runs, text).problems
-    == ["A quote mark on line 3 runs it together with the next. Take out any ditto marks."]
+  joins: List<Join> = [Join { first: 3, last: 4 }]
+  expect bring_in(edit book, :runs, text) == Outcome { joins }
+  expect bring_in(edit book, :runs, text.replace("\n", "\r\r\n")) == Outcome { joins }
+  expect bring_in(edit book, :wind, text).joins == joins
+  expect bring_in(edit book, :wind, "date;time;from;speed;note\r\r;1pm;E;9;\"\r;1pm;E;9;\"") == Outcome { joins }
+
+  with_third = text + "\nBlast\t9/12/26\t1pm\t\t\"\n"
+  expect bring_in(edit book, :runs, with_third)
+    == Outcome { problems: ["That isn't valid CSV: a quote isn't closed, on line 5"], joins }
+  further = each("Blast\t10/12/26\t1pm\n", "\"Blast\"\t10/12/26\t1pm\nBlast\t11/12/26\t1pm")
+  expect bring_in(edit book, :runs, with_third + further).joins == joins + [Join { first: 5, last: 6 }]
   expect book == quarry.new_book()
 }
 
@@ -124,7 +133,7 @@ fn as_cell(remark: Str, is_quoted: Bool) -> Text {
   if is_quoted { `"` + remark.replace(`"`, `""`) + `"` } else { remark }
 }
 
-test "each line of a sheet arrives as it's written, or else there's a problem to show" (
+test "each line of a sheet arrives as it's written, or else the preview holds it up" (
   lines: [(Remark, Remark)],
   is_quoted: Bool,
   is_pasted: Bool,
@@ -140,10 +149,11 @@ test "each line of a sheet arrives as it's written, or else there's a problem to
   }
 
   var book = quarry.new_book()
-  outcome = bring_in(edit book, :runs, text)
+  outcome = bring_in(edit book, :runs, text, joins_are_meant: is_quoted)
   arrived = book.runs.values()[4..]
   if is_quoted { expect outcome.problems.is_empty() }
-  if outcome.problems.is_empty() { expect arrived == meant }
+  is_held_up = not outcome.problems.is_empty() or (not is_quoted and not outcome.joins.is_empty())
+  if not is_held_up { expect arrived == meant }
   expect arrived.all(run => meant.any(it => it.activity == run.activity and it.span == run.span))
 }
 
@@ -220,8 +230,8 @@ test "commas in the remarks don't hide that tabs or semicolons part the cells" {
     Dozer\t"Top lift,\nthen the ramp"\t7/12/26\t6am\t7am\t"Wet, slow"
     Blast\t"Top lift,\nthen the ramp"\t8/12/26\t6am\t7am\t"Wet, slow"
     """
-  expect bring_in(edit book, :runs, text.replace("\t", each("\t", ";")))
-    == Outcome { taken: 2, unread_columns: ["crew"] }
+  expect bring_in(edit book, :runs, text.replace("\t", each("\t", ";")), joins_are_meant: true)
+    == Outcome { taken: 2, joins: [Join { first: 2, last: 3 }, Join { first: 4, last: 5 }], unread_columns: ["crew"] }
 }
 
 // Few enough lines that runs often have, or once had, each other's times.
@@ -330,16 +340,44 @@ test "no line of a sheet is left out without the preview saying so" (
   sheet: Sheet,
   gap: Gap,
   ending: Ending,
+  last_ending: Ending,
 ) {
   heading = "{sheet.needed_columns}, note".replace(", ", gap.text)
   texts = List.filled_by(lines.size, i => cells_of(lines[i], sheet, i).join(gap.text))
   var book = quarry.new_book()
-  outcome = bring_in(edit book, sheet, ([heading] + texts).join(ending.text))
+  text = ([heading] + texts).join(ending.text) + last_ending.text
+  outcome = bring_in(edit book, sheet, text, joins_are_meant: true)
   expect book.runs.size - 4 + book.readings.size == outcome.taken
 
   if outcome.problems.any(it => not it.starts_with("Line ")) {
     expect outcome.taken == 0
-  } else {
-    expect outcome.taken + outcome.known + outcome.problems.size == texts.count(it => it != "")
+    return
   }
+
+  // Each line that's shown by no join is counted, and so is each join that has something in it.
+  expect outcome.joins == joins_in(lines)
+  alone = List.filled_by(texts.size, i => i).count(i => {
+    texts[i] != "" and not outcome.joins.any(it => it.first <= i + 2 <= it.last)
+  })
+
+  filled = outcome.joins.count(it => texts[it.first - 2..it.last - 1].any(line => line != "" and line != `"`))
+  expect outcome.taken + outcome.known + outcome.problems.size == alone + filled
+}
+
+// In a sheet that can be read, a cell that's left open goes on to the next line that has a mark.
+fn joins_in(lines: [Line]) -> List<Join> {
+  var joins = List<Join>(), opened: Int? = none
+  for index, line in lines {
+    note = match line { :logged(_, it) | :jotted(it) => it }
+    if opened is some(first) {
+      if note.text.has('"') {
+        joins.push(Join { first, last: index + 2 })
+        opened = none
+      }
+    } else if note is :ditto | :opening {
+      opened = index + 2
+    }
+  }
+
+  joins
 }
