@@ -369,3 +369,22 @@ test "once there's room, Undo or the next change is saved, and a reload asks not
   tab.reload()
   expect totals(tab) == totals_after and tab.browser_messages().is_empty()
 }
+
+test "the question before a replacement gives Undo's limits and offers a backup, and Redo's too" {
+  limits: List<Text> = ["50 steps", "another tab", "close or reload"]
+  tab = open_tab("/")
+  take_down_a_thump(tab, tom)
+  tab.click("Book")
+  tab.click("Load the sample")
+  expect limits.filter(limit => not tab.has_text(css("dialog"), limit)) == []
+  tab.click(css("dialog button", text: "Download a backup"))
+  expect json.decode<Book>(tab.downloads()[0].text()).cases.size == 15
+  expect saved_book(tab)?.cases.size == 15
+
+  tab.click("Replace")
+  expect totals(tab) == "14 3 3 8"
+  tab.click("Undo")
+  expect totals(tab) == "15 4 3 8"
+  tab.click("Redo")
+  expect limits.filter(limit => not tab.has_text(css("dialog"), limit)) == []
+}
