@@ -245,9 +245,12 @@ activity is missing, or if it has earlier times for a run that's gone. A backup 
 run or a reading that's logged twice, and for a window of a day or more, and it's proved that this
 check refuses exactly those. That the page's own backups always pass is only tested.
 
-Saving and undo are only tested, and so are the guards on her work below. Undo goes back 50 steps at
-most, even to a book that was replaced, so download a backup before replacing one.
+Saving and undo are only tested, and so are the guards on her work below.
 
+- Undo and Redo keep the last 50 steps, even back to a book that was replaced, and none once another
+  tab changes the book or the page is closed or reloaded. Redo also ends at her next change. Each
+  question that promises a way back says so.
+- The question before replacing a book can download a backup of it, and then still waits for her.
 - Escape, Back and a reload ask before they drop what was typed in a form.
 - A form can't be saved once another tab has changed its record, and Undo stops at another tab's
   change. A correction's record is the runs that it would move.

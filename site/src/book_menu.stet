@@ -15,7 +15,11 @@ import ./today
 
 type Errand = naming | restoring
 
+// A book that she's being asked about opening in place of this one.
+data Offer { book: Book, name: Text }
+
 var errand: Errand? = none
+var offered: Offer? = none
 
 pub view BookMenu() {
   <menus.Menu class="ghost" aria-label="Book">
@@ -35,6 +39,7 @@ pub view BookMenu() {
 pub view BookDialogs() {
   if @errand == :naming { <NamesForm/> }
   if @errand == :restoring { <RestoreDialog/> }
+  if @offered is some(it) { <ReplaceDialog offer={it}/> }
   <dialog.ConfirmDialog/>
 }
 
@@ -68,28 +73,50 @@ fn download_backup() {
   Files.download(File([desk.backup()], "earshot-{today.date()}.json"))
 }
 
-action offer(replacement: Book, name: Text) {
-  skip if running
+fn offer(replacement: Book, name: Text) { @offered = Offer { book: replacement, name } }
 
+// `dialog.confirm` has no room for a third button, and would close when it was pressed.
+view ReplaceDialog(offer: Offer) {
+  title = "Replace this book with {offer.name}?"
   held = desk.book.cases.size.with_noun("report", "reports")
-  detail = if desk.is_unreadable {
-    "This book can't be read, so Undo won't bring it back. Download a backup of it first."
-  } else {
-    "This book has {held}. Undo brings it back, but only until you close or reload the page."
+
+  task decline_on_going_back {
+    await Window.wait_for(["popstate"])
+    @offered = none
   }
 
-  if not await dialog.confirm(
-    "Replace this book with {name}?",
-    detail: detail,
-    accept: "Replace",
-    is_destructive: true,
-  ) {
-    return
+  fn accept() {
+    desk.replace_book(offer.book)
+    router.push("?screen=reports")
+    @errand = if offer.book == Book() { :naming } else { none }
+    @offered = none
   }
 
-  desk.replace_book(replacement)
-  router.push("?screen=reports")
-  @errand = if replacement == Book() { :naming } else { none }
+  <dialog.AlertDialog
+    class="confirm"
+    aria-label={title}
+    aria-describedby="way-back"
+    on.close={@offered = none}
+  >
+    <h2>{title}</h2>
+    <p id="way-back">
+      if desk.is_unreadable {
+        "This book can't be read, so Undo won't bring it back. Download a backup of it first."
+      } else if desk.is_left_behind {
+        "This book has {held}. Another tab has changed the saved one, so Undo may not bring this "
+        "one back. Download a backup of it first."
+      } else {
+        "This book has {held}, and Undo brings it back for a while. {desk.limits_of_undo}"
+      }
+    </p>
+    <footer class="row">
+      <button on.click={download_backup()}>"Download a backup"</button>
+      <div class="row end">
+        <button autofocus on.click={@offered = none}>"Cancel"</button>
+        <button class="danger" on.click={accept()}>"Replace"</button>
+      </div>
+    </footer>
+  </dialog.AlertDialog>
 }
 
 action restore(files: List<File>) {

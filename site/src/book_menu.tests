@@ -1,6 +1,6 @@
 import json
 import test_tabs { css, open_tab, role }
-import ./browsing { busy_book, open_book, saved_book, totals }
+import ./browsing { busy_book, crowded_book, open_book, saved_book, totals }
 import ./rules/helpers { at }
 
 with test_tabs
@@ -133,4 +133,34 @@ test "she sees that a save has failed, however far down the page she is" {
   // Nor does it keep her from the last control on the page.
   tab.scroll_by(css(".candidate:last-child"), 0.0, 5000.0)
   expect not notice.overlaps(tab.bounding_box("Take back 4, Coal wash plant"))
+}
+
+test "a backup can be downloaded from each question, and she can still say no in any way" {
+  tab = open_book(busy_book(), address: "/?screen=map")
+  tab.click("Reports")
+  tab.click("Book")
+  tab.click(each("Start an empty book", "Load the sample"))
+  expect tab.is_focused("Cancel")
+  tab.click(css("dialog button", text: "Download a backup"))
+  expect tab.downloads()[0].text() == json.encode(busy_book()) and tab.is_visible("Replace")
+  match each(0..3) {
+    0 => tab.click("Cancel")
+    1 => tab.press("escape")
+    else => tab.back()
+  }
+
+  expect tab.count(css("dialog")) == 0 and saved_book(tab) == busy_book()
+}
+
+test "a tab that another has left behind doesn't promise that Undo brings its book back" {
+  tab = open_book(busy_book(), address: "/?report=1")
+  tab.set_storage_full(true)
+  tab.click("Confirm 1, Dozer")
+  tab.store(:unsent, "book", json.encode(crowded_book()))
+  tab.set_storage_full(false)
+  tab.click("Book")
+  tab.click("Load the sample")
+  expect tab.has_text(css("dialog"), "Undo may not bring this one back")
+  tab.click("Replace")
+  expect saved_book(tab) == crowded_book() and tab.has_text(css(".unsaved"), "won't save")
 }

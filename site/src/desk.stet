@@ -13,16 +13,22 @@ import ./rules/versions { Version }
 import ./sample
 
 const storage_key = "book"
+const most_steps = 50
+
+// Every question that promises a way back ends with this.
+pub const limits_of_undo =
+  "Undo and Redo keep only the last {most_steps} steps, and none once another "
+    + "tab changes the book, or you close or reload the page."
 
 pub table Step | label: Str | way_back: Str {
   back         | "Undo"     | "Redo reverses this, but only until your next change."
-  forward      | "Redo"     | "Undo reverses this, but only until you close or reload the page."
+  forward      | "Redo"     | "Undo reverses this for a while."
 }
 
 data Typed { position: Size, letter: Letter }
 
 var typed: Typed? = none
-var history = undo.History<Version>.new(max_steps: 50)
+var history = undo.History<Version>.new(max_steps: most_steps)
 var opening = 0
 
 // The case whose reply the latest step was typed in, if that's what the step was.
@@ -30,7 +36,7 @@ var typing_in: Size? = none
 
 // What the browser held when a save last failed, and whether another tab has saved since.
 var stored_at_failure: Text? = none
-pub var is_left_behind = false
+var has_another_saved = false
 
 // Undoing past another tab's change would erase that change, so the history ends there.
 live saved = storage.slot(
@@ -47,6 +53,7 @@ pub live traced = events.traced(@book.cases)
 pub live mysteries = events.mysteries(@book, @piles.unexplained)
 pub live is_unreadable = @saved.is_unreadable
 pub live is_unsaved = @saved.has_failed
+pub live is_left_behind = @is_unsaved and @has_another_saved
 pub live can_undo = @history.can_undo() or @typed is not none
 pub live can_redo = @history.can_redo()
 
@@ -149,10 +156,10 @@ task save_typing_on_leaving {
 fn catch_up() {
   @saved.read_again()
   if not @is_unsaved {
-    @is_left_behind = false
+    @has_another_saved = false
   } else if stored() != @stored_at_failure {
     @stored_at_failure = stored()
-    @is_left_behind = true
+    @has_another_saved = true
     forget_history()
   }
 }
@@ -224,7 +231,7 @@ fn ask_to_remove(step: Step, lost: [Report], left: Size) -> Bool {
   await dialog.confirm(
     "{step.label}, and remove {what}?",
     detail: "The book would go from {@book.cases.size.with_noun("report", "reports")} to {left}. "
-      + step.way_back,
+      + "{step.way_back} {limits_of_undo}",
     accept: "Remove",
     is_destructive: true,
   )
