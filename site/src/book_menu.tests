@@ -164,3 +164,22 @@ test "a tab that another has left behind doesn't promise that Undo brings its bo
   tab.click("Replace")
   expect saved_book(tab) == crowded_book() and tab.has_text(css(".unsaved"), "won't save")
 }
+
+test "a yes to Replace doesn't cover what another tab saved after she was asked" {
+  tab = open_book(busy_book())
+  if each(true, false) { tab.store(:unsent, "book", "[oops") }
+  tab.click("Book")
+  tab.click("Start an empty book")
+  tab.click(css("dialog button", text: "Download a backup"))
+  tab.store(:unsent, "book", json.encode(crowded_book()), is_heard: each(false, true))
+  if tab.is_enabled("Replace") { tab.click("Replace") }
+  expect saved_book(tab) == crowded_book()
+  expect tab.has_text(css("dialog .alert"), "changed in another tab")
+
+  tab.click("Cancel")
+  tab.click("Book")
+  tab.click("Start an empty book")
+  expect tab.has_text(css("dialog"), "This book has 12 reports")
+  tab.click("Replace")
+  expect totals(tab) == "0 0 0 0"
+}
