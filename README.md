@@ -250,7 +250,8 @@ Saving and undo are only tested, and so are the guards on her work below.
 - Undo and Redo keep the last 50 steps, even back to a book that was replaced, and none once another
   tab changes the book or the page is closed or reloaded. Redo also ends at her next change. Each
   question that promises a way back says so.
-- The question before replacing a book can download a backup of it, and then still waits for her.
+- The question before replacing a book can download a backup of it, and then still waits for her. If
+  another tab changes the book meanwhile, she has to cancel and be asked again.
 - Escape, Back and a reload ask before they drop what was typed in a form.
 - A form can't be saved once another tab has changed its record, and Undo stops at another tab's
   change. A correction's record is the runs that it would move.

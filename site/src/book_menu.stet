@@ -77,8 +77,10 @@ fn offer(replacement: Book, name: Text) { @offered = Offer { book: replacement, 
 
 // `dialog.confirm` has no room for a third button, and would close when it was pressed.
 view ReplaceDialog(offer: Offer) {
-  title = "Replace this book with {offer.name}?"
-  held = desk.book.cases.size.with_noun("report", "reports")
+  var changes_when_asked = desk.outside_changes
+
+  // Neither her answer nor a backup that she has downloaded covers what another tab saves later.
+  live is_outdated = desk.outside_changes != @changes_when_asked
 
   task decline_on_going_back {
     await Window.wait_for(["popstate"])
@@ -86,11 +88,16 @@ view ReplaceDialog(offer: Offer) {
   }
 
   fn accept() {
+    desk.catch_up()
+    if @is_outdated { return }
     desk.replace_book(offer.book)
     router.push("?screen=reports")
     @errand = if offer.book == Book() { :naming } else { none }
     @offered = none
   }
+
+  title = "Replace this book with {offer.name}?"
+  held = desk.book.cases.size.with_noun("report", "reports")
 
   <dialog.AlertDialog
     class="confirm"
@@ -109,11 +116,16 @@ view ReplaceDialog(offer: Offer) {
         "This book has {held}, and Undo brings it back for a while. {desk.limits_of_undo}"
       }
     </p>
+    if @is_outdated {
+      <p class="alert danger" role="alert">
+        "The book was changed in another tab. Cancel, to see that change first."
+      </p>
+    }
     <footer class="row">
       <button on.click={download_backup()}>"Download a backup"</button>
       <div class="row end">
         <button autofocus on.click={@offered = none}>"Cancel"</button>
-        <button class="danger" on.click={accept()}>"Replace"</button>
+        <button class="danger" disabled={@is_outdated} on.click={accept()}>"Replace"</button>
       </div>
     </footer>
   </dialog.AlertDialog>

@@ -34,6 +34,9 @@ var opening = 0
 // The case whose reply the latest step was typed in, if that's what the step was.
 var typing_in: Size? = none
 
+// How often this tab has learned that another has changed the book.
+pub var outside_changes = 0
+
 // What the browser held when a save last failed, and whether another tab has saved since.
 var stored_at_failure: Text? = none
 var has_another_saved = false
@@ -44,7 +47,7 @@ live saved = storage.slot(
   sample.new_book(),
   area: :unsent,
   shows_notice: false,
-  on.outside_change: forget_history(),
+  on.outside_change: note_outside_change(),
 )
 
 pub live book = @saved.value
@@ -153,14 +156,14 @@ task save_typing_on_leaving {
 
 // A tab that the browser froze has missed what the others saved meanwhile. After a failed save the
 // slot keeps this tab's book and says nothing of theirs, but the history has to end all the same.
-fn catch_up() {
+pub fn catch_up() {
   @saved.read_again()
   if not @is_unsaved {
     @has_another_saved = false
   } else if stored() != @stored_at_failure {
     @stored_at_failure = stored()
     @has_another_saved = true
-    forget_history()
+    note_outside_change()
   }
 }
 
@@ -181,7 +184,8 @@ task ask_before_dropping_changes {
 
 fn warn(refusal: Refusal) { toasts.show(refusal.message, kind: :warning) }
 
-fn forget_history() {
+fn note_outside_change() {
+  @outside_changes += 1
   @typing_in = none
   @history.clear()
 }
