@@ -1,9 +1,13 @@
 import test_tabs { BrowserTab, css }
 import ../browsing { busy_book, open_book }
+import ../rules/book { Book }
 import ../rules/clock
+import ../rules/compass { Place }
 import ../rules/helpers { at, span }
 import ../rules/quarry { ann, bo, heard }
+import ../rules/records { Activity }
 import ../rules/wind { Reading }
+import ../sample
 
 with test_tabs
 
@@ -55,4 +59,31 @@ test "a paired report opens on its source, and a southerly's arrows point north"
 
   // Each arrow is drawn down the page, and then turned right round.
   expect tab.count(css(`.wind[transform="rotate(180)"] path[d="M0 27v26m-4 -6l4 6l4 -6"]`)) == 1
+}
+
+fn move(edit book: Book, name: Str, place: Place) {
+  id = book.activity_named(name) else panic("no such activity")
+  book.save_activity(id, Activity { ..book.activity(id), place })
+}
+
+fn shared_pit() -> Book {
+  var book = sample.new_book()
+  move(edit book, "Coal wash plant", Place { bearing: 20, metres: 2100 })
+  move(edit book, "Haul trucks, south ramp", Place { bearing: 20, metres: 2000 })
+  book
+}
+
+// The markers' ranks from the top down, since what's drawn later lies over what came before.
+fn from_the_top(tab: BrowserTab) -> Text { tab.texts(css(".source")).reversed().join(" ") }
+
+test "in a shared pit, the source that the caption describes is on top, with the highlight" {
+  tab = open_book(shared_pit(), address: "/?report=13")
+  expect from_the_top(tab) == "1 2 3 4" and tab.texts(css(".source:has(.ripple)")) == ["1"]
+  tab.click("Confirm 1, Dozer, north dump")
+  expect from_the_top(tab) == "1 2 3 4" and tab.texts(css(".source:has(.ripple)")) == ["1"]
+  expect tab.has_text(css(".bearings figcaption"), "Dozer, north dump is")
+  tab.hover(css(".candidate h4", text: "Haul trucks, south ramp"))
+  expect from_the_top(tab) == "2 1 3 4" and tab.texts(css(".source:has(.ripple)")) == ["2"]
+  expect tab.has_text(css(".bearings figcaption"), "Haul trucks, south ramp is")
+  expect dot(tab, ".source:has(.ripple)") == dot(tab, ".source.mark-confirmed")
 }
