@@ -1,10 +1,13 @@
+import random
 import test_tabs { BrowserTab, css }
 import ../browsing { busy_book, open_book }
+import ../plotting { Scale }
 import ../rules/book { Book }
 import ../rules/clock
 import ../rules/compass { Place }
 import ../rules/helpers { at, span }
 import ../rules/quarry { ann, bo, heard }
+import ../rules/ranking
 import ../rules/records { Activity }
 import ../rules/wind { Reading }
 import ../sample
@@ -86,4 +89,29 @@ test "in a shared pit, the source that the caption describes is on top, with the
   expect from_the_top(tab) == "2 1 3 4" and tab.texts(css(".source:has(.ripple)")) == ["2"]
   expect tab.has_text(css(".bearings figcaption"), "Haul trucks, south ramp is")
   expect dot(tab, ".source:has(.ripple)") == dot(tab, ".source.mark-confirmed")
+}
+
+test "wherever the sources are, the one that's described is over all else, and the rest go by rank" {
+  set_time_limit(120s)
+  var chance = random.new(each(0..6)), book = sample.new_book()
+  (case, home) = (copy book.cases[12], copy book.home(book.cases[12].report.home).place)
+  for name in book.activities.map((_, work) => copy work.name) {
+    move(edit book, name, Place { ..home, metres: [home.metres, 3200, 1000, 900][chance.below(4)] })
+  }
+
+  ranked = ranking.candidates(book, case.report)
+  book.reject(12, ranked[chance.below(4)].id)
+  if chance.below(2) == 0 { book.confirm(12, ranked[chance.below(4)].id) }
+  tab = open_book(book, address: "/?report=13")
+  for _ in 0..4 {
+    caption = tab.texts(css(".bearings figcaption"))[0]
+    described = ranked.find_where(it => caption.starts_with(it.activity.name)) else panic("none is")
+    order = [described] + [0, 1, 2, 3].filter(index => index != described)
+    expect from_the_top(tab) == order.map(index => "{index + 1}").join(" ")
+    expect tab.count(css(".bearings .source ~ :not(.source)")) == 0
+
+    at = Scale.fitting(ranked.map(it => it.from_home)).point(ranked[described].from_home)
+    expect dot(tab, ".source:last-child") == "{at.x} {at.y}"
+    tab.focus(css(".candidate:nth-of-type({chance.below(4) + 1}) button:last-child"))
+  }
 }
