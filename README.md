@@ -18,7 +18,8 @@ The page opens on a sample fortnight at an invented mine. **Start your own book*
   working, and a place on the bearing diagram. Confirm one or reject them, and then copy the draft
   under **Reply**. If the facts change after you've replied, the report asks for a follow-up.
   **No follow-up needed** clears that without recording a letter. It asks again if the facts change
-  again, even back to those that you sent.
+  again, even back to those that you sent. Where the diagram's markers overlap, the one that its
+  caption describes is on top, and then a better rank lies over a worse. None is moved from its place.
 - **Patterns** shows how often each activity drew complaints when it ran, and lists every event. It
   covers the whole book or a period, and downloads the public complaints register.
 - **Site log** takes runs and wind readings, typed in or imported from a spreadsheet. A *run* is one

@@ -11,6 +11,11 @@ import ./candidates { mark }
 pub view Bearings(case: Case, ranked: [Candidate], studied: Candidate, on.study: RunId) {
   scale = Scale.fitting(ranked.map(candidate => candidate.from_home))
 
+  // What's drawn later lies on top, so this goes from the worst to the best, and then the studied.
+  layers = List
+    .filled_by(ranked.size, index => index)
+    .sorted_by(index => (ranked[index].id == studied.id, -index))
+
   <figure class="bearings">
     <svg viewBox="-200 -200 400 400" role="img" aria-label="Bearings from the home">
       <Dial scale={scale}/>
@@ -26,7 +31,9 @@ pub view Bearings(case: Case, ranked: [Candidate], studied: Candidate, on.study:
           y1={at.y}
         />
       }
-      for index, candidate in ranked if not is_covered(candidate, ranked, studied) {
+      <House at={Point { x: 0.0, y: 0.0 }}/>
+      for index in layers if not is_covered(ranked[index], ranked, studied) {
+        candidate = ranked[index]
         at = scale.point(candidate.from_home)
         <g class="source {mark(case, candidate)}" on.pointerenter={on.study(candidate.id)}>
           if studied.id == candidate.id {
@@ -38,7 +45,6 @@ pub view Bearings(case: Case, ranked: [Candidate], studied: Candidate, on.study:
           <text x={at.x} y={at.y}>{index + 1}</text>
         </g>
       }
-      <House at={Point { x: 0.0, y: 0.0 }}/>
     </svg>
     <figcaption>{caption(studied)}</figcaption>
   </figure>

@@ -1,5 +1,5 @@
 import random
-import test_tabs { BrowserTab, css }
+import test_tabs { BrowserTab, css, wait }
 import ../browsing { busy_book, open_book }
 import ../plotting { Scale }
 import ../rules/book { Book }
@@ -113,5 +113,19 @@ test "wherever the sources are, the one that's described is over all else, and t
     at = Scale.fitting(ranked.map(it => it.from_home)).point(ranked[described].from_home)
     expect dot(tab, ".source:last-child") == "{at.x} {at.y}"
     tab.focus(css(".candidate:nth-of-type({chance.below(4) + 1}) button:last-child"))
+  }
+}
+
+test "a pointer that rests on a marker doesn't take the caption back from the keyboard" {
+  set_time_limit(120s)
+  tab = open_book(sample.new_book(), address: "/?report=13")
+
+  // This needs Chromium, which may tell a marker that was redrawn that the pointer has entered it.
+  expect tab.bounding_boxes(css(".source .dot")).size == 4
+  tab.hover(css(".source text", text: each("1", "3")))
+  for name in ["2, Haul trucks, south ramp", "1, Dozer, north dump", "2, Haul trucks, south ramp"] {
+    tab.focus("Reject {name}")
+    wait(1s)
+    expect tab.has_text(css(".bearings figcaption"), name[3..])
   }
 }

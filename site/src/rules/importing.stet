@@ -19,8 +19,8 @@ pub table Sheet | label: Str             | needed_columns: Str          | option
 pub data Join { first: Int, last: Int }
 
 // Every line is taken, was in the book already, has a problem, or is joined to another. An unread
-// column has something in it that's being left out, which matters if it's the end date under another
-// name.
+// column has something in it that's being left out, which matters if it's the end date under
+// another name.
 pub data Outcome {
   taken: Int = 0,
   known: Int = 0,
@@ -60,7 +60,12 @@ spec fn has_same_work(before: Book, after: Book) -> Bool {
     and after.liaison == before.liaison
 }
 
-pub fn bring_in(edit book: Book, sheet: Sheet, text: Str, joins_are_meant: Bool = false) -> Outcome {
+pub fn bring_in(
+  edit book: Book,
+  sheet: Sheet,
+  text: Str,
+  joins_are_meant: Bool = false,
+) -> Outcome {
   claim if not result.joins.is_empty() and not joins_are_meant { identical(book, old book) }
 
   // Whatever is in the sheet, it undoes none of the liaison's work, and touches only its own log.
@@ -189,8 +194,8 @@ fn Row.of(line: Int, names: [Text], texts: [Text]) -> Row {
   }
 }
 
-// The number and the cells of each line that isn't blank. `joins` gets those that were found even if
-// this fails, since ditto marks are often why it does.
+// The number and the cells of each line that isn't blank. `joins` gets those that were found even
+// if this fails, since ditto marks are often why it does.
 fn split_lines(written: Str, edit joins: List<Join>) -> List<(Int, List<Text>)> {
   text = written.replace("\r\r\n", "\n").replace("\r\n", "\n").replace("\r", "\n")
   separator = separator_of(text)
@@ -205,7 +210,10 @@ fn split_lines(written: Str, edit joins: List<Join>) -> List<(Int, List<Text>)> 
 
     if not has_row { return lines }
     breaks = reader.row.sum(cell => cell.bytes.count(byte => byte == '\n'))
-    if breaks > 0 { joins.push(Join { first: reader.line, last: reader.line + breaks }) }
+    if breaks > 0 {
+      joins.push(Join { first: reader.line, last: reader.line + breaks })
+    }
+
     texts = reader.row.map(cell => "{cell}")
     if texts.any(cell => not cell.is_blank()) { lines.push((reader.line, texts)) }
   }

@@ -107,13 +107,15 @@ test "lines that ditto marks join are given, even in a sheet that can't be read"
   expect bring_in(edit book, :runs, text) == Outcome { joins }
   expect bring_in(edit book, :runs, text.replace("\n", "\r\r\n")) == Outcome { joins }
   expect bring_in(edit book, :wind, text).joins == joins
-  expect bring_in(edit book, :wind, "date;time;from;speed;note\r\r;1pm;E;9;\"\r;1pm;E;9;\"") == Outcome { joins }
+  expect bring_in(edit book, :wind, "date;time;from;speed;note\r\r;1pm;E;9;\"\r;1pm;E;9;\"")
+    == Outcome { joins }
 
   with_third = text + "\nBlast\t9/12/26\t1pm\t\t\"\n"
   expect bring_in(edit book, :runs, with_third)
     == Outcome { problems: ["That isn't valid CSV: a quote isn't closed, on line 5"], joins }
   further = each("Blast\t10/12/26\t1pm\n", "\"Blast\"\t10/12/26\t1pm\nBlast\t11/12/26\t1pm")
-  expect bring_in(edit book, :runs, with_third + further).joins == joins + [Join { first: 5, last: 6 }]
+  expect bring_in(edit book, :runs, with_third + further).joins
+    == joins + [Join { first: 5, last: 6 }]
   expect book == quarry.new_book()
 }
 
@@ -231,7 +233,11 @@ test "commas in the remarks don't hide that tabs or semicolons part the cells" {
     Blast\t"Top lift,\nthen the ramp"\t8/12/26\t6am\t7am\t"Wet, slow"
     """
   expect bring_in(edit book, :runs, text.replace("\t", each("\t", ";")), joins_are_meant: true)
-    == Outcome { taken: 2, joins: [Join { first: 2, last: 3 }, Join { first: 4, last: 5 }], unread_columns: ["crew"] }
+    == Outcome {
+      taken: 2,
+      joins: [Join { first: 2, last: 3 }, Join { first: 4, last: 5 }],
+      unread_columns: ["crew"],
+    }
 }
 
 // Few enough lines that runs often have, or once had, each other's times.
@@ -360,7 +366,9 @@ test "no line of a sheet is left out without the preview saying so" (
     texts[i] != "" and not outcome.joins.any(it => it.first <= i + 2 <= it.last)
   })
 
-  filled = outcome.joins.count(it => texts[it.first - 2..it.last - 1].any(line => line != "" and line != `"`))
+  filled = outcome.joins.count(
+    it => texts[it.first - 2..it.last - 1].any(line => line != "" and line != `"`)
+  )
   expect outcome.taken + outcome.known + outcome.problems.size == alone + filled
 }
 
@@ -368,7 +376,10 @@ test "no line of a sheet is left out without the preview saying so" (
 fn joins_in(lines: [Line]) -> List<Join> {
   var joins = List<Join>(), opened: Int? = none
   for index, line in lines {
-    note = match line { :logged(_, it) | :jotted(it) => it }
+    note = match line {
+      :logged(_, it) | :jotted(it) => it
+    }
+
     if opened is some(first) {
       if note.text.has('"') {
         joins.push(Join { first, last: index + 2 })
