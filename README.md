@@ -74,12 +74,12 @@ A correction is refused, and nothing moves, if:
 ## Importing a sheet
 
 The preview counts each line as new, already logged or a problem, and names any column that it
-doesn't read.
+doesn't read. A long list of lines is cut short with a count.
 
 A line is already logged, and changes nothing, if a run in the book has its activity and times, or had
 them before any correction or edit. The preview names the lines that match only by earlier times, since
-one could be a different run, which **Log a run** still takes. Past 40 or so, it counts the rest. A
-backup keeps the earlier times, and once a run is removed, its lines are new again.
+one could be a different run, which **Log a run** still takes. A backup keeps
+the earlier times, and once a run is removed, its lines are new again.
 
 **Every other line comes in as it's written.** A correction isn't applied to later lines from the same
 wrong clock, so correct those too. A blast that the crew resends with times that it has never had in
@@ -87,9 +87,9 @@ the book is logged again. So is one that was corrected before the page began to 
 
 A sheet can't show whether quote marks are dittos or hold a note of several lines. So whenever they
 join lines, of runs or of wind, the preview gives those lines' numbers and says that any ditto marks
-must come out. Past eight joins, it counts the rest. Nothing is imported until she agrees that they're
-meant as one line, and changing the text withdraws that. A quote mark that leaves the sheet unreadable
-refuses all of it, and the preview gives the joins as far as that mark. Lines may end in LF, CR LF or CR.
+must come out. Nothing is imported until she agrees that they're meant as one line, and changing the
+text withdraws that. A quote mark that leaves the sheet unreadable refuses all of it, and the preview
+gives the joins as far as that mark. Lines may end in LF, CR LF or CR.
 
 ## Periods and the register
 
@@ -254,8 +254,8 @@ Saving and undo are only tested, and so are the guards on her work below.
 - The question before replacing a book can download a backup of it, and then still waits for her. If
   another tab changes the book meanwhile, she has to cancel and be asked again.
 - Escape, Back and a reload ask before they drop what was typed in a form.
-- A form can't be saved once another tab has changed its record, and Undo stops at another tab's
-  change. A correction's record is the runs that it would move.
+- A form can't be saved once another tab has changed its record. A correction's record is the runs
+  that it would move.
 - If the saved book can't be read, the page shows nothing else until it's replaced, and a backup is
   its text just as it was saved.
 

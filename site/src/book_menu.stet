@@ -118,7 +118,7 @@ view ReplaceDialog(offer: Offer) {
     </p>
     if @is_outdated {
       <p class="alert danger" role="alert">
-        "The book was changed in another tab. Cancel, to see that change first."
+        "The book was changed in another tab after you were asked. Cancel, and choose again."
       </p>
     }
     <footer class="row">
