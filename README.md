@@ -78,8 +78,8 @@ doesn't read. A long list of lines is cut short with a count.
 
 A line is already logged, and changes nothing, if a run in the book has its activity and times, or had
 them before any correction or edit. The preview names the lines that match only by earlier times, since
-one could be a different run, which **Log a run** still takes. A backup keeps
-the earlier times, and once a run is removed, its lines are new again.
+one could be a different run, which **Log a run** still takes. A backup keeps the earlier times, and
+once a run is removed, its lines are new again.
 
 **Every other line comes in as it's written.** A correction isn't applied to later lines from the same
 wrong clock, so correct those too. A blast that the crew resends with times that it has never had in

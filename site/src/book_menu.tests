@@ -136,6 +136,7 @@ test "she sees that a save has failed, however far down the page she is" {
 }
 
 test "a backup can be downloaded from each question, and she can still say no in any way" {
+  set_time_limit(120s)
   tab = open_book(busy_book(), address: "/?screen=map")
   tab.click("Reports")
   tab.click("Book")

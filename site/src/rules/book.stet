@@ -278,6 +278,9 @@ pub fn Book.save_run(edit self, id: RunId?, run: Run) -> ignorable RunId {
   @runs[saved] = run
   for done, edit case in @cases {
     invariant if is_other_work { only_reopens((old @cases)[..done], @cases[..done], saved) }
+    invariant if not is_other_work {
+      only_unpairs((old @cases)[..done], @cases[..done], saved, run.span)
+    }
 
     if is_other_work {
       case.take_back(saved)
