@@ -1,6 +1,6 @@
 import json
 import test_tabs { css, open_tab, role }
-import ./browsing { busy_book, crowded_book, open_book, saved_book, totals }
+import ./browsing { busy_book, crowded_book, open_book, save_elsewhere, saved_book, totals }
 import ./rules/helpers { at }
 
 with test_tabs
@@ -157,7 +157,7 @@ test "a tab that another has left behind doesn't promise that Undo brings its bo
   tab = open_book(busy_book(), address: "/?report=1")
   tab.set_storage_full(true)
   tab.click("Confirm 1, Dozer")
-  tab.store(:unsent, "book", json.encode(crowded_book()))
+  save_elsewhere(tab, crowded_book())
   tab.set_storage_full(false)
   tab.click("Book")
   tab.click("Load the sample")
@@ -172,7 +172,7 @@ test "a yes to Replace doesn't cover what another tab saved after she was asked"
   tab.click("Book")
   tab.click("Start an empty book")
   tab.click(css("dialog button", text: "Download a backup"))
-  tab.store(:unsent, "book", json.encode(crowded_book()), is_heard: each(false, true))
+  save_elsewhere(tab, crowded_book(), is_heard: each(false, true))
   if tab.is_enabled("Replace") { tab.click("Replace") }
   expect saved_book(tab) == crowded_book()
   expect tab.has_text(css("dialog .alert"), "changed in another tab")

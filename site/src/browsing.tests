@@ -2,6 +2,7 @@
 import json
 import test_tabs { BrowserTab, css, open_tab }
 import ./rules/book { Book }
+import ./rules/correction { Way }
 import ./rules/helpers { at, span }
 import ./rules/quarry { ann, bo, dozer_night, first_blast, heard }
 import ./rules/wind { Reading, Wind }
@@ -36,10 +37,15 @@ pub fn crowded_book() -> Book {
 
 pub fn open_book(book: Book, address: Str = "/") -> BrowserTab {
   tab = open_tab("/")
-  tab.store(:unsent, "book", json.encode(book))
+  save_elsewhere(tab, book)
   tab.visit(address)
   tab.reload()
   tab
+}
+
+// Saves a book as another tab would. A tab that the browser has frozen doesn't hear of that.
+pub fn save_elsewhere(tab: BrowserTab, book: Book, is_heard: Bool = true) {
+  tab.store(:unsent, "book", json.encode(book), is_heard: is_heard)
 }
 
 // The book as the browser has saved it.
@@ -55,4 +61,33 @@ pub fn rows(tab: BrowserTab, columns: Size, within: Str = "main") -> List<Text> 
   tab.texts(css("{within} tbody td:not([colspan])"))
     .chunks(columns)
     .map(cells => cells.filter(it => not it.is_empty()).join(" | "))
+}
+
+// The name of the file that a button downloads, and then its lines.
+pub fn download(tab: BrowserTab, button: Str) -> List<Text> {
+  tab.click(button)
+  file = tab.downloads().last() else panic("nothing was downloaded")
+  lines: List<Text> = file.text().lines().map(it => it.strip_prefix("\u{feff}") else it)
+  [file.name] + lines
+}
+
+pub fn fill_in_correction(tab: BrowserTab, activity: Str, first: Str, last: Str, minutes: Str) {
+  tab.type(css("dialog select"), activity)
+  tab.type("First date", first)
+  tab.type("Last date", last)
+  tab.type("Minutes", minutes)
+}
+
+// Opens Correct a clock and fills it in, but doesn't save it.
+pub fn prepare_correction(
+  tab: BrowserTab,
+  activity: Str,
+  first: Str,
+  last: Str,
+  minutes: Str,
+  way: Way,
+) {
+  tab.click("Correct a clock")
+  fill_in_correction(tab, activity, first, last, minutes)
+  tab.click(way.label)
 }

@@ -1,7 +1,7 @@
 import json
 import random
 import test_tabs { BrowserTab, css, open_tab, wait }
-import ./browsing { busy_book, crowded_book, open_book, saved_book, totals }
+import ./browsing { busy_book, crowded_book, open_book, save_elsewhere, saved_book, totals }
 import ./rules/clock
 import ./rules/helpers { at }
 import ./rules/quarry
@@ -47,7 +47,7 @@ test "a tab that slept through another's reports can't undo them" {
   tab = open_book(busy_book(), address: "/?report=1")
   tab.click("Reject 2, Trucks")
   tab.hide()
-  tab.store(:unsent, "book", json.encode(crowded_book()), is_heard: false)
+  save_elsewhere(tab, crowded_book(), is_heard: false)
   tab.show()
   expect totals(tab) == "12 4 1 7"
   tab.press("ctrl+z")
@@ -89,7 +89,7 @@ test "whatever she does in one tab, it keeps every report that another has taken
       :heard_report | :missed_report => {
         var latest = saved_book(tab) else panic("the book is saved")
         latest.add_report(latest.cases[0].report)
-        tab.store(:unsent, "book", json.encode(latest), is_heard: act == :heard_report)
+        save_elsewhere(tab, latest, is_heard: act == :heard_report)
         reports += 1
       }
     }
@@ -199,7 +199,7 @@ test "a yes doesn't undo what another tab saved while she was being asked" {
   tab = open_book(busy_book())
   take_down(tab, "a call")
   tab.click("Undo")
-  tab.store(:unsent, "book", json.encode(crowded_book()), is_heard: each(true, false))
+  save_elsewhere(tab, crowded_book(), is_heard: each(true, false))
   tab.click("Remove")
   expect saved_book(tab) == crowded_book() and tab.is_disabled("Undo")
 }
@@ -340,7 +340,7 @@ test "after a failed save, another tab's change ends both Undo and Redo, heard o
   tab.click("Take back 2, Trucks")
   tab.click("Undo")
   tab.set_storage_full(false)
-  tab.store(:unsent, "book", json.encode(crowded_book()), is_heard: each(true, false))
+  save_elsewhere(tab, crowded_book(), is_heard: each(true, false))
   tab.press(each("ctrl+z", "ctrl+shift+z"))
   expect saved_book(tab) == crowded_book()
   expect tab.is_disabled("Undo") and tab.is_disabled("Redo")

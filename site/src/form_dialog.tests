@@ -1,6 +1,5 @@
-import json
 import test_tabs { BrowserTab, css, open_tab }
-import ./browsing { busy_book, open_book, saved_book }
+import ./browsing { busy_book, open_book, save_elsewhere, saved_book }
 import ./rules/book { Book }
 import ./rules/compass { Place }
 import ./rules/helpers { at, span }
@@ -58,7 +57,7 @@ fn with_a_change_to(subject: Subject) -> Book {
 test "no form undoes another tab's change, and only a change to its own record holds it up" {
   (opened, changed) = (each(Subject.all), each(Subject.all))
   tab = open_form(opened)
-  tab.store(:unsent, "book", json.encode(with_a_change_to(changed)))
+  save_elsewhere(tab, with_a_change_to(changed))
   if tab.is_enabled("Save") { tab.click("Save") }
   expect saved_book(tab) == with_a_change_to(changed)
   expect tab.is_visible("Save") == (opened == changed)

@@ -1,25 +1,13 @@
 import test_tabs { BrowserTab, css, open_tab }
-import ../browsing { busy_book, open_book, rows, saved_book, totals }
-import ../patterns/period_panel { download }
+import ../browsing {
+  busy_book, download, fill_in_correction, open_book, prepare_correction, rows, saved_book, totals,
+}
 import ../rules/quarry
 import ../sample
 
 with test_tabs
 
 const log_address = "/?screen=log"
-
-fn fill_in(tab: BrowserTab, activity: Str, first: Str, last: Str, minutes: Str) {
-  tab.type(css("dialog select"), activity)
-  tab.type("First date", first)
-  tab.type("Last date", last)
-  tab.type("Minutes", minutes)
-}
-
-fn prepare(tab: BrowserTab, activity: Str, first: Str, last: Str, minutes: Str, way: Way) {
-  tab.click("Correct a clock")
-  fill_in(tab, activity, first, last, minutes)
-  tab.click(way.label)
-}
 
 fn refusal(tab: BrowserTab) -> Text {
   tab.click("Save")
@@ -47,7 +35,7 @@ test "three blasts move ten minutes earlier, as one step that outlasts a reload"
   ]
 
   tab = open_tab(log_address)
-  prepare(tab, "Blasting, east pit", "2026-11-30", "2026-12-04", "10", :earlier)
+  prepare_correction(tab, "Blasting, east pit", "2026-11-30", "2026-12-04", "10", :earlier)
   expect tab.is_visible("3 runs will move.")
   tab.click("Save")
   expect tab.is_visible("Moved 3 runs 10 minutes earlier.")
@@ -69,24 +57,24 @@ test "minutes and dates that can't be used are refused, and the form keeps them"
   set_time_limit(120s)
   drill = "Drill rig, east pit"
   tab = open_tab(log_address)
-  prepare(tab, drill, "2026-12-04", "2026-12-04", "", :later)
+  prepare_correction(tab, drill, "2026-12-04", "2026-12-04", "", :later)
   for minutes in ["0", "721", "2.5", "", "-5", "ten"] {
     tab.type("Minutes", minutes)
     expect refusal(tab) == "Give the minutes as a whole number from 1 to 720."
     expect tab.value("Minutes") == minutes
   }
 
-  fill_in(tab, drill, "2026-12-04", "2026-12-03", "5")
+  fill_in_correction(tab, drill, "2026-12-04", "2026-12-03", "5")
   expect refusal(tab) == "The last date can't be before the first."
   expect tab.value("First date") == "2026-12-04" and tab.value("Last date") == "2026-12-03"
-  fill_in(tab, drill, "2026-12-05", "2026-12-06", "5")
+  fill_in_correction(tab, drill, "2026-12-05", "2026-12-06", "5")
   expect tab.is_visible("0 runs will move.")
   expect refusal(tab) == "No run of that activity begins on those dates."
   expect tab.value("Minutes") == "5" and tab.is_checked("Later")
   tab.click("Cancel")
   expect tab.is_disabled("Undo") and (saved_book(tab) else sample.new_book()) == sample.new_book()
 
-  prepare(tab, drill, "2026-12-04", "2026-12-04", "720", :later)
+  prepare_correction(tab, drill, "2026-12-04", "2026-12-04", "720", :later)
   tab.click("Save")
   expect times_of(tab, "Drill")[0] == "Fri 4 Dec 2026, 7 pm to Sat 5 Dec, 12 am"
 }
@@ -97,7 +85,7 @@ test "the form asks for each thing that's left blank" {
   tab.click("Correct a clock")
   expect refusal(tab) == "Choose the activity."
   for (first, last) in [("", "2026-12-02"), ("2026-12-02", "")] {
-    fill_in(tab, "Blast", first, last, "1")
+    fill_in_correction(tab, "Blast", first, last, "1")
     expect refusal(tab) == "Give a first and a last date."
   }
 
@@ -114,7 +102,7 @@ test "a correction that would overlap the next shift names it, and can be made o
   tab = open_tab(log_address)
   tab.resize(360, 640)
   expect tab.bounding_box("Correct a clock").y == tab.bounding_box("Log a run").y
-  prepare(tab, "Haul trucks, south ramp", "2026-11-24", "2026-11-25", "61", :later)
+  prepare_correction(tab, "Haul trucks, south ramp", "2026-11-24", "2026-11-25", "61", :later)
   expect refusal(tab)
     == "A moved run would overlap one of the same activity that isn't moving. "
       + "That one is logged for Thu 26 Nov 2026, 6:30 am to 5:30 pm."
@@ -133,7 +121,7 @@ test "she's told if a run leaves a report's window, and Undo pairs them again" {
   book.confirm(1, quarry.first_blast)
   book.confirm(2, quarry.first_blast)
   tab = open_book(book, address: log_address)
-  prepare(tab, "Blast", "2026-12-02", "2026-12-03", "60", :later)
+  prepare_correction(tab, "Blast", "2026-12-02", "2026-12-03", "60", :later)
   tab.click("Save")
   expect tab.is_visible("1 report is no longer paired.")
   tab.click("Reports")
@@ -146,9 +134,9 @@ test "two tabs don't both move the same runs, but can correct different crews" {
   set_time_limit(120s)
   tab = open_book(busy_book(), address: log_address)
   (again, other) = (open_tab(log_address), open_tab(log_address))
-  prepare(tab, "Blast", "2026-12-02", "2026-12-03", "60", :later)
-  prepare(again, "Blast", "2026-12-02", "2026-12-03", "60", :later)
-  prepare(other, "Dozer", "2026-12-01", "2026-12-01", "60", :earlier)
+  prepare_correction(tab, "Blast", "2026-12-02", "2026-12-03", "60", :later)
+  prepare_correction(again, "Blast", "2026-12-02", "2026-12-03", "60", :later)
+  prepare_correction(other, "Dozer", "2026-12-01", "2026-12-01", "60", :earlier)
   tab.click("Save")
   expect again.is_disabled("Save") and again.has_text(css("dialog .alert"), "another tab")
   again.press_in("Minutes", "enter")
@@ -168,7 +156,7 @@ test "Escape asks before it drops a correction that's half typed" {
 }
 
 fn correct_one_day(tab: BrowserTab, activity: Str, date: Str, minutes: Str, way: Way) {
-  prepare(tab, activity, date, date, minutes, way)
+  prepare_correction(tab, activity, date, date, minutes, way)
   expect tab.is_visible("1 run will move.")
   tab.click("Save")
 }

@@ -1,5 +1,6 @@
 import test_tabs { BrowserTab, css, open_tab }
-import ../browsing { busy_book, open_book, rows, saved_book, totals }
+import ../browsing { busy_book, open_book, prepare_correction, rows, saved_book, totals }
+import ../rules/correction { Way }
 
 with test_tabs
 
@@ -57,13 +58,8 @@ fn named(tab: BrowserTab) -> List<Text> {
   tab.texts(css(".earlier")).map(notice => notice.cut_text(" match").0)
 }
 
-fn move_blasts(tab: BrowserTab, minutes: Str, way: Str) {
-  tab.click("Correct a clock")
-  tab.type(css("dialog select"), "Blasting, east pit")
-  tab.type("First date", "2026-11-30")
-  tab.type("Last date", "2026-12-04")
-  tab.type("Minutes", minutes)
-  tab.click(way)
+fn move_blasts(tab: BrowserTab, minutes: Str, way: Way) {
+  prepare_correction(tab, "Blasting, east pit", "2026-11-30", "2026-12-04", minutes, way)
   tab.click("Save")
 }
 
@@ -83,9 +79,9 @@ fn expect_no_new_blasts(tab: BrowserTab) {
 test "a crew's sheet adds no blast twice after its clock is corrected, even from a backup" {
   set_time_limit(120s)
   first = open_tab("/?screen=log")
-  move_blasts(first, "10", "Earlier")
+  move_blasts(first, "10", :earlier)
   expect_no_new_blasts(first)
-  move_blasts(first, "5", "Later")
+  move_blasts(first, "5", :later)
   expect_no_new_blasts(first)
   first.reload()
   expect_no_new_blasts(first)

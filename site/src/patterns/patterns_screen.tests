@@ -1,5 +1,5 @@
 import test_tabs { BrowserTab, css }
-import ../browsing { busy_book, crowded_book, open_book, rows, totals }
+import ../browsing { busy_book, crowded_book, download, open_book, rows, totals }
 import ../rules/book { Book }
 import ../rules/clock { Span }
 import ../rules/helpers { span }
@@ -42,8 +42,7 @@ test "two reports about one blast are one event, and the other reports are still
 
 test "the download accounts for every report" {
   tab = after_one_blast()
-  tab.click("Download CSV")
-  expect tab.downloads()[0].text().lines()[1..] == [
+  expect download(tab, "Download CSV")[2..] == [
     "Blast,2,0.0,1,50%,2",
     "Dozer,1,6.0,0,0%,0",
     "Trucks,1,4.3,0,0%,0",
@@ -66,8 +65,7 @@ test "no figure on the screen or in the download is mistaken for another" {
     == ["Unexplained: 3 events from 4 reports", "Traced to the site: 2 events from 7 reports"]
   expect tab.texts(css(".halves strong")) == ["Clatter", "Thump", "Hum", "Blast", "Dozer"]
   expect tab.count(css(".reporters a")) == 11
-  tab.click("Download CSV")
-  expect tab.downloads()[0].text().lines()[1..] == [
+  expect download(tab, "Download CSV")[2..] == [
     "Dozer,1,6.0,1,100%,1",
     "Blast,2,0.0,1,50%,6",
     "Trucks,1,4.3,0,0%,0",
@@ -98,8 +96,7 @@ test "a morning thump and an afternoon thump are two events, even with a third a
   reports = each(2, 3)
   tab = open_book(unlogged(:thump, windows[..reports]), address: "/?screen=patterns")
   expect tab.texts(css(".is-unexplained h2")) == ["Unexplained: 2 events from {reports} reports"]
-  tab.click("Download CSV")
-  expect tab.downloads()[0].text().lines().has("Unexplained,,,2,,{reports}")
+  expect download(tab, "Download CSV").has("Unexplained,,,2,,{reports}")
 }
 
 test "windows that share one minute that counts are one event, shown with all that they share" {

@@ -1,5 +1,5 @@
 import test_tabs { BrowserTab, css, open_tab, role }
-import ../browsing { open_book, rows, saved_book, totals }
+import ../browsing { download, open_book, rows, saved_book, totals }
 import ../rules/book { Book }
 import ../rules/clock { Span, day }
 import ../rules/helpers { at, span }
@@ -19,14 +19,6 @@ pub fn give_dates(tab: BrowserTab, first: Str, last: Str) {
 // The period's name, and what it leaves out.
 pub fn period_shown(tab: BrowserTab) -> Text {
   tab.texts(css(".period :is(h2, [role=status])")).join(": ")
-}
-
-// The name of the file that a button downloads, and then its lines.
-pub fn download(tab: BrowserTab, button: Str) -> List<Text> {
-  tab.click(button)
-  file = tab.downloads().last() else panic("nothing was downloaded")
-  lines: List<Text> = file.text().lines().map(it => it.strip_prefix("\u{feff}") else it)
-  [file.name] + lines
 }
 
 test "the sample's activity CSV is split between November and December" {
@@ -86,8 +78,7 @@ test "a December report about a November run adds a report to one and an event t
 
 // With nothing logged, Ann hears a hum on the last night of 2026, and Bo hears it after midnight.
 pub fn new_year_book() -> Book {
-  var book = quarry.new_book()
-  for id in book.runs.keys() { book.remove_run(id) }
+  var book = quarry.with_no_log()
   book.add_report(heard(ann, :hum, span(31, "22:00", "06:00")))
   book.add_report(heard(bo, :hum, Span { from: at(31, "01:00") + day, to: at(31, "02:00") + day }))
   book

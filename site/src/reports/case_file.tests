@@ -1,6 +1,5 @@
-import json
 import test_tabs
-import ../browsing { busy_book, open_book, saved_book }
+import ../browsing { busy_book, open_book, save_elsewhere, saved_book }
 import ../rules/book { Book }
 import ../rules/quarry
 import ../rules/records { Letter }
@@ -34,7 +33,7 @@ test "a button that's pressed twice by mistake makes just one change" {
     ("Reply", "No follow-up needed"),
   ] {
     book = book_under_way(button is "Mark as not sent" | "No follow-up needed")
-    tab.store(:unsent, "book", json.encode(book))
+    save_elsewhere(tab, book)
     tab.click(part)
     if is_by_mouse {
       tab.double_click(button)

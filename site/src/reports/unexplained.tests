@@ -70,8 +70,7 @@ test "a holding reply asks for a follow-up once a later run is logged, and not f
 
 // The quarry with no log, and a hum that was heard from 10 pm on 1 Dec to 6 am.
 fn unlogged_night() -> Book {
-  var book = quarry.new_book()
-  for id in book.runs.keys() { book.remove_run(id) }
+  var book = quarry.with_no_log()
   book.add_report(heard(ann, :hum, span(1, "22:00", "06:00")))
   book
 }

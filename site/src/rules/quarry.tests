@@ -23,7 +23,7 @@ fn work(name: Str, at: Place, sounds: List<Sound>, reach: Reach) -> Activity {
   Activity { name, place: at, sounds, reach }
 }
 
-pub fn new_book() -> Book {
+pub fn with_no_log() -> Book {
   var book = Book()
   book.set_names("Test Quarry", "Kim")
   book.save_home(none, Home { resident: "Ann", address: "1 South Rd", place: place(180, 3000) })
@@ -31,6 +31,11 @@ pub fn new_book() -> Book {
   book.save_activity(none, work("Dozer", place(0, 0), [:clatter, :beeps], 5000))
   book.save_activity(none, work("Trucks", place(180, 1000), [:rumble, :beeps], 5000))
   book.save_activity(none, work("Blast", place(0, 1000), [:thump], 10_000))
+  book
+}
+
+pub fn new_book() -> Book {
+  var book = with_no_log()
   book.save_run(none, Run { activity: dozer, span: span(1, "22:00", "04:00") })
   book.save_run(none, Run { activity: trucks, span: span(1, "18:00", "22:20") })
   book.save_run(none, Run { activity: blasting, span: span(2, "12:00", "12:00") })
