@@ -1,7 +1,10 @@
 import json
-import test_tabs { css, open_tab, role }
-import ./browsing { busy_book, crowded_book, open_book, save_elsewhere, saved_book, totals }
+import test_tabs { BrowserTab, css, open_tab, role }
+import ./browsing {
+  busy_book, crowded_book, open_book, replace_with, save_elsewhere, saved_book, take_down, totals,
+}
 import ./rules/helpers { at }
+import ./rules/quarry
 
 with test_tabs
 
@@ -183,4 +186,88 @@ test "a yes to Replace doesn't cover what another tab saved after she was asked"
   expect tab.has_text(css("dialog"), "This book has 12 reports")
   tab.click("Replace")
   expect totals(tab) == "0 0 0 0"
+}
+
+test "the question before a replacement gives Undo's limits and offers a backup, and Redo's too" {
+  limits: List<Text> = ["50 steps", "another tab", "close or reload"]
+  tab = open_tab("/")
+  take_down(tab, "Tom Nguyen")
+  tab.click("Book")
+  tab.click("Load the sample")
+  expect limits.filter(limit => not tab.has_text(css("dialog"), limit)) == []
+  tab.click(css("dialog button", text: "Download a backup"))
+  expect json.decode<Book>(tab.downloads()[0].text()).cases.size == 15
+  expect saved_book(tab)?.cases.size == 15
+
+  tab.click("Replace")
+  expect totals(tab) == "14 3 3 8"
+  tab.click("Undo")
+  expect totals(tab) == "15 4 3 8"
+  tab.click("Redo")
+  expect limits.filter(limit => not tab.has_text(css("dialog"), limit)) == []
+}
+
+table Loss  | way_back: Str {
+  replacing | "Undo"
+  undoing   | "Redo"
+  redoing   | "Undo"
+}
+
+// What may happen after she has said yes, and the words that would have warned her of it.
+table Sequel         | warnings: List<Text> {
+  nothing            | []
+  one_change         | ["next change"]
+  forty_nine_changes | ["next change"]
+  fifty_changes      | ["next change", "50 steps"]
+  other_tabs_change  | ["another tab"]
+  reload             | ["reload"]
+  failed_save        | ["next change"]
+}
+
+fn change_the_names(tab: BrowserTab, times: Int) {
+  for turn in 0..times {
+    tab.click("Book")
+    tab.click("Site and signature")
+    tab.type("Your name", "{turn}")
+    tab.click("Save")
+  }
+}
+
+test "a report that she lets go can be brought back, unless the question said what would stop that" {
+  set_time_limit(120s)
+  (loss, sequel) = (each(Loss.all), each(Sequel.all))
+  tab = open_book(quarry.new_book())
+  take_down(tab, "Cy")
+  if loss == :redoing {
+    replace_with(tab, "Start an empty book")
+    tab.click("Undo")
+  }
+
+  match loss {
+    :replacing => {
+      tab.click("Book")
+      tab.click("Start an empty book")
+    }
+    :undoing => tab.click("Undo")
+    :redoing => tab.click("Redo")
+  }
+
+  question = tab.texts(css("dialog")).join(" ")
+  tab.click(css("dialog .danger"))
+  if tab.is_visible("Your name") { tab.click("Cancel") }
+  expect totals(tab) == "0 0 0 0" and question.contains(loss.way_back)
+
+  tab.set_storage_full(sequel == :failed_save)
+  match sequel {
+    :nothing => {}
+    :one_change | :failed_save => change_the_names(tab, 1)
+    :forty_nine_changes => change_the_names(tab, 49)
+    :fifty_changes => change_the_names(tab, 50)
+    :other_tabs_change => change_the_names(open_tab("/"), 1)
+    :reload => tab.reload()
+  }
+
+  while totals(tab) == "0 0 0 0" and tab.is_enabled(loss.way_back) { tab.click(loss.way_back) }
+  is_back = tab.texts(css(".entry strong")) == ["Cy"]
+  expect is_back or sequel.warnings.any(words => question.contains(words))
 }

@@ -91,3 +91,31 @@ pub fn prepare_correction(
   fill_in_correction(tab, activity, first, last, minutes)
   tab.click(way.label)
 }
+
+// Takes down a thump on the evening of 7 Dec 2026, and adds the resident if the book doesn't have
+// them. The words name the resident, so they tell one caller's report from another's.
+pub fn take_down(tab: BrowserTab, resident: Str) {
+  tab.click("New report")
+  if tab.texts(css("dialog option")).first_where(it => it.cut(',').0 == resident) is some(listed) {
+    tab.type("Who reported it?", listed)
+  } else {
+    tab.click("Someone new")
+    tab.type("Resident", resident)
+    tab.type("Bearing from the site", "N")
+    tab.type("Distance in km", "2")
+    tab.click(css(`dialog[aria-label="New home"] .primary`))
+  }
+
+  tab.type("In their words", "A thump, says {resident}")
+  tab.click("Part of the day")
+  tab.type("Date", "2026-12-07")
+  tab.type("Which part", "Evening")
+  tab.click("Save")
+}
+
+pub fn replace_with(tab: BrowserTab, menu_item: Str) {
+  tab.click("Book")
+  tab.click(menu_item)
+  tab.click("Replace")
+  if tab.is_visible("Your name") { tab.click("Cancel") }
+}

@@ -1,7 +1,9 @@
 import json
 import random
 import test_tabs { BrowserTab, css, open_tab, wait }
-import ./browsing { busy_book, crowded_book, open_book, save_elsewhere, saved_book, totals }
+import ./browsing {
+  busy_book, crowded_book, open_book, replace_with, save_elsewhere, saved_book, take_down, totals,
+}
 import ./rules/clock
 import ./rules/helpers { at }
 import ./rules/quarry
@@ -100,11 +102,7 @@ test "whatever she does in one tab, it keeps every report that another has taken
 
 test "Undo asks before it removes a report, by button or by keyboard" {
   tab = open_tab("/")
-  tab.click("New report")
-  tab.type("Who reported it?", "Tom Nguyen, 220 Quarry Lane")
-  tab.type("In their words", "A thump")
-  tab.click("Part of the day")
-  tab.click("Save")
+  take_down(tab, "Tom Nguyen")
   tab.click("Undo")
   expect tab.texts(css("dialog h2")) == ["Undo, and remove Tom Nguyen's report?"]
   tab.click("Cancel")
@@ -121,26 +119,6 @@ test "Undo asks before it removes a report, by button or by keyboard" {
   expect totals(tab) == "15 4 2 9"
   tab.click("Undo")
   expect totals(tab) == "15 4 3 8" and tab.count(css("dialog")) == 0
-}
-
-fn replace_with(tab: BrowserTab, menu_item: Str) {
-  tab.click("Book")
-  tab.click(menu_item)
-  tab.click("Replace")
-  if tab.is_visible("Your name") { tab.click("Cancel") }
-}
-
-// The words tell one report from another, however it's been corrected.
-fn take_down(tab: BrowserTab, words: Str) {
-  tab.click("New report")
-  tab.click("Someone new")
-  tab.type("Resident", "Resident of {words}")
-  tab.type("Bearing from the site", "N")
-  tab.type("Distance in km", "2")
-  tab.click(css(`dialog[aria-label="New home"] .primary`))
-  tab.type("In their words", words)
-  tab.click("Part of the day")
-  tab.click("Save")
 }
 
 // Takes a step, and expects a question exactly if it takes a report out of the book.
@@ -175,7 +153,7 @@ test "no Undo or Redo takes a report away without asking, and no other step asks
     is_by_keys = chance.below(2) == 0
     match chance.below(8) {
       0 => {
-        take_down(tab, "call {step}")
+        take_down(tab, "Caller {step}")
         tab.click("Edit report")
         tab.type("Which part", "Morning")
         tab.click("Save")
@@ -189,7 +167,7 @@ test "no Undo or Redo takes a report away without asking, and no other step asks
 
 test "a step between two books asks about the reports that go, even if more come in their place" {
   tab = open_book(quarry.new_book())
-  take_down(tab, "a call")
+  take_down(tab, "Cy")
   replace_with(tab, each("Start an empty book", "Load the sample"))
   expect_a_fair_step(tab, "Undo", "ctrl+z", false)
   expect_a_fair_step(tab, "Redo", "ctrl+shift+z", true)
@@ -197,24 +175,11 @@ test "a step between two books asks about the reports that go, even if more come
 
 test "a yes doesn't undo what another tab saved while she was being asked" {
   tab = open_book(busy_book())
-  take_down(tab, "a call")
+  take_down(tab, "Cy")
   tab.click("Undo")
   save_elsewhere(tab, crowded_book(), is_heard: each(true, false))
   tab.click("Remove")
   expect saved_book(tab) == crowded_book() and tab.is_disabled("Undo")
-}
-
-const col = "Col Hartley, Glenrowan, Back Creek Road"
-const tom = "Tom Nguyen, 220 Quarry Lane"
-
-fn take_down_a_thump(tab: BrowserTab, resident: Str) {
-  tab.click("New report")
-  tab.type("Who reported it?", resident)
-  tab.type("In their words", "A thump")
-  tab.click("Part of the day")
-  tab.type("Date", "2026-12-07")
-  tab.type("Which part", "Evening")
-  tab.click("Save")
 }
 
 // Four months of readings a minute apart, which is more than a browser will keep.
@@ -240,7 +205,7 @@ test "after a failed save, Undo stops at another tab's report, and so does the n
   (first, second) = (open_tab("/"), open_tab("/"))
   import_too_much_wind(first)
   expect first.has_text(css(".unsaved"), "won't save")
-  take_down_a_thump(second, tom)
+  take_down(second, "Tom Nguyen")
   expect first.is_disabled("Undo")
   first.press("ctrl+z")
   expect totals(second) == "15 4 3 8"
@@ -253,9 +218,9 @@ test "after a failed save, Undo stops at another tab's report, and so does the n
 test "a report that couldn't be saved outlasts another tab's, and a reload asks first" {
   (first, second) = (open_tab("/"), open_tab("/"))
   first.set_storage_full(true)
-  take_down_a_thump(first, col)
+  take_down(first, "Col Hartley")
   first.set_storage_full(false)
-  take_down_a_thump(second, tom)
+  take_down(second, "Tom Nguyen")
   first.hide()
   first.show()
   first.click("Map")
@@ -277,9 +242,9 @@ test "a report that couldn't be saved outlasts another tab's, and a reload asks 
 type Move = report | decide | undo | redo | replace | reload
 
 // Returns whether she was asked something, to which she always says yes.
-fn make(tab: BrowserTab, move: Move, words: Str) -> Bool {
+fn make(tab: BrowserTab, move: Move, caller: Str) -> Bool {
   match move {
-    :report => take_down(tab, words)
+    :report => take_down(tab, caller)
     :decide => {
       button = css(".candidate:last-child button:last-child")
       if tab.is_visible(button) { tab.click(button) }
@@ -320,7 +285,7 @@ test "whatever two tabs do, and whichever saves fail, a report goes only if she 
   for step in 0..24 {
     acting = chance.below(2)
     tabs[acting].set_storage_full(chance.below(3) == 0)
-    was_asked = make(tabs[acting], moves[chance.below(moves.size)], "call {step}")
+    was_asked = make(tabs[acting], moves[chance.below(moves.size)], "Caller {step}")
     tabs[acting].set_storage_full(false)
     after = reports_kept(tabs)
     if was_asked { let_go.add_all(before[acting].difference(after[acting])) }
@@ -368,88 +333,4 @@ test "once there's room, Undo or the next change is saved, and a reload asks not
   expect tab.count(css(".unsaved")) == 0
   tab.reload()
   expect totals(tab) == totals_after and tab.browser_messages().is_empty()
-}
-
-test "the question before a replacement gives Undo's limits and offers a backup, and Redo's too" {
-  limits: List<Text> = ["50 steps", "another tab", "close or reload"]
-  tab = open_tab("/")
-  take_down_a_thump(tab, tom)
-  tab.click("Book")
-  tab.click("Load the sample")
-  expect limits.filter(limit => not tab.has_text(css("dialog"), limit)) == []
-  tab.click(css("dialog button", text: "Download a backup"))
-  expect json.decode<Book>(tab.downloads()[0].text()).cases.size == 15
-  expect saved_book(tab)?.cases.size == 15
-
-  tab.click("Replace")
-  expect totals(tab) == "14 3 3 8"
-  tab.click("Undo")
-  expect totals(tab) == "15 4 3 8"
-  tab.click("Redo")
-  expect limits.filter(limit => not tab.has_text(css("dialog"), limit)) == []
-}
-
-table Loss  | way_back: Str {
-  replacing | "Undo"
-  undoing   | "Redo"
-  redoing   | "Undo"
-}
-
-// What may happen after she has said yes, and the words that would have warned her of it.
-table Sequel         | warnings: List<Text> {
-  nothing            | []
-  one_change         | ["next change"]
-  forty_nine_changes | ["next change"]
-  fifty_changes      | ["next change", "50 steps"]
-  other_tabs_change  | ["another tab"]
-  reload             | ["reload"]
-  failed_save        | ["next change"]
-}
-
-fn change_the_names(tab: BrowserTab, times: Int) {
-  for turn in 0..times {
-    tab.click("Book")
-    tab.click("Site and signature")
-    tab.type("Your name", "{turn}")
-    tab.click("Save")
-  }
-}
-
-test "a report that she lets go can be brought back, unless the question said what would stop that" {
-  set_time_limit(120s)
-  (loss, sequel) = (each(Loss.all), each(Sequel.all))
-  tab = open_book(quarry.new_book())
-  take_down(tab, "a call")
-  if loss == :redoing {
-    replace_with(tab, "Start an empty book")
-    tab.click("Undo")
-  }
-
-  match loss {
-    :replacing => {
-      tab.click("Book")
-      tab.click("Start an empty book")
-    }
-    :undoing => tab.click("Undo")
-    :redoing => tab.click("Redo")
-  }
-
-  question = tab.texts(css("dialog")).join(" ")
-  tab.click(css("dialog .danger"))
-  if tab.is_visible("Your name") { tab.click("Cancel") }
-  expect totals(tab) == "0 0 0 0" and question.contains(loss.way_back)
-
-  tab.set_storage_full(sequel == :failed_save)
-  match sequel {
-    :nothing => {}
-    :one_change | :failed_save => change_the_names(tab, 1)
-    :forty_nine_changes => change_the_names(tab, 49)
-    :fifty_changes => change_the_names(tab, 50)
-    :other_tabs_change => change_the_names(open_tab("/"), 1)
-    :reload => tab.reload()
-  }
-
-  while totals(tab) == "0 0 0 0" and tab.is_enabled(loss.way_back) { tab.click(loss.way_back) }
-  is_back = tab.texts(css(".entry strong")) == ["Resident of a call"]
-  expect is_back or sequel.warnings.any(words => question.contains(words))
 }
