@@ -334,3 +334,22 @@ test "once there's room, Undo or the next change is saved, and a reload asks not
   tab.reload()
   expect totals(tab) == totals_after and tab.browser_messages().is_empty()
 }
+
+test "a replacement that changes nothing is no step, and typing and a fresh draft are one each" {
+  set_time_limit(120s)
+  tab = open_tab("/")
+  replace_with(tab, "Load the sample")
+  expect tab.is_disabled("Undo")
+
+  tab.click(css(`a[href$="report=13"]`))
+  tab.click("Reply")
+  own_draft = tab.value("Reply draft")
+  tab.type("Reply draft", " ")
+  expect tab.is_disabled("Mark as sent")
+  tab.click("Use a fresh draft")
+  expect tab.is_enabled("Mark as sent")
+  tab.click("Undo")
+  expect tab.value("Reply draft") == " "
+  tab.click("Undo")
+  expect tab.value("Reply draft") == own_draft and tab.is_disabled("Undo")
+}

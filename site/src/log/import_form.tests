@@ -219,3 +219,45 @@ test "joined lines of wind need her agreement too, and leaving out a problem isn
   tab.click("Save")
   expect saved_book(tab)?.readings.size == 2
 }
+
+const heading = "activity,date,start,end,note"
+
+test "a logged line changes nothing, even with a new note, and one with no end has no length" {
+  set_time_limit(120s)
+  logged = "{heading}\n\"Blasting, east pit\",1/12/2026,13:16,,Overburden"
+  tab = open_tab("/?screen=log")
+  expect preview(tab, logged) == "0 new, 1 already logged, 0 problems"
+  tab.click("Save")
+  expect tab.is_visible("There's nothing new to bring in.") and tab.is_disabled("Undo")
+
+  tab.type(box, "{logged}\nCoal wash plant,6/12/2026,17:00,")
+  tab.click("Save")
+  expect tab.is_visible("Brought in 1 line.")
+  expect rows(tab, 6)[0] == "Coal wash plant | Sun 6 Dec 2026, 5 pm | – | 0"
+  tab.type("Search", "Blasting")
+  expect rows(tab, 6)[1] == "Blasting, east pit | Tue 1 Dec 2026, 1:16 pm | – | 1"
+}
+
+test "a sheet with nothing but problems lists the first eight, and none can be left out" {
+  set_time_limit(120s)
+  tab = open_tab("/?screen=log")
+  expect preview(tab, heading + "\nPump,7/12/2026,04:10,05:40".repeat(10))
+    == "0 new, 0 already logged, 10 problems"
+  expect tab.texts(css(".problems li"))
+    == List.filled_by(8, index => "Line {index + 2}: “Pump” isn't on the map.") + ["And 2 more."]
+  expect not tab.is_visible("Leave out those lines")
+}
+
+test "Undo forgets the times that a correction gave, and Redo brings back the earlier ones" {
+  set_time_limit(120s)
+  as_sent = "{heading}\n\"Blasting, east pit\",1/12/2026,13:16,"
+  as_moved = "{heading}\n\"Blasting, east pit\",1/12/2026,13:06,"
+  tab = open_tab("/?screen=log")
+  move_blasts(tab, "10", :earlier)
+  tab.click("Undo")
+  expect preview(tab, as_sent) == "0 new, 1 already logged, 0 problems" and named(tab) == []
+  expect preview(tab, as_moved) == "1 new, 0 already logged, 0 problems"
+  tab.click("Cancel")
+  tab.click("Redo")
+  expect preview(tab, as_sent) == "0 new, 1 already logged, 0 problems" and named(tab) == ["Line 2"]
+}

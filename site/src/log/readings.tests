@@ -1,4 +1,4 @@
-import test_tabs { css }
+import test_tabs { css, open_tab }
 import ../browsing { busy_book, open_book, rows, saved_book, totals }
 import ../rules/helpers { at }
 import ../rules/wind { Wind }
@@ -38,4 +38,22 @@ test "moving a reading to another's minute doesn't erase that one" with test_tab
   tab.click("Save")
   expect saved_book(tab) == book
   expect tab.is_visible("The log already has a reading for that minute.")
+}
+
+test "a new reading needs a time and a direction, and its speed is rounded" with test_tabs {
+  set_time_limit(120s)
+  tab = open_tab("/?screen=log")
+  tab.click("Wind")
+  tab.click("Add a reading")
+  tab.click("Save")
+  expect tab.texts(css("dialog .alert")) == ["Give a date and a time."]
+  tab.type("Date", "2026-12-07")
+  tab.type("Time", "09:00")
+  tab.type("Blowing from", "VRB")
+  tab.type("Speed in km/h", "12.6")
+  tab.click("Save")
+  expect tab.texts(css("dialog .alert")) == ["Give degrees, or a point such as NW."]
+  tab.type("Blowing from", "360")
+  tab.click("Save")
+  expect rows(tab, 4)[0] == "Mon 7 Dec 2026, 9 am | N, 0° | 13 km/h"
 }

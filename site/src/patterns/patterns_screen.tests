@@ -1,4 +1,4 @@
-import test_tabs { BrowserTab, css }
+import test_tabs { BrowserTab, css, open_tab }
 import ../browsing { busy_book, crowded_book, download, open_book, rows, totals }
 import ../rules/book { Book }
 import ../rules/clock { Span }
@@ -73,6 +73,19 @@ test "no figure on the screen or in the download is mistaken for another" {
     "Still to review,,,,,1",
     "Total,,,5,,12",
   ]
+}
+
+test "each download begins with a byte-order mark, and then its heading" {
+  set_time_limit(120s)
+  (button, heading) = each(
+    ("Download register", "Report,From,To,Sound,Finding,Source,Event,Reply\r\n"),
+    ("Download CSV", "Activity,Runs,Hours running,Events,Share of runs,Reports\r\n"),
+  )
+
+  tab = open_tab("/?screen=patterns")
+  tab.click(button)
+  bytes = tab.downloads()[0].body
+  expect bytes[..3] == [0xef, 0xbb, 0xbf] and bytes[3..].starts_with(heading)
 }
 
 test "an empty book has no patterns" {

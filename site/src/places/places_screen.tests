@@ -1,4 +1,4 @@
-import test_tabs { css }
+import test_tabs { css, open_tab }
 import ../browsing { busy_book, crowded_book, open_book, saved_book }
 import ../rules/helpers { span }
 import ../rules/quarry { ann, first_blast, heard, second_blast }
@@ -76,4 +76,29 @@ test "opening a home or an activity and saving it changes nothing" {
   tab.click(each("Edit Bo", "Edit Trucks"))
   tab.click("Save")
   expect not tab.is_visible("Save") and saved_book(tab) == crowded_book()
+}
+
+test "a form shows just its latest refusal, keeps what was typed, and leaves nothing to undo" {
+  set_time_limit(120s)
+  (alert, reach) = (css("dialog .alert"), "Usually heard up to, in km")
+  tab = open_tab("/?screen=map")
+  for (button, message) in [
+    ("Add a home", "Give the resident's name."),
+    ("Add an activity", "Give the activity a name."),
+  ] {
+    tab.click(button)
+    tab.click("Save")
+    expect tab.texts(alert) == [message]
+    tab.click("Cancel")
+  }
+
+  tab.click("Edit Train loading")
+  tab.type(reach, "0")
+  tab.click("Save")
+  expect tab.texts(alert) == ["Say how many kilometres its sound carries."]
+  tab.click("Remove")
+  expect tab.texts(alert) == ["This activity has runs in the log. Remove those first."]
+  expect tab.value(reach) == "0"
+  tab.click("Cancel")
+  expect tab.is_disabled("Undo")
 }
