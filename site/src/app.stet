@@ -5,7 +5,9 @@ import widgets/shortcuts
 import widgets/toasts
 import widgets/tooltips
 import ./book_menu { BookDialogs, BookMenu, BookNotices }
-import ./desk { Step }
+import ./desk/history { Step }
+import ./desk/saving
+import ./desk/undoing
 import ./log/log_screen { LogScreen }
 import ./patterns/patterns_screen { PatternsScreen }
 import ./places/places_screen { PlacesScreen }
@@ -31,7 +33,9 @@ view Page() {
   live screen = Screen.from_name(router.query("screen") else "") else :reports
   live report = router.query("report")?.to_int()
 
-  fn press(key: KeyEvent) { desk.take_step(@listener.press(key, commands) else return) }
+  fn press(key: KeyEvent) {
+    undoing.take_step(@listener.press(key, commands) else return)
+  }
 
   <title>"{@screen.label} · Earshot"</title>
   <div class="shell" on.keydown={press(event)}>
@@ -49,7 +53,7 @@ view Page() {
     <main class="desk">
       <BookNotices/>
       // The sample stands in for a book that can't be read, and any change would be saved over it.
-      if not desk.is_unreadable {
+      if not saving.is_unreadable {
         match @screen {
           :reports => <ReportsScreen number={@report}/>
           :patterns => <PatternsScreen/>
@@ -78,8 +82,8 @@ view UndoButtons() {
     class="ghost icon"
     aria-label="Undo"
     data-tip="Undo"
-    disabled={not desk.can_undo}
-    on.click={desk.take_step(:back)}
+    disabled={not undoing.can_undo}
+    on.click={undoing.take_step(:back)}
   >
     <Icon name={icons.undo_2}/>
   </button>
@@ -87,8 +91,8 @@ view UndoButtons() {
     class="ghost icon"
     aria-label="Redo"
     data-tip="Redo"
-    disabled={not desk.can_redo}
-    on.click={desk.take_step(:forward)}
+    disabled={not undoing.can_redo}
+    on.click={undoing.take_step(:forward)}
   >
     <Icon name={icons.redo_2}/>
   </button>

@@ -7,6 +7,9 @@ import widgets/dialog
 import widgets/menus
 import widgets/toasts
 import ./desk
+import ./desk/changes
+import ./desk/saving
+import ./desk/undoing
 import ./form_dialog { FormDialog }
 import ./rules/backups
 import ./rules/book { Book }
@@ -24,7 +27,7 @@ var offered: Offer? = none
 pub view BookMenu() {
   <menus.Menu class="ghost" aria-label="Book">
     view label() { <Icon name={icons.book_open}/>"Book" }
-    if not desk.is_unreadable {
+    if not saving.is_unreadable {
       <menus.MenuItem on.click={@errand = :naming}>"Site and signature"</menus.MenuItem>
     }
     <menus.MenuItem on.click={download_backup()}>"Download a backup"</menus.MenuItem>
@@ -45,15 +48,15 @@ pub view BookDialogs() {
 
 // Says so if what's on the screen isn't the liaison's own, safely saved work.
 pub view BookNotices() {
-  if desk.is_unreadable {
+  if saving.is_unreadable {
     <p class="alert danger">
       "The book in this browser can't be read. From the Book menu, download a backup of it, in "
       "case it can be mended, and then restore an earlier one."
     </p>
   }
-  if desk.is_unsaved {
+  if saving.is_unsaved {
     <p class="alert danger unsaved" role="alert">
-      if desk.is_left_behind {
+      if saving.is_left_behind {
         "This tab won't save your changes, since another tab has changed the book. Download a "
         "backup from the Book menu. Then reload, and enter again whatever is missing."
       } else {
@@ -61,7 +64,7 @@ pub view BookNotices() {
       }
     </p>
   }
-  if desk.book.site == sample.site_name and not desk.is_unreadable {
+  if desk.book.site == sample.site_name and not saving.is_unreadable {
     <p class="sample">
       "This is a sample fortnight at an invented mine, so try anything. "
       <button class="link" on.click={offer(Book(), "an empty one")}>"Start your own book"</button>
@@ -70,17 +73,17 @@ pub view BookNotices() {
 }
 
 fn download_backup() {
-  Files.download(File([desk.backup()], "earshot-{today.date()}.json"))
+  Files.download(File([saving.backup()], "earshot-{today.date()}.json"))
 }
 
 fn offer(replacement: Book, name: Text) { @offered = Offer { book: replacement, name } }
 
 // `dialog.confirm` has no room for a third button, and would close when it was pressed.
 view ReplaceDialog(offer: Offer) {
-  var changes_when_asked = desk.outside_changes
+  var changes_when_asked = saving.outside_changes
 
   // Neither her answer nor a backup that she has downloaded covers what another tab saves later.
-  live is_outdated = desk.outside_changes != @changes_when_asked
+  live is_outdated = saving.outside_changes != @changes_when_asked
 
   task decline_on_going_back {
     await Window.wait_for(["popstate"])
@@ -88,9 +91,9 @@ view ReplaceDialog(offer: Offer) {
   }
 
   fn accept() {
-    desk.catch_up()
+    saving.catch_up()
     if @is_outdated { return }
-    desk.replace_book(offer.book)
+    changes.replace_book(offer.book)
     router.push("?screen=reports")
     @errand = if offer.book == Book() { :naming } else { none }
     @offered = none
@@ -107,13 +110,13 @@ view ReplaceDialog(offer: Offer) {
   >
     <h2>{title}</h2>
     <p id="way-back">
-      if desk.is_unreadable {
+      if saving.is_unreadable {
         "This book can't be read, so Undo won't bring it back. Download a backup of it first."
-      } else if desk.is_left_behind {
+      } else if saving.is_left_behind {
         "This book has {held}. Another tab has changed the saved one, so Undo may not bring this "
         "one back. Download a backup of it first."
       } else {
-        "This book has {held}, and Undo brings it back for a while. {desk.limits_of_undo}"
+        "This book has {held}, and Undo brings it back for a while. {undoing.limits}"
       }
     </p>
     if @is_outdated {
@@ -162,7 +165,7 @@ view NamesForm() {
 
   fn save() {
     names: (Text, Text) = (@site_name.trim(), @liaison.trim())
-    desk.attempt(it => it.set_names(names.0, names.1))
+    changes.make_or_warn(it => it.set_names(names.0, names.1))
     @errand = none
   }
 

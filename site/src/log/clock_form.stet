@@ -2,6 +2,7 @@
 import time
 import widgets/toasts
 import ../desk
+import ../desk/changes
 import ../form_dialog { FormDialog }
 import ../rules/correction { Correction, Minutes, Stretch, Way }
 import ../rules/period { Dates }
@@ -42,7 +43,7 @@ pub view ClockForm(on.close) {
     direction = @way else return refuse("Choose Earlier or Later.")
     wanted = Correction { stretch: chosen, minutes: amount, way: direction }
     count = @moving.size
-    desk.correct(book => book.correct_clock(wanted)) catch refusal {
+    changes.make_noting_lost_pairings(book => book.correct_clock(wanted)) catch refusal {
       obstacle = desk.book.run_in_the_way(wanted) else return refuse(refusal.message)
       return refuse("{refusal.message} That one is logged for {obstacle.span.full_text()}.")
     }

@@ -3,6 +3,7 @@ import browser
 import uploads
 import widgets/toasts
 import ../desk
+import ../desk/changes
 import ../form_dialog { FormDialog }
 import ../rules/importing { Join, Outcome, Sheet }
 
@@ -104,7 +105,7 @@ pub view ImportForm(sheet: Sheet, on.close) {
 }
 
 fn bring_in(sheet: Sheet, text: Text, joins_are_meant: Bool) {
-  outcome = desk.change(
+  outcome = changes.make_or_fail(
     book => importing.bring_in(edit book, sheet, text, joins_are_meant: joins_are_meant)
   )
   toasts.show("Brought in {outcome.taken.with_noun("line", "lines")}.", kind: :success)

@@ -1,6 +1,7 @@
 // Adds a wind reading, or edits one.
 import time
 import ../desk
+import ../desk/changes
 import ../form_dialog { FormDialog }
 import ../rules/clock { Minute }
 import ../rules/compass
@@ -22,7 +23,7 @@ pub view ReadingForm(original: Reading? = none, on.close) {
       wind.read_speed(@km_an_hour.trim()) else return refuse("Give a speed from 0 to 500 km/h.")
     (target, reading) =
       (original?.at, Reading { at: clock.minute_at(day, at), wind: Wind { from, speed } })
-    desk.change(book => book.save_reading(target, reading)) catch refusal {
+    changes.make_or_fail(book => book.save_reading(target, reading)) catch refusal {
       return refuse(refusal.message)
     }
 
@@ -30,7 +31,7 @@ pub view ReadingForm(original: Reading? = none, on.close) {
   }
 
   fn remove(at: Minute) {
-    desk.attempt(book => book.remove_reading(at))
+    changes.make_or_warn(book => book.remove_reading(at))
     on.close()
   }
 

@@ -1,6 +1,7 @@
 // Logs a run, or edits the one that has this id.
 import time
 import ../desk
+import ../desk/changes
 import ../form_dialog { FormDialog }
 import ../rules/clock { Minute }
 import ../rules/log_times
@@ -27,7 +28,7 @@ pub view RunForm(id: RunId? = none, original: Run? = none, on.close) {
     (some(day), some(from)) = (@date, @start) else return refuse("Give a date and a start time.")
     span = log_times.span(day, from, @end, @end_date) catch muddle { return refuse(muddle.message) }
     (target, run) = (id, Run { activity: chosen, span, note: @note.trim() })
-    desk.correct(book => _ = book.save_run(target, run)) catch refusal {
+    changes.make_noting_lost_pairings(book => _ = book.save_run(target, run)) catch refusal {
       return refuse(refusal.message)
     }
 
@@ -35,7 +36,10 @@ pub view RunForm(id: RunId? = none, original: Run? = none, on.close) {
   }
 
   fn remove(known: RunId) {
-    desk.correct(book => book.remove_run(known)) catch refusal { return refuse(refusal.message) }
+    changes.make_noting_lost_pairings(book => book.remove_run(known)) catch refusal {
+      return refuse(refusal.message)
+    }
+
     on.close()
   }
 

@@ -1,5 +1,5 @@
 // Adds an activity, or edits the one that has this id.
-import ../desk
+import ../desk/changes
 import ../form_dialog { FormDialog }
 import ../rules/records { Activity, ActivityId, Reach }
 import ../rules/sounds { Sound }
@@ -23,7 +23,7 @@ pub view ActivityForm(id: ActivityId? = none, original: Activity? = none, on.clo
     if @made.is_empty() { return refuse("Tick at least one sound.") }
     activity = Activity { name: @name.trim(), place, sounds: @made, reach }
     target = id
-    _ = desk.change(book => book.save_activity(target, activity)) catch refusal {
+    _ = changes.make_or_fail(book => book.save_activity(target, activity)) catch refusal {
       return refuse(refusal.message)
     }
 
@@ -31,7 +31,7 @@ pub view ActivityForm(id: ActivityId? = none, original: Activity? = none, on.clo
   }
 
   fn remove(known: ActivityId) {
-    desk.change(book => book.remove_activity(known)) catch refusal {
+    changes.make_or_fail(book => book.remove_activity(known)) catch refusal {
       return refuse(refusal.message)
     }
 

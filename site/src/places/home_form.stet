@@ -1,5 +1,5 @@
 // Adds a home, or edits the one that has this id.
-import ../desk
+import ../desk/changes
 import ../form_dialog { FormDialog }
 import ../rules/records { Home, HomeId }
 import ./place_fields { PlaceFields, Whereabouts }
@@ -15,7 +15,7 @@ pub view HomeForm(id: HomeId? = none, original: Home? = none, on.saved: HomeId, 
     place = @whereabouts.place() else return refuse(place_fields.how_to_place)
     home = Home { resident: @resident.trim(), address: @address.trim(), place }
     target = id
-    saved = desk.change(book => book.save_home(target, home)) catch refusal {
+    saved = changes.make_or_fail(book => book.save_home(target, home)) catch refusal {
       return refuse(refusal.message)
     }
 
@@ -24,7 +24,10 @@ pub view HomeForm(id: HomeId? = none, original: Home? = none, on.saved: HomeId, 
   }
 
   fn remove(known: HomeId) {
-    desk.change(book => book.remove_home(known)) catch refusal { return refuse(refusal.message) }
+    changes.make_or_fail(book => book.remove_home(known)) catch refusal {
+      return refuse(refusal.message)
+    }
+
     on.close()
   }
 

@@ -1,6 +1,7 @@
 // A report's candidates in order, each with the working behind its score.
 import icons { Icon }
 import ../desk
+import ../desk/changes
 import ../rules/ranking { Candidate }
 import ../rules/reasons
 import ../rules/records { Case, Report, RunId }
@@ -97,14 +98,14 @@ view Verdict(position: Size, case: Case, candidate: Candidate, rank: Int) {
         class="small"
         class.primary={rank == 1 and case.confirmed is none and candidate.likeness != :different}
         aria-label="Confirm {name}"
-        on.click={desk.attempt(book => book.confirm(position, id))}
+        on.click={changes.make_or_warn(book => book.confirm(position, id))}
       >
         <Icon name={icons.check}/>"Confirm"
       </button>
       <button
         class="small"
         aria-label="Reject {name}"
-        on.click={desk.attempt(book => book.reject(position, id))}
+        on.click={changes.make_or_warn(book => book.reject(position, id))}
       >
         <Icon name={icons.x}/>"Reject"
       </button>
@@ -115,7 +116,7 @@ view Verdict(position: Size, case: Case, candidate: Candidate, rank: Int) {
       <button
         class="small ghost end"
         aria-label="Take back {name}"
-        on.click={desk.attempt(book => book.reconsider(position, id))}
+        on.click={changes.make_or_warn(book => book.reconsider(position, id))}
       >
         "Take back"
       </button>

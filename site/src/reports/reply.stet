@@ -2,6 +2,8 @@
 import icons { Icon }
 import widgets/toasts
 import ../desk
+import ../desk/changes
+import ../desk/typing
 import ../rules/records { Case, Letter }
 import ../rules/replies
 
@@ -15,7 +17,7 @@ pub view Reply(position: Size, case: Case) {
         "The facts have changed since you replied. Here's a follow-up."
         <button
           class="small end"
-          on.click={desk.attempt(book => book.waive_follow_up(position, facts))}
+          on.click={changes.make_or_warn(book => book.waive_follow_up(position, facts))}
         >
           "No follow-up needed"
         </button>
@@ -32,7 +34,7 @@ pub view Reply(position: Size, case: Case) {
           if index == case.sent.size - 1 and case.edited is none {
             <button
               class="small ghost end"
-              on.click={desk.attempt(book => book.mark_unsent(position))}
+              on.click={changes.make_or_warn(book => book.mark_unsent(position))}
             >
               "Mark as not sent"
             </button>
@@ -46,7 +48,7 @@ pub view Reply(position: Size, case: Case) {
 
 view Editor(position: Size, case: Case) {
   fresh = replies.draft(desk.book, case)
-  letter = desk.typed_in(position) else case.edited else fresh
+  letter = typing.held_for(position) else case.edited else fresh
 
   if letter.facts != fresh.facts {
     <p class="alert warning">
@@ -56,7 +58,7 @@ view Editor(position: Size, case: Case) {
   <textarea
     aria-label="Reply draft"
     value={letter.text}
-    on.input={desk.type_reply(position, Letter { ..letter, text: value })}
+    on.input={typing.hold(position, Letter { ..letter, text: value })}
   ></textarea>
   <div class="row">
     <button class="primary" on.click={copy_text(letter.text)}>
@@ -64,13 +66,13 @@ view Editor(position: Size, case: Case) {
     </button>
     <button
       disabled={letter.text.is_blank()}
-      on.click={desk.attempt(book => book.mark_sent(position, letter))}
+      on.click={changes.make_or_warn(book => book.mark_sent(position, letter))}
     >
       "Mark as sent"
     </button>
     if letter.facts != fresh.facts {
       <button
-        on.click={desk.attempt(book => book.edit_reply(position, Letter {
+        on.click={changes.make_or_warn(book => book.edit_reply(position, Letter {
           ..letter,
           facts: fresh.facts,
         }))}
@@ -79,7 +81,10 @@ view Editor(position: Size, case: Case) {
       </button>
     }
     if letter != fresh {
-      <button class="ghost end" on.click={desk.attempt(book => book.edit_reply(position, none))}>
+      <button
+        class="ghost end"
+        on.click={changes.make_or_warn(book => book.edit_reply(position, none))}
+      >
         "Use a fresh draft"
       </button>
     }

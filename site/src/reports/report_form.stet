@@ -1,6 +1,7 @@
 // Takes down a new report, or corrects the one at `position`.
 import router
 import ../desk
+import ../desk/changes
 import ../form_dialog { FormDialog }
 import ../places/home_form { HomeForm }
 import ../rules/records { HomeId, Report }
@@ -81,9 +82,9 @@ pub view ReportForm(position: Size? = none, original: Report? = none, on.close) 
 
 fn store(position: Size?, report: Report) {
   corrected = position else {
-    added = desk.change(book => book.add_report(report))
+    added = changes.make_or_fail(book => book.add_report(report))
     return router.push("?report={added + 1}")
   }
 
-  desk.correct(book => book.correct_report(corrected, report))
+  changes.make_noting_lost_pairings(book => book.correct_report(corrected, report))
 }
