@@ -5,7 +5,8 @@ import widgets/toasts
 import ../desk
 import ../desk/changes
 import ../form_dialog { FormDialog }
-import ../rules/importing { Join, Outcome, Sheet }
+import ../rules/importing { Outcome }
+import ../rules/sheets { Join, Sheet }
 
 const most_items_shown = 8
 const most_lines_named = 40
@@ -59,7 +60,7 @@ pub view ImportForm(sheet: Sheet, on.close) {
     } else if not @outcome.problems.is_empty() and not @skips_problems {
       @problem = "Mend those lines, or choose to leave them out."
     } else {
-      bring_in(sheet, @text, @agrees_to_joins)
+      save_and_announce(sheet, @text, @agrees_to_joins)
       on.close()
     }
   }
@@ -72,7 +73,7 @@ pub view ImportForm(sheet: Sheet, on.close) {
     on.close={on.close()}
   >
     <p class="preview">
-      "The first line names the columns: {sheet.needed_columns}. {hint(sheet)} Dates have the day first."
+      "The first line names the columns: {sheet.needed_columns.join(", ")}. {hint(sheet)} Dates have the day first."
     </p>
     <uploads.DropZone class="stack" on.files={open(value)}>
       <label>
@@ -104,7 +105,7 @@ pub view ImportForm(sheet: Sheet, on.close) {
   </FormDialog>
 }
 
-fn bring_in(sheet: Sheet, text: Text, joins_are_meant: Bool) {
+fn save_and_announce(sheet: Sheet, text: Text, joins_are_meant: Bool) {
   outcome = changes.make_or_fail(
     book => importing.bring_in(edit book, sheet, text, joins_are_meant: joins_are_meant)
   )

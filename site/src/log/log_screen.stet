@@ -1,6 +1,6 @@
 import icons { Icon }
 import widgets/tabs
-import ../rules/importing { Sheet }
+import ../rules/sheets { Sheet }
 import ./import_form { ImportForm }
 import ./readings { Readings }
 import ./runs { Runs }

@@ -1,26 +1,14 @@
-// Brings the site's logs into the book, from a CSV file or from cells that were pasted.
-import csv
-import unicode
+// Brings the rows of a sheet into the book, and says what became of each.
 import ./book { Book, has_had }
 import ./cells
 import ./clock { Minute }
 import ./compass
 import ./log_times
 import ./records { ActivityId, Run, Timing }
+import ./sheets { Join, Problem, Row, Sheet }
 import ./wind { Reading, Wind }
 
-pub table Sheet | label: Str             | needed_columns: Str          | optional_columns: List<Text> {
-  runs          | "Machinery and blasts" | "activity, date, start, end" | ["end date", "note"]
-  wind          | "Wind"                 | "date, time, from, speed"    | []
-}
-
-// Lines that quote marks make into one. A sheet can't show whether those are ditto marks or hold a
-// note of several lines, so the liaison has to say.
-pub data Join { first: Int, last: Int }
-
-// Every line is taken, was in the book already, has a problem, or is joined to another. An unread
-// column has something in it that's being left out, which matters if it's the end date under
-// another name.
+// Every line is taken, was in the book already, has a problem, or is joined to another.
 pub data Outcome {
   taken: Int = 0,
   known: Int = 0,
@@ -31,12 +19,8 @@ pub data Outcome {
   unread_columns: List<Text> = [],
 }
 
-data Problem { message: Text }
-
-// One line's cells, by their column's name in lower case.
-data Row { line: Int, values: Map<Text, Text>, has_extra_cells: Bool }
-
-data Contents { rows: List<Row> = [], unread_columns: List<Text> = [] }
+// What became of a row that has no problem.
+type Fate = taken | known | known_by_earlier_times
 
 spec fn only_adds_runs(before: Book, after: Book) -> Bool {
   has_same_work(before, after)
@@ -79,11 +63,11 @@ pub fn bring_in(
       and book.earlier_timings == old book.earlier_timings
   }
 
-  var joins = List<Join>()
-  contents = read_sheet(split_lines(text, edit joins), sheet) catch problem {
-    return Outcome { problems: [problem.message], joins }
+  contents = sheets.contents(sheet, text) catch unreadable {
+    return Outcome { problems: [unreadable.message], joins: unreadable.joins }
   }
 
+  joins = contents.joins
   if not joins.is_empty() and not joins_are_meant { return Outcome { joins } }
   outcome = match sheet {
     :runs => add_runs(edit book, contents.rows)
@@ -97,7 +81,7 @@ fn add_runs(edit book: Book, rows: [Row]) -> Outcome {
   claim only_adds_runs(old book, book)
   claim adds_no_run_again(old book, book)
 
-  var outcome = Outcome {}, known_by_earlier_times = List<Int>()
+  var outcome = Outcome {}
   var logged = Set.of(book.runs.map((_, run) => run.timing()))
   logged_earlier = Set.of(book.earlier_timings.map(earlier => earlier.1))
   for row in rows {
@@ -105,20 +89,17 @@ fn add_runs(edit book: Book, rows: [Row]) -> Outcome {
     invariant every _, run in old book.runs { logged.has(run.timing()) }
 
     outcome.record(row, () => {
-      run = row.run(book)
-      if logged.has(run.timing()) { return false }
-      if logged_earlier.has(run.timing()) {
-        known_by_earlier_times.push(row.line)
-        return false
-      }
+      run = run_in(row, book)
+      if logged.has(run.timing()) { return :known }
+      if logged_earlier.has(run.timing()) { return :known_by_earlier_times }
 
       _ = book.save_run(none, run) catch refusal { fail Problem { message: refusal.message } }
       logged.add(run.timing())
-      true
+      :taken
     })
   }
 
-  Outcome { ..outcome, known_by_earlier_times }
+  outcome
 }
 
 fn add_readings(edit book: Book, rows: [Row]) -> Outcome {
@@ -127,7 +108,7 @@ fn add_readings(edit book: Book, rows: [Row]) -> Outcome {
   var given = Set<Minute>()
   for row in rows {
     outcome.record(row, () => {
-      reading = row.reading()
+      reading = reading_in(row)
       is_new = by_minute.get(reading.at) != reading
       if is_new and given.has(reading.at) {
         fail Problem { message: "An earlier line has another wind for that minute." }
@@ -135,7 +116,7 @@ fn add_readings(edit book: Book, rows: [Row]) -> Outcome {
 
       given.add(reading.at)
       by_minute[reading.at] = reading
-      is_new
+      if is_new { :taken } else { :known }
     })
   }
 
@@ -143,111 +124,37 @@ fn add_readings(edit book: Book, rows: [Row]) -> Outcome {
   outcome
 }
 
-// `add` returns false if the book had the row already.
-fn Outcome.record(edit self, row: Row, add: fn() -> Bool fails Problem) {
+fn Outcome.record(edit self, row: Row, add: fn() -> Fate fails Problem) {
   if row.has_extra_cells {
     return @problems.push(
       "Line {row.line}: It has too many cells. Put quotes round any that has a comma."
     )
   }
 
-  is_new = add() catch problem { return @problems.push("Line {row.line}: {problem.message}") }
-  if is_new { @taken += 1 } else { @known += 1 }
+  fate = add() catch problem { return @problems.push("Line {row.line}: {problem.message}") }
+  if fate == :taken { @taken += 1 } else { @known += 1 }
+  if fate == :known_by_earlier_times { @known_by_earlier_times.push(row.line) }
 }
 
-fn read_sheet(lines: [(Int, List<Text>)], sheet: Sheet) -> Contents {
-  headings = (lines.first() else return Contents {}).1.map(heading => unicode.trim(heading))
-  names = headings.map(heading => heading.lower_ascii().replace("_", " "))
-  needed = sheet.needed_columns.split_text(", ").list()
-  if not needed.all(name => names.count(it => it == name) == 1) {
-    fail Problem { message: "The first line has to name these columns: {sheet.needed_columns}." }
-  }
-
-  var unread_columns = List<Text>()
-  for index, name in names {
-    is_read = (needed.has(name) or sheet.optional_columns.has(name)) and names.find(name) == index
-    if not is_read and lines[1..].any(line => line.1.get(index)?.is_blank() == false) {
-      unread_columns.push(if name.is_empty() { "column {index + 1}" } else { headings[index] })
-    }
-  }
-
-  Contents { rows: lines[1..].map(((line, texts)) => Row.of(line, names, texts)), unread_columns }
-}
-
-// Every sheet has a column of dates, so its first line shows what parts the cells. A guess from
-// the other lines can be misled by commas in their notes.
-fn separator_of(text: Str) -> csv.Separator {
-  first_line = text.trim().cut('\n').0.lower_ascii()
-  others: List<csv.Separator> = ['\t', ';']
-  others.first_where(it => first_line.split(it).any(heading => heading.trim() == "date"))
-    else csv.guess_separator(text)
-}
-
-// Of two columns that have one name, the first is read.
-fn Row.of(line: Int, names: [Text], texts: [Text]) -> Row {
-  var values = Map<Text, Text>()
-  for index, name in reverse names { values[name] = texts.get(index)?.trim() else "" }
-  Row {
-    line,
-    values,
-    has_extra_cells: texts[min(names.size, texts.size)..].any(it => not it.is_blank()),
-  }
-}
-
-// The number and the cells of each line that isn't blank. `joins` gets those that were found even
-// if this fails, since ditto marks are often why it does.
-fn split_lines(written: Str, edit joins: List<Join>) -> List<(Int, List<Text>)> {
-  text = written.replace("\r\r\n", "\n").replace("\r\n", "\n").replace("\r", "\n")
-  separator = separator_of(text)
-  repaired = csv.repair(text, separator, leniency: csv.Leniency { quotes: :allow_bare })
-  var reader = csv.reader(repaired, separator), lines = List<(Int, List<Text>)>()
-  loop {
-    has_row = reader.next() catch error {
-      last = if error.kind == :unclosed_quote { text.trim_end().lines().size } else { error.line }
-      if last > reader.line { joins.push(Join { first: reader.line, last }) }
-      fail Problem { message: "That isn't valid CSV: {error}" }
-    }
-
-    if not has_row { return lines }
-    breaks = reader.row.sum(cell => cell.bytes.count(byte => byte == '\n'))
-    if breaks > 0 {
-      joins.push(Join { first: reader.line, last: reader.line + breaks })
-    }
-
-    texts = reader.row.map(cell => "{cell}")
-    if texts.any(cell => not cell.is_blank()) { lines.push((reader.line, texts)) }
-  }
-}
-
-fn Row.run(self, book: Book) -> Run {
-  activity = @needed("activity", "on the map", name => book.activity_named(name))
-  date = @needed("date", "a date", cells.date)
-  start = @needed("start", "a time", cells.time_of_day)
-  end = @optional("end", "a time", cells.time_of_day)
-  end_date = @optional("end date", "a date", cells.date)
+fn run_in(row: Row, book: Book) -> Run {
+  activity = row.needed("activity", "on the map", name => book.activity_named(name))
+  date = row.needed("date", "a date", cells.date)
+  start = row.needed("start", "a time", cells.time_of_day)
+  end = row.optional("end", "a time", cells.time_of_day)
+  end_date = row.optional("end date", "a date", cells.date)
   span = log_times.span(date, start, end, end_date) catch muddle {
     fail Problem { message: muddle.message }
   }
 
-  Run { activity, span, note: @values.get("note") else "" }
+  Run { activity, span, note: row.values.get("note") else "" }
 }
 
-fn Row.reading(self) -> Reading {
-  date = @needed("date", "a date", cells.date)
-  at = clock.minute_at(date, @needed("time", "a time", cells.time_of_day))
-  speed = @needed("speed", "a speed", wind.read_speed)
+fn reading_in(row: Row) -> Reading {
+  date = row.needed("date", "a date", cells.date)
+  at = clock.minute_at(date, row.needed("time", "a time", cells.time_of_day))
+  speed = row.needed("speed", "a speed", wind.read_speed)
 
   // Still air has no direction, and a station writes "CALM" or nothing there.
-  from = if speed == 0 { 0 } else { @needed("from", "a direction", compass.read_bearing) }
+  from = if speed == 0 { 0 } else { row.needed("from", "a direction", compass.read_bearing) }
   Reading { at, wind: Wind { from, speed } }
-}
-
-fn Row.optional<T: Owned>(self, column: Str, kind: Str, parse: fn(Str) -> T?) -> T? {
-  text = @values.get(column) else return none
-  if text.is_empty() { return none }
-  parse(text) else fail Problem { message: "“{text}” isn't {kind}." }
-}
-
-fn Row.needed<T: Owned>(self, column: Str, kind: Str, parse: fn(Str) -> T?) -> T {
-  @optional(column, kind, parse) else fail Problem { message: "Its “{column}” is blank." }
 }

@@ -348,7 +348,7 @@ test "no line of a sheet is left out without the preview saying so" (
   ending: Ending,
   last_ending: Ending,
 ) {
-  heading = "{sheet.needed_columns}, note".replace(", ", gap.text)
+  heading = (sheet.needed_columns + ["note"]).join(gap.text)
   texts = List.filled_by(lines.size, i => cells_of(lines[i], sheet, i).join(gap.text))
   var book = quarry.new_book()
   text = ([heading] + texts).join(ending.text) + last_ending.text
