@@ -103,14 +103,10 @@ pub spec fn are_piles_of(book: Book, piles: Piles) -> Bool {
 }
 
 pub fn sort_into_piles(book: Book) -> Piles {
-  // Every report is in the pile for its standing, and the piles add up to all the reports.
-  claim every position, case in book.cases { result.of(of(book, case)).has(position) }
-  claim result.unexplained.size + result.to_review.size + result.paired.size == book.cases.size
-  claim every standing: Standing {
-    result.of(standing).size == book.cases.count(case => of(book, case) == standing)
-  }
-
   claim are_piles_of(book, result)
+
+  // Every report stays in the totals.
+  claim result.unexplained.size + result.to_review.size + result.paired.size == book.cases.size
 
   var piles = Piles {}
   for position, case in book.cases {

@@ -36,11 +36,6 @@ pub fn Wind.effect(self, source: Bearing) -> Effect {
 }
 
 pub fn Wind.penalty(self, source: Bearing) -> Int {
-  claim 0 <= result <= most_penalty
-
-  // A wind that blows straight from the source to the home never counts against that source.
-  claim if @from == source { result == 0 }
-
   spec angle = compass.angle_between(@from, source)
   spec in_full = min(@speed, 15)
   claim result

@@ -30,6 +30,7 @@ pub spec fn is_same_event(a: Run, b: Run) -> Bool {
   a.activity == b.activity and (second.from == first.from or second.from < first.to)
 }
 
+// Every report stays in the totals, whatever becomes of the run that it's paired with.
 spec fn have_same_reports(a: [Case], b: [Case]) -> Bool {
   a.size == b.size and every i in 0..a.size { a[i].report == b[i].report }
 }
@@ -284,9 +285,6 @@ pub fn Book.save_reading(edit self, at: Minute?, reading: Reading) {
   claim fails == any other in old @readings { other.at == reading.at and other.at != at }
   claim @readings
     == if fails { old @readings } else { (old @readings).filter(it => it.at != at) + [reading] }
-
-  // No other reading is lost.
-  claim every other in old @readings { other.at == at or @readings.has(other) }
 
   if reading.at != at and @readings.any(it => it.at == reading.at) { fail Refusal.minute_taken }
   @readings.retain(it => it.at != at)

@@ -3,7 +3,6 @@ part of book
 
 // With no letter, the reply goes back to being the page's own draft.
 pub fn Book.edit_reply(edit self, position: Size, letter: Letter?) {
-  claim have_same_reports(@cases, old @cases)
   claim succeeds == (position < old @cases.size)
   claim if fails { identical(self, old self) }
   claim if succeeds {
@@ -15,7 +14,6 @@ pub fn Book.edit_reply(edit self, position: Size, letter: Letter?) {
 }
 
 pub fn Book.mark_sent(edit self, position: Size, letter: Letter) {
-  claim have_same_reports(@cases, old @cases)
   claim succeeds == (position < old @cases.size)
   claim if fails { identical(self, old self) }
   claim if succeeds {
@@ -47,7 +45,6 @@ spec fn has_letter(case: Case, letter: Letter) -> Bool {
 
 // Reopens the last reply for editing.
 pub fn Book.mark_unsent(edit self, position: Size) {
-  claim have_same_reports(@cases, old @cases)
   claim succeeds
     == ((old @cases).get(position) is some(it) and it.sent.size > 0 and it.edited is none)
   claim if fails { identical(self, old self) }

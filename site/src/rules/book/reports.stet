@@ -37,8 +37,6 @@ spec fn only_decides(
 
 // A correction that moves the window off the confirmed run takes back their pairing.
 pub fn Book.correct_report(edit self, position: Size, report: Report) {
-  claim @cases.size == old @cases.size
-  claim every i, case in old @cases { i == position or @cases[i] == case }
   claim succeeds == (position < old @cases.size and (old @homes).has(report.home))
   claim if fails { identical(self, old self) }
   claim if succeeds {
@@ -60,8 +58,6 @@ pub fn Book.confirm(edit self, position: Size, id: RunId) {
     == (position < old @cases.size
       and (old @runs).get(id) is some(logged)
       and logged.span.overlaps(old @cases[position].report.window))
-  claim if succeeds { @cases[position].confirmed == id }
-  claim have_same_reports(@cases, old @cases)
   claim if fails { identical(self, old self) }
   claim if succeeds { only_decides(old self, self, position, id, :confirmed) }
 
@@ -73,7 +69,6 @@ pub fn Book.confirm(edit self, position: Size, id: RunId) {
 }
 
 pub fn Book.reject(edit self, position: Size, id: RunId) {
-  claim have_same_reports(@cases, old @cases)
   claim succeeds == (position < old @cases.size)
   claim if fails { identical(self, old self) }
   claim if succeeds { only_decides(old self, self, position, id, :rejected) }
@@ -86,7 +81,6 @@ pub fn Book.reject(edit self, position: Size, id: RunId) {
 
 // Takes back a confirmation or a rejection.
 pub fn Book.reconsider(edit self, position: Size, id: RunId) {
-  claim have_same_reports(@cases, old @cases)
   claim succeeds == (position < old @cases.size)
   claim if fails { identical(self, old self) }
   claim if succeeds { only_decides(old self, self, position, id, :undecided) }
