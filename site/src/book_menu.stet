@@ -10,7 +10,8 @@ import ./desk
 import ./desk/changes
 import ./desk/saving
 import ./desk/undoing
-import ./form_dialog { FormDialog }
+import ./form_dialog { RecordDialog }
+import ./forms
 import ./rules/backups
 import ./rules/book { Book }
 import ./sample
@@ -162,21 +163,19 @@ view RestoreDialog() {
 view NamesForm() {
   var site_name: Text = desk.book.site
   var liaison: Text = desk.book.liaison
+  live form = forms.state(on.close: @errand = none)
 
-  fn save() {
-    names: (Text, Text) = (@site_name.trim(), @liaison.trim())
-    changes.make_or_warn(it => it.set_names(names.0, names.1))
-    @errand = none
-  }
-
-  <FormDialog
+  <RecordDialog
     title="How your replies are signed"
+    form={@form}
     record={(copy desk.book.site, copy desk.book.liaison)}
-    problem=""
-    on.save={save()}
-    on.close={@errand = none}
+    on.save={@form.submit(() => store_names(@site_name.trim(), @liaison.trim()))}
   >
     <label>"Your name" <input value={edit @liaison}/></label>
     <label>"The site's name" <input value={edit @site_name}/></label>
-  </FormDialog>
+  </RecordDialog>
+}
+
+fn store_names(site: Text, liaison: Text) {
+  changes.make_or_fail(it => it.set_names(site, liaison))
 }

@@ -1,4 +1,7 @@
 // How the screens change the book. Each change is saved at once, as one step that can be undone.
+//
+// A change is run again if another tab saves meanwhile, so it can't read a view's vars or
+// parameters. That's why a form hands its id and its record to a plain function, `store`.
 import browser
 import widgets/toasts
 import ../desk

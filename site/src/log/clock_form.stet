@@ -4,6 +4,7 @@ import widgets/toasts
 import ../desk
 import ../desk/changes
 import ../form_dialog { FormDialog }
+import ../forms { refuse }
 import ../rules/correction { Correction, Minutes, Stretch, Way }
 import ../rules/period { Dates }
 import ../rules/records { ActivityId, Run, RunId }
@@ -26,41 +27,36 @@ pub view ClockForm(on.close) {
   var last: time.Date? = none
   var minutes = ""
   var way: Way? = none
-  var problem = ""
   var log_when_opened = copy desk.book.runs
+  live form = forms.state(on.close: on.close())
   live stretch = stretch_of(@activity, @first, @last)
   live moving = runs_in(@stretch, desk.book.runs)
 
   // If another tab has corrected these runs meanwhile, saving here would move them twice.
-  live are_as_they_were = @moving == runs_in(@stretch, @log_when_opened)
+  live is_outdated = @moving != runs_in(@stretch, @log_when_opened)
 
   fn save() {
-    if @activity is none { return refuse("Choose the activity.") }
-    if @first is none or @last is none { return refuse("Give a first and a last date.") }
-    chosen = @stretch else return refuse("The last date can't be before the first.")
-    amount =
-      read_minutes(@minutes) else return refuse("Give the minutes as a whole number from 1 to 720.")
-    direction = @way else return refuse("Choose Earlier or Later.")
+    if @activity is none { refuse("Choose the activity.") }
+    if @first is none or @last is none { refuse("Give a first and a last date.") }
+    chosen = @stretch else refuse("The last date can't be before the first.")
+    amount = read_minutes(@minutes) else refuse("Give the minutes as a whole number from 1 to 720.")
+    direction = @way else refuse("Choose Earlier or Later.")
     wanted = Correction { stretch: chosen, minutes: amount, way: direction }
     count = @moving.size
     changes.make_noting_lost_pairings(book => book.correct_clock(wanted)) catch refusal {
-      obstacle = desk.book.run_in_the_way(wanted) else return refuse(refusal.message)
-      return refuse("{refusal.message} That one is logged for {obstacle.span.full_text()}.")
+      obstacle = desk.book.run_in_the_way(wanted) else refuse(refusal.message)
+      refuse("{refusal.message} That one is logged for {obstacle.span.full_text()}.")
     }
 
     how_far = "{amount.with_noun("minute", "minutes")} {direction.name}"
     toasts.show("Moved {count.with_noun("run", "runs")} {how_far}.", kind: :success)
-    on.close()
   }
-
-  fn refuse(message: Str) { @problem = message }
 
   <FormDialog
     title="Correct a clock"
-    record={@are_as_they_were}
-    problem={@problem}
-    on.save={save()}
-    on.close={on.close()}
+    form={@form}
+    is_outdated={@is_outdated}
+    on.save={@form.submit(save)}
   >
     <label>
       "Activity"

@@ -5,6 +5,7 @@ import widgets/toasts
 import ../desk
 import ../desk/changes
 import ../form_dialog { FormDialog }
+import ../forms { refuse }
 import ../rules/importing { Outcome }
 import ../rules/sheets { Join, Sheet }
 
@@ -31,14 +32,14 @@ pub view ImportForm(sheet: Sheet, on.close) {
   var text = ""
   var agrees_to_joins = false
   var skips_problems = false
-  var problem = ""
+  live form = forms.state(on.close: on.close())
   live outcome = trial(sheet, @text)
 
   fn set_text(entered: Str) {
     @text = entered
     @agrees_to_joins = false
     @skips_problems = false
-    @problem = ""
+    @form.clear_problem()
   }
 
   action open(files: List<File>) {
@@ -48,30 +49,24 @@ pub view ImportForm(sheet: Sheet, on.close) {
     if contents is some(found) {
       set_text(found)
     } else {
-      @problem = "That file can't be read. Save it as “CSV UTF-8”."
+      @form.show_problem("That file can't be read. Save it as “CSV UTF-8”.")
     }
   }
 
   fn save() {
-    if @outcome.taken == 0 {
-      @problem = "There's nothing new to bring in."
-    } else if not @outcome.joins.is_empty() and not @agrees_to_joins {
-      @problem = "Take out any ditto marks, or agree that the joined lines are meant as one."
-    } else if not @outcome.problems.is_empty() and not @skips_problems {
-      @problem = "Mend those lines, or choose to leave them out."
-    } else {
-      save_and_announce(sheet, @text, @agrees_to_joins)
-      on.close()
+    if @outcome.taken == 0 { refuse("There's nothing new to bring in.") }
+    if not @outcome.joins.is_empty() and not @agrees_to_joins {
+      refuse("Take out any ditto marks, or agree that the joined lines are meant as one.")
     }
+
+    if not @outcome.problems.is_empty() and not @skips_problems {
+      refuse("Mend those lines, or choose to leave them out.")
+    }
+
+    store(sheet, @text, @agrees_to_joins)
   }
 
-  <FormDialog
-    title="Import {sheet.label.lower_ascii()}"
-    record={()}
-    problem={@problem}
-    on.save={save()}
-    on.close={on.close()}
-  >
+  <FormDialog title="Import {sheet.label.lower_ascii()}" form={@form} on.save={@form.submit(save)}>
     <p class="preview">
       "The first line names the columns: {sheet.needed_columns.join(", ")}. {hint(sheet)} Dates have the day first."
     </p>
@@ -105,7 +100,7 @@ pub view ImportForm(sheet: Sheet, on.close) {
   </FormDialog>
 }
 
-fn save_and_announce(sheet: Sheet, text: Text, joins_are_meant: Bool) {
+fn store(sheet: Sheet, text: Text, joins_are_meant: Bool) {
   outcome = changes.make_or_fail(
     book => importing.bring_in(edit book, sheet, text, joins_are_meant: joins_are_meant)
   )

@@ -2,7 +2,8 @@
 import time
 import ../desk
 import ../desk/changes
-import ../form_dialog { FormDialog }
+import ../form_dialog { RecordDialog }
+import ../forms { refuse }
 import ../rules/clock { Minute }
 import ../rules/compass
 import ../rules/wind { Reading, Wind }
@@ -13,36 +14,21 @@ pub view ReadingForm(original: Reading? = none, on.close) {
   var of_day = original.map(reading => clock.time_of(reading.at))
   var direction = original.map(reading => "{reading.wind.from}") else ""
   var km_an_hour = original.map(reading => "{reading.wind.speed}") else ""
-  var problem = ""
+  live form = forms.state(on.close: on.close())
 
   fn save() {
-    (some(day), some(at)) = (@date, @of_day) else return refuse("Give a date and a time.")
-    from = compass.read_bearing(@direction.trim())
-      else return refuse("Give degrees, or a point such as NW.")
-    speed =
-      wind.read_speed(@km_an_hour.trim()) else return refuse("Give a speed from 0 to 500 km/h.")
-    (target, reading) =
-      (original?.at, Reading { at: clock.minute_at(day, at), wind: Wind { from, speed } })
-    changes.make_or_fail(book => book.save_reading(target, reading)) catch refusal {
-      return refuse(refusal.message)
-    }
-
-    on.close()
+    (some(day), some(at)) = (@date, @of_day) else refuse("Give a date and a time.")
+    from =
+      compass.read_bearing(@direction.trim()) else refuse("Give degrees, or a point such as NW.")
+    speed = wind.read_speed(@km_an_hour.trim()) else refuse("Give a speed from 0 to 500 km/h.")
+    store(original?.at, Reading { at: clock.minute_at(day, at), wind: Wind { from, speed } })
   }
 
-  fn remove(at: Minute) {
-    changes.make_or_warn(book => book.remove_reading(at))
-    on.close()
-  }
-
-  fn refuse(message: Str) { @problem = message }
-
-  <FormDialog
+  <RecordDialog
     title="Wind reading"
+    form={@form}
     record={desk.book.readings.first_where(it => it.at == original?.at)}
-    problem={@problem}
-    on.save={save()}
-    on.close={on.close()}
+    on.save={@form.submit(save)}
   >
     <div class="fields">
       <label>"Date" <input type="date" value={edit @date}/></label>
@@ -52,8 +38,16 @@ pub view ReadingForm(original: Reading? = none, on.close) {
     </div>
     view buttons() {
       if original is some(known) {
-        <button type="button" class="danger" on.click={remove(known.at)}>"Remove"</button>
+        <button type="button" class="danger" on.click={@form.submit(() => remove(known.at))}>
+          "Remove"
+        </button>
       }
     }
-  </FormDialog>
+  </RecordDialog>
 }
+
+fn store(at: Minute?, reading: Reading) {
+  changes.make_or_fail(book => book.save_reading(at, reading))
+}
+
+fn remove(at: Minute) { changes.make_or_fail(book => book.remove_reading(at)) }

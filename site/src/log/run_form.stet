@@ -2,7 +2,8 @@
 import time
 import ../desk
 import ../desk/changes
-import ../form_dialog { FormDialog }
+import ../form_dialog { RecordDialog }
+import ../forms { refuse }
 import ../rules/clock { Minute }
 import ../rules/log_times
 import ../rules/records { ActivityId, Run, RunId }
@@ -21,36 +22,20 @@ pub view RunForm(id: RunId? = none, original: Run? = none, on.close) {
   var end = end_after(original, 1).map(minute => clock.time_of(minute))
   var end_date = end_after(original, clock.day).map(minute => clock.date_of(minute))
   var note: Text = original?.note else ""
-  var problem = ""
+  live form = forms.state(on.close: on.close())
 
   fn save() {
-    chosen = @activity else return refuse("Choose the activity.")
-    (some(day), some(from)) = (@date, @start) else return refuse("Give a date and a start time.")
-    span = log_times.span(day, from, @end, @end_date) catch muddle { return refuse(muddle.message) }
-    (target, run) = (id, Run { activity: chosen, span, note: @note.trim() })
-    changes.make_noting_lost_pairings(book => _ = book.save_run(target, run)) catch refusal {
-      return refuse(refusal.message)
-    }
-
-    on.close()
+    chosen = @activity else refuse("Choose the activity.")
+    (some(day), some(from)) = (@date, @start) else refuse("Give a date and a start time.")
+    span = log_times.span(day, from, @end, @end_date) catch muddle { refuse(muddle.message) }
+    store(id, Run { activity: chosen, span, note: @note.trim() })
   }
 
-  fn remove(known: RunId) {
-    changes.make_noting_lost_pairings(book => book.remove_run(known)) catch refusal {
-      return refuse(refusal.message)
-    }
-
-    on.close()
-  }
-
-  fn refuse(message: Str) { @problem = message }
-
-  <FormDialog
+  <RecordDialog
     title={if id is none { "New run" } else { "Edit this run" }}
+    form={@form}
     record={original}
-    problem={@problem}
-    on.save={save()}
-    on.close={on.close()}
+    on.save={@form.submit(save)}
   >
     <label>
       "What ran?"
@@ -72,8 +57,18 @@ pub view RunForm(id: RunId? = none, original: Run? = none, on.close) {
     <label>"Note, if any" <input value={edit @note}/></label>
     view buttons() {
       if id is some(known) {
-        <button type="button" class="danger" on.click={remove(known)}>"Remove"</button>
+        <button type="button" class="danger" on.click={@form.submit(() => remove(known))}>
+          "Remove"
+        </button>
       }
     }
-  </FormDialog>
+  </RecordDialog>
+}
+
+fn store(id: RunId?, run: Run) {
+  changes.make_noting_lost_pairings(book => _ = book.save_run(id, run))
+}
+
+fn remove(id: RunId) {
+  changes.make_noting_lost_pairings(book => book.remove_run(id))
 }

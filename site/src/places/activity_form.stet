@@ -1,6 +1,7 @@
 // Adds an activity, or edits the one that has this id.
 import ../desk/changes
-import ../form_dialog { FormDialog }
+import ../form_dialog { RecordDialog }
+import ../forms { refuse }
 import ../rules/records { Activity, ActivityId, Reach }
 import ../rules/sounds { Sound }
 import ./place_fields { PlaceFields, Whereabouts }
@@ -10,42 +11,25 @@ pub view ActivityForm(id: ActivityId? = none, original: Activity? = none, on.clo
   var made: List<Sound> = original?.sounds else []
   var reach_km = place_fields.write_km(original?.reach else 4000)
   var whereabouts = Whereabouts.of(original?.place)
-  var problem = ""
+  live form = forms.state(on.close: on.close())
 
   fn set_made(sound: Sound, is_made: Bool) {
     @made = Sound.all.filter(it => if it == sound { is_made } else { @made.has(it) })
   }
 
   fn save() {
-    if @name.is_blank() { return refuse("Give the activity a name.") }
-    place = @whereabouts.place() else return refuse(place_fields.how_to_place)
-    reach = read_reach(@reach_km) else return refuse("Say how many kilometres its sound carries.")
-    if @made.is_empty() { return refuse("Tick at least one sound.") }
-    activity = Activity { name: @name.trim(), place, sounds: @made, reach }
-    target = id
-    _ = changes.make_or_fail(book => book.save_activity(target, activity)) catch refusal {
-      return refuse(refusal.message)
-    }
-
-    on.close()
+    if @name.is_blank() { refuse("Give the activity a name.") }
+    place = @whereabouts.place() else refuse(place_fields.how_to_place)
+    reach = read_reach(@reach_km) else refuse("Say how many kilometres its sound carries.")
+    if @made.is_empty() { refuse("Tick at least one sound.") }
+    store(id, Activity { name: @name.trim(), place, sounds: @made, reach })
   }
 
-  fn remove(known: ActivityId) {
-    changes.make_or_fail(book => book.remove_activity(known)) catch refusal {
-      return refuse(refusal.message)
-    }
-
-    on.close()
-  }
-
-  fn refuse(message: Str) { @problem = message }
-
-  <FormDialog
+  <RecordDialog
     title={if id is none { "New activity" } else { "Edit this activity" }}
+    form={@form}
     record={original}
-    problem={@problem}
-    on.save={save()}
-    on.close={on.close()}
+    on.save={@form.submit(save)}
   >
     <PlaceFields whereabouts={edit @whereabouts}>
       <label>"Name" <input placeholder="Dozer, north dump" value={edit @name}/></label>
@@ -69,10 +53,18 @@ pub view ActivityForm(id: ActivityId? = none, original: Activity? = none, on.clo
     }
     view buttons() {
       if id is some(known) {
-        <button type="button" class="danger" on.click={remove(known)}>"Remove"</button>
+        <button type="button" class="danger" on.click={@form.submit(() => remove(known))}>
+          "Remove"
+        </button>
       }
     }
-  </FormDialog>
+  </RecordDialog>
 }
 
 fn read_reach(km: Str) -> Reach? { Reach.of(try place_fields.read_km(km)) }
+
+fn store(id: ActivityId?, activity: Activity) {
+  changes.make_or_fail(book => book.save_activity(id, activity))
+}
+
+fn remove(id: ActivityId) { changes.make_or_fail(book => book.remove_activity(id)) }

@@ -1,6 +1,7 @@
 // Adds a home, or edits the one that has this id.
 import ../desk/changes
-import ../form_dialog { FormDialog }
+import ../form_dialog { RecordDialog }
+import ../forms { refuse }
 import ../rules/records { Home, HomeId }
 import ./place_fields { PlaceFields, Whereabouts }
 
@@ -8,37 +9,19 @@ pub view HomeForm(id: HomeId? = none, original: Home? = none, on.saved: HomeId, 
   var resident: Text = original?.resident else ""
   var address: Text = original?.address else ""
   var whereabouts = Whereabouts.of(original?.place)
-  var problem = ""
+  live form = forms.state(on.close: on.close())
 
   fn save() {
-    if @resident.is_blank() { return refuse("Give the resident's name.") }
-    place = @whereabouts.place() else return refuse(place_fields.how_to_place)
-    home = Home { resident: @resident.trim(), address: @address.trim(), place }
-    target = id
-    saved = changes.make_or_fail(book => book.save_home(target, home)) catch refusal {
-      return refuse(refusal.message)
-    }
-
-    on.saved(saved)
-    on.close()
+    if @resident.is_blank() { refuse("Give the resident's name.") }
+    place = @whereabouts.place() else refuse(place_fields.how_to_place)
+    on.saved(store(id, Home { resident: @resident.trim(), address: @address.trim(), place }))
   }
 
-  fn remove(known: HomeId) {
-    changes.make_or_fail(book => book.remove_home(known)) catch refusal {
-      return refuse(refusal.message)
-    }
-
-    on.close()
-  }
-
-  fn refuse(message: Str) { @problem = message }
-
-  <FormDialog
+  <RecordDialog
     title={if id is none { "New home" } else { "Edit this home" }}
+    form={@form}
     record={original}
-    problem={@problem}
-    on.save={save()}
-    on.close={on.close()}
+    on.save={@form.submit(save)}
   >
     <PlaceFields whereabouts={edit @whereabouts}>
       <label>"Resident" <input value={edit @resident}/></label>
@@ -46,8 +29,16 @@ pub view HomeForm(id: HomeId? = none, original: Home? = none, on.saved: HomeId, 
     </PlaceFields>
     view buttons() {
       if id is some(known) {
-        <button type="button" class="danger" on.click={remove(known)}>"Remove"</button>
+        <button type="button" class="danger" on.click={@form.submit(() => remove(known))}>
+          "Remove"
+        </button>
       }
     }
-  </FormDialog>
+  </RecordDialog>
 }
+
+fn store(id: HomeId?, home: Home) -> HomeId {
+  changes.make_or_fail(book => book.save_home(id, home))
+}
+
+fn remove(id: HomeId) { changes.make_or_fail(book => book.remove_home(id)) }

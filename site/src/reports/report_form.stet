@@ -2,7 +2,8 @@
 import router
 import ../desk
 import ../desk/changes
-import ../form_dialog { FormDialog }
+import ../form_dialog { RecordDialog }
+import ../forms { refuse }
 import ../places/home_form { HomeForm }
 import ../rules/records { HomeId, Report }
 import ../rules/sounds { Sound }
@@ -20,28 +21,23 @@ pub view ReportForm(position: Size? = none, original: Report? = none, on.close) 
   }
 
   var is_adding_home = false
-  var problem = ""
+  live form = forms.state(on.close: on.close())
 
   // The sound follows the resident's words until the liaison chooses one herself. A click on the
   // one that's suggested is a choice too, though it changes nothing.
   live sound = @chosen_sound else sounds.suggested_by(@words) else :other
 
   fn save() {
-    from = @home else return refuse("Choose who reported it.")
-    window = @when.window() else return refuse("Give a date and a time, however rough.")
-    report = Report { home: from, window, sound: @sound, words: @words.trim() }
-    store(position, report) catch refusal { return refuse(refusal.message) }
-    on.close()
+    from = @home else refuse("Choose who reported it.")
+    window = @when.window() else refuse("Give a date and a time, however rough.")
+    store(position, Report { home: from, window, sound: @sound, words: @words.trim() })
   }
 
-  fn refuse(message: Str) { @problem = message }
-
-  <FormDialog
+  <RecordDialog
     title={if position is some(at) { "Edit report {at + 1}" } else { "Take down a report" }}
+    form={@form}
     record={original}
-    problem={@problem}
-    on.save={save()}
-    on.close={on.close()}
+    on.save={@form.submit(save)}
   >
     <div class="with-button">
       <label>
@@ -74,7 +70,7 @@ pub view ReportForm(position: Size? = none, original: Report? = none, on.close) 
       }
     </fieldset>
     <WhenFields when={edit @when}/>
-  </FormDialog>
+  </RecordDialog>
   if @is_adding_home {
     <HomeForm on.saved={@home = value} on.close={@is_adding_home = false}/>
   }
