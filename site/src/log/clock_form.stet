@@ -10,9 +10,7 @@ import ../rules/period { Dates }
 import ../rules/records { ActivityId, Run, RunId }
 
 fn stretch_of(activity: ActivityId?, first: time.Date?, last: time.Date?) -> Stretch? {
-  (from, to) = (try first, try last)
-  if to < from { return none }
-  Stretch { activity: try activity, dates: Dates { first: from, last: to } }
+  Stretch { activity: try activity, dates: Dates.given(first, last) catch _ { return none } }
 }
 
 fn runs_in(stretch: Stretch?, runs: Map<RunId, Run>) -> Map<RunId, Run> {
@@ -36,12 +34,16 @@ pub view ClockForm(on.close) {
   live is_outdated = @moving != runs_in(@stretch, @log_when_opened)
 
   fn save() {
-    if @activity is none { refuse("Choose the activity.") }
-    if @first is none or @last is none { refuse("Give a first and a last date.") }
-    chosen = @stretch else refuse("The last date can't be before the first.")
+    chosen = @activity else refuse("Choose the activity.")
+    dates = Dates.given(@first, @last) catch bad { refuse(bad.message) }
     amount = read_minutes(@minutes) else refuse("Give the minutes as a whole number from 1 to 720.")
     direction = @way else refuse("Choose Earlier or Later.")
-    wanted = Correction { stretch: chosen, minutes: amount, way: direction }
+    wanted = Correction {
+      stretch: Stretch { activity: chosen, dates },
+      minutes: amount,
+      way: direction,
+    }
+
     count = @moving.size
     changes.make_noting_lost_pairings(book => book.correct_clock(wanted)) catch refusal {
       obstacle = desk.book.run_in_the_way(wanted) else refuse(refusal.message)

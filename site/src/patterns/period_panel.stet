@@ -3,7 +3,8 @@ import browser
 import icons { Icon }
 import time
 import ../desk
-import ../rules/period { Period }
+import ../forms { refuse }
+import ../rules/period { Dates, Period }
 import ../rules/register
 import ./chosen
 
@@ -36,7 +37,7 @@ fn download_register() {
 view DatesForm() {
   var first: time.Date? = none
   var last: time.Date? = none
-  var problem = ""
+  live form = forms.state()
 
   // A key would do this too, but would take the focus away each time that she chose a period.
   task follow_the_period {
@@ -46,7 +47,7 @@ view DatesForm() {
   }
 
   fn fill_in(period: Period) {
-    @problem = ""
+    @form.clear_problem()
     match period {
       :whole_book => (@first, @last) = (none, none)
       :dates(dates) => (@first, @last) = (dates.first, dates.last)
@@ -54,8 +55,7 @@ view DatesForm() {
   }
 
   fn show_dates() {
-    (some(from), some(to)) = (@first, @last) else return refuse("Give a first and a last date.")
-    show(Period.between(from, to) else return refuse("The last date can't be before the first."))
+    show(:dates(Dates.given(@first, @last) catch bad { refuse(bad.message) }))
   }
 
   fn show(period: Period) {
@@ -63,14 +63,12 @@ view DatesForm() {
     chosen.choose(period)
   }
 
-  fn refuse(message: Str) { @problem = message }
-
-  <form on.submit={show_dates()}>
+  <form on.submit={@form.submit(show_dates)}>
     <div class="fields">
       <label>"First date" <input type="date" value={edit @first}/></label>
       <label>"Last date" <input type="date" value={edit @last}/></label>
     </div>
-    if not @problem.is_empty() { <p class="alert danger" role="alert">{@problem}</p> }
+    if not @form.problem.is_empty() { <p class="alert danger" role="alert">{@form.problem}</p> }
     <div class="row">
       <button class="primary">"Show period"</button>
       <button type="button" on.click={show(:whole_book)}>"Whole book"</button>

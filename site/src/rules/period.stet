@@ -5,6 +5,21 @@ import ./clock { Minute, Span, day }
 // Both dates are included.
 pub data Dates { first: time.Date, last: time.Date } where first <= last
 
+pub table BadDates | message: Str {
+  missing          | "Give a first and a last date."
+  backwards        | "The last date can't be before the first."
+}
+
+// The dates in a form's two fields, either of which may be blank.
+pub fn Dates.given(first: time.Date?, last: time.Date?) -> Dates {
+  claim succeeds == (first is some(from) and last is some(to) and from <= to)
+  claim if succeeds { first == result.first and last == result.last }
+
+  (some(from), some(to)) = (first, last) else fail BadDates.missing
+  if to < from { fail BadDates.backwards }
+  Dates { first: from, last: to }
+}
+
 pub type Period = whole_book | dates(Dates)
 
 pub fn Period.between(first: time.Date, last: time.Date) -> Period? {
@@ -13,7 +28,7 @@ pub fn Period.between(first: time.Date, last: time.Date) -> Period? {
     period is :dates(chosen) and chosen.first == first and chosen.last == last
   }
 
-  if last < first { none } else { Period.dates(Dates { first, last }) }
+  Period.dates(Dates.given(first, last) catch _ { return none })
 }
 
 pub fn Period.of_month(month: time.YearMonth) -> Period {

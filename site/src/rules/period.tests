@@ -1,6 +1,8 @@
 import ./helpers { at, days, december, span }
 
 expect Period.between(december(6), december(5)) is none
+expect Dates.given(december(6), december(5)) fails BadDates.backwards
+expect Dates.given(december(6), none) fails BadDates.missing
 
 test "a period runs from the midnight that begins its first date to the one that ends its last" {
   period = days("2026-12-02", "2026-12-03")
