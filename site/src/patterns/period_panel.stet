@@ -1,5 +1,4 @@
 // Names the period that's showing, gives its register, and lets her choose another.
-import browser
 import icons { Icon }
 import time
 import ../desk
@@ -7,6 +6,7 @@ import ../forms { refuse }
 import ../rules/period { Dates, Period }
 import ../rules/register
 import ./chosen
+import ./downloads
 
 pub view PeriodPanel() {
   <section class="sheet-of-paper period">
@@ -31,7 +31,7 @@ fn left_out() -> Text {
 
 fn download_register() {
   text = register.csv_text(register.lines(desk.book, desk.mysteries, chosen.period))
-  Files.download(File(["\u{feff}{text}"], chosen.period.csv_name("complaints-register")))
+  downloads.offer_csv("complaints-register", text)
 }
 
 view DatesForm() {

@@ -1,13 +1,13 @@
 // The table of how often each activity drew complaints.
-import browser
-import csv
 import fields
 import icons { Icon }
 import extra/data_table { column }
 import ../desk
+import ../rules/activity_csv
 import ../rules/clock
 import ../rules/tally { Tally }
 import ./chosen
+import ./downloads
 
 pub data Rate { id: Int, name: Text, share: F64?, counts: Tally }
 pub Rate is fields.Fields
@@ -72,34 +72,9 @@ view Share(counts: Tally) {
   </span>
 }
 
-// The file goes on past the activities, so that it too accounts for all the period's reports.
+// The file lists the activities in the order that the table is showing.
 fn download(rates: [Rate]) {
-  var out = csv.Writer.for_people(',')
-  out.write_row(["Activity", "Runs", "Hours running", "Events", "Share of runs", "Reports"])
-  for rate in rates {
-    counts = rate.counts
-    hours = (F64(counts.minutes) / 60.0).to_fixed(1)
-    out.write_row([
-      rate.name,
-      "{counts.runs}",
-      hours,
-      "{counts.events}",
-      counts.share_text(chosen.period),
-      "{counts.reports}",
-    ])
-  }
-
-  out.write_row([
-    "Unexplained",
-    "",
-    "",
-    "{chosen.figures.mysteries}",
-    "",
-    "{chosen.figures.piles.unexplained.size}",
-  ])
-  out.write_row(["Still to review", "", "", "", "", "{chosen.figures.piles.to_review.size}"])
-  out.write_row(["Total", "", "", "{chosen.figures.events()}", "", "{chosen.figures.reports}"])
-  Files.download(
-    File(["\u{feff}{out.take_text()}"], chosen.period.csv_name("complaints-by-activity"))
-  )
+  activities = rates.map(rate => (copy rate.name, rate.counts))
+  text = activity_csv.text(activities, chosen.figures, chosen.period)
+  downloads.offer_csv("complaints-by-activity", text)
 }
