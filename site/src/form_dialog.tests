@@ -42,7 +42,7 @@ fn with_a_change_to(subject: Subject) -> Book {
   var book = busy_book()
   place = Place { bearing: 45, metres: 2500 }
   match subject {
-    :report => book.correct_report(0, heard(bo, :hum, span(9, "01:00", "02:00")))
+    :report => book.edit_report(0, heard(bo, :hum, span(9, "01:00", "02:00")))
     :run => _ = book.save_run(dozer_night, Run { activity: dozer, span: span(1, "21:00", "04:00") })
     :reading =>
       book.add_readings([Reading { at: at(1, "22:00"), wind: Wind { from: 0, speed: 5 } }])

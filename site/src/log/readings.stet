@@ -9,11 +9,11 @@ import ../rules/compass
 import ../rules/wind { Reading }
 import ./reading_form { ReadingForm }
 
-pub data Line { time: Text, when: Text, point: Text, reading: Reading }
-pub Line is fields.Fields
+pub data ReadingRow { time: Text, when: Text, point: Text, reading: Reading }
+pub ReadingRow is fields.Fields
 
-fn line_for(reading: Reading) -> Line {
-  Line {
+fn row_for(reading: Reading) -> ReadingRow {
+  ReadingRow {
     time: clock.sortable_text(reading.at),
     when: "{clock.date_text(reading.at)}, {clock.time_text(reading.at)}",
     point: compass.point_name(reading.wind.from),
@@ -30,8 +30,8 @@ pub view Readings() {
     column("reading.wind.speed", "Speed"),
     data_table.actions_column("Edit"),
   ]
-  live lines = desk.book.readings.map(line_for)
-  live table = data_table.table(@lines, line => line.time, @columns, default_sort: "-time")
+  live rows = desk.book.readings.map(row_for)
+  live table = data_table.table(@rows, row => row.time, @columns, default_sort: "-time")
 
   <DataTable
     table={@table}
@@ -41,18 +41,18 @@ pub view Readings() {
     view buttons() {
       <AddButton label="Add a reading" on.click={@is_adding = true}/>
     }
-    view cell(line, field) {
-      blowing = line.reading.wind
+    view cell(row, field) {
+      blowing = row.reading.wind
       match field {
-        "time" => "{line.when}"
+        "time" => "{row.when}"
         "reading.wind.from" => {
-          "{line.point}, {blowing.from}° "
+          "{row.point}, {blowing.from}° "
           <span style.display="inline-block" style.rotate="{blowing.from}deg">
             <Icon name={icons.arrow_down}/>
           </span>
         }
         "reading.wind.speed" => "{blowing.speed} km/h"
-        else => <EditButton name={line.when} on.click={@editing = line.reading}/>
+        else => <EditButton name={row.when} on.click={@editing = row.reading}/>
       }
     }
   </DataTable>

@@ -9,7 +9,7 @@ import ../rules/records { RunId }
 import ./clock_form { ClockForm }
 import ./run_form { RunForm }
 
-pub data Line {
+pub data RunRow {
   id: Int,
   activity: Text,
   start: Text,
@@ -19,11 +19,11 @@ pub data Line {
   note: Text,
 }
 
-pub Line is fields.Fields
+pub RunRow is fields.Fields
 
-fn all_lines() -> List<Line> {
+fn all_rows() -> List<RunRow> {
   reports = Map.of(desk.traced, event => (event.run, event.cases.size))
-  desk.book.runs.map((id, run) => Line {
+  desk.book.runs.map((id, run) => RunRow {
     id: Int(id),
     activity: desk.book.activity(run.activity).name,
     start: clock.sortable_text(run.span.from),
@@ -46,8 +46,8 @@ pub view Runs() {
     column("note", "Note", cell_class: "wrap"),
     data_table.actions_column("Edit"),
   ]
-  live lines = all_lines()
-  live table = data_table.table(@lines, line => "{line.id}", @columns, default_sort: "-start")
+  live rows = all_rows()
+  live table = data_table.table(@rows, row => "{row.id}", @columns, default_sort: "-start")
 
   <DataTable table={@table} label="Runs" empty="Nothing is logged yet.">
     view buttons() {
@@ -58,15 +58,15 @@ pub view Runs() {
         </button>
       </div>
     }
-    view cell(line, field) {
+    view cell(row, field) {
       match field {
-        "start" => "{line.when}"
-        "minutes" => if line.minutes == 0 { "–" } else { {clock.length_text(line.minutes)} }
+        "start" => "{row.when}"
+        "minutes" => if row.minutes == 0 { "–" } else { {clock.length_text(row.minutes)} }
         "actions" => <EditButton
-          name="{line.activity}, {line.when}"
-          on.click={@editing = RunId(line.id)}
+          name="{row.activity}, {row.when}"
+          on.click={@editing = RunId(row.id)}
         />
-        else => "{@table.cell_text(line, field)}"
+        else => "{@table.cell_text(row, field)}"
       }
     }
   </DataTable>

@@ -74,7 +74,7 @@ test "opening a run and saving it changes nothing, however long it lasts" {
   expect not tab.is_visible("Save") and saved_book(tab) == book
 }
 
-test "a run that's corrected to another activity goes back to be reviewed" {
+test "a run that's changed to another activity goes back to be reviewed" {
   var book = busy_book()
   book.confirm(0, quarry.dozer_night)
   tab = open_book(book, address: "/?screen=log")

@@ -4,14 +4,14 @@ import ../rules/clock { Span }
 import ../rules/figures
 import ./chosen
 
-data Line { title: Text, when: Span, cases: List<Size>, belongs: Bool }
+data ListedEvent { title: Text, when: Span, cases: List<Size>, belongs: Bool }
 
-fn is_shown(line: Line) -> Bool {
-  line.belongs or line.cases.any(it => figures.has_report(chosen.period, desk.book, it))
+fn is_shown(item: ListedEvent) -> Bool {
+  item.belongs or item.cases.any(it => figures.has_report(chosen.period, desk.book, it))
 }
 
-fn unexplained_lines() -> List<Line> {
-  desk.mysteries.map(it => Line {
+fn unexplained_events() -> List<ListedEvent> {
+  desk.mysteries.map(it => ListedEvent {
     title: it.sound.label,
     when: it.when,
     cases: it.cases,
@@ -19,10 +19,10 @@ fn unexplained_lines() -> List<Line> {
   })
 }
 
-fn traced_lines() -> List<Line> {
+fn traced_events() -> List<ListedEvent> {
   desk.traced.map(it => {
     run = desk.book.run(it.run)
-    Line {
+    ListedEvent {
       title: desk.book.activity(run.activity).name,
       when: run.span,
       cases: it.cases,
@@ -38,7 +38,7 @@ pub view EventLists() {
         title="Unexplained"
         events={chosen.figures.mysteries}
         reports={chosen.figures.piles.unexplained.size}
-        lines={unexplained_lines()}
+        listed={unexplained_events()}
       >
         "Reports of the same sound, at times that overlap, count as one event. "
         "One time that ends as another begins doesn't overlap it."
@@ -49,7 +49,7 @@ pub view EventLists() {
         title="Traced to the site"
         events={chosen.figures.traced}
         reports={chosen.figures.piles.paired.size}
-        lines={traced_lines()}
+        listed={traced_events()}
       >
         "Reports that are paired with the same run count as one event."
       </Events>
@@ -57,7 +57,7 @@ pub view EventLists() {
   </div>
 }
 
-view Events(title: Str, events: Size, reports: Size, lines: [Line], children: view()) {
+view Events(title: Str, events: Size, reports: Size, listed: [ListedEvent], children: view()) {
   <hgroup>
     <h2>
       "{title}: {events.with_noun("event", "events")} from {reports.with_noun("report", "reports")}"
@@ -65,15 +65,15 @@ view Events(title: Str, events: Size, reports: Size, lines: [Line], children: vi
     <p>children()</p>
   </hgroup>
   <ul class="list">
-    for index, line in lines.filter(is_shown).sorted_by(it => -it.when.from) key index {
+    for index, item in listed.filter(is_shown).sorted_by(it => -it.when.from) key index {
       <li>
         <div>
-          <strong>{line.title}</strong>
-          <small>{line.when.full_text()}</small>
-          if not line.belongs { <span class="badge">"Counted in another period"</span> }
+          <strong>{item.title}</strong>
+          <small>{item.when.full_text()}</small>
+          if not item.belongs { <span class="badge">"Counted in another period"</span> }
         </div>
         <p class="reporters">
-          for position in line.cases {
+          for position in item.cases {
             case = desk.book.cases.get(position) else continue
             <a href="?report={position + 1}">{desk.book.home(case.report.home).resident}</a>
           }

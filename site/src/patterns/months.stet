@@ -7,8 +7,8 @@ import ../rules/figures
 import ../rules/period { Period }
 import ./chosen
 
-// The total is the line that has no month.
-pub data Line {
+// The total is the row that has no month.
+pub data MonthRow {
   title: Text,
   month: time.YearMonth?,
   reports: Int,
@@ -18,13 +18,13 @@ pub data Line {
   events: Int,
 }
 
-pub Line is fields.Fields
+pub MonthRow is fields.Fields
 
 fn period_of(month: time.YearMonth?) -> Period { Period.of_month(month else return :whole_book) }
 
-fn line(title: Str, month: time.YearMonth?) -> Line {
+fn row_for(title: Str, month: time.YearMonth?) -> MonthRow {
   counted = chosen.figures_for(period_of(month))
-  Line {
+  MonthRow {
     title,
     month,
     reports: counted.reports,
@@ -45,16 +45,16 @@ pub view Months() {
     column("paired", "Paired", sortable: false),
     column("events", "Events", sortable: false),
   ]
-  live lines =
-    figures.months(desk.book).map(it => line(period.month_text(it), it)) + [line("Total", none)]
-  live table = data_table.table(@lines, it => it.title, @columns, is_paged: false)
+  live rows = figures.months(desk.book).map(it => row_for(period.month_text(it), it))
+    + [row_for("Total", none)]
+  live table = data_table.table(@rows, it => it.title, @columns, is_paged: false)
 
   <section class="sheet-of-paper months">
     <h2>"Month by month"</h2>
     <data_table.Table table={@table} label="Month by month" cards={false} class="figures">
       // All the rows are drawn, so that the total can stay in view while the months scroll.
       view body() {
-        for index in 0..@lines.size {
+        for index in 0..@rows.size {
           row = @table.row_at(index) else continue
           <data_table.TableRow table={@table} index={index} row={row}>
             view cell(shown, field) {
@@ -71,7 +71,7 @@ pub view Months() {
   </section>
 }
 
-view MonthButton(shown: Line) {
+view MonthButton(shown: MonthRow) {
   <button
     class="link row-link"
     aria-current={if period_of(shown.month) == chosen.period { "true" }}

@@ -61,12 +61,12 @@ fn next_step(case: Case, stands: Standing) -> Text {
 }
 
 view Heading(position: Size, case: Case, stands: Standing) {
-  var is_correcting = false
+  var is_editing = false
 
   home = desk.book.home(case.report.home)
 
-  if @is_correcting {
-    <ReportForm position={position} original={case.report} on.close={@is_correcting = false}/>
+  if @is_editing {
+    <ReportForm position={position} original={case.report} on.close={@is_editing = false}/>
   }
 
   <header>
@@ -74,7 +74,7 @@ view Heading(position: Size, case: Case, stands: Standing) {
     <p class="row muted">
       <span class="standing">{stands.label}</span>
       "Report {position + 1}"
-      <button class="small ghost end" on.click={@is_correcting = true}>
+      <button class="small ghost end" on.click={@is_editing = true}>
         <Icon name={icons.pencil}/>"Edit report"
       </button>
     </p>

@@ -136,7 +136,7 @@ fn mended_book(mending: Mending) -> Book {
   match mending {
     :resident => _ = book.save_home(ann, Home { ..book.home(ann), resident: "Anne" })
     :activity => _ = book.save_activity(dozer, Activity { ..book.activity(dozer), name: "D11" })
-    :report => book.correct_report(0, Report { ..book.cases[0].report, sound: :clatter })
+    :report => book.edit_report(0, Report { ..book.cases[0].report, sound: :clatter })
     :run => _ = book.save_run(dozer_night, Run { activity: dozer, span: span(1, "21:00", "04:00") })
     :pairing => book.reconsider(0, dozer_night)
   }

@@ -1,4 +1,4 @@
-// Takes down a new report, or corrects the one at `position`.
+// Takes down a new report, or edits the one at `position`.
 import router
 import ../desk
 import ../desk/changes
@@ -77,10 +77,10 @@ pub view ReportForm(position: Size? = none, original: Report? = none, on.close) 
 }
 
 fn store(position: Size?, report: Report) {
-  corrected = position else {
+  edited = position else {
     added = changes.make_or_fail(book => book.add_report(report))
     return router.push("?report={added + 1}")
   }
 
-  changes.make_noting_lost_pairings(book => book.correct_report(corrected, report))
+  changes.make_noting_lost_pairings(book => book.edit_report(edited, report))
 }

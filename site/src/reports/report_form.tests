@@ -115,7 +115,7 @@ test "a time that hasn't come yet is queried" {
   expect tab.texts(css(".preview")) == ["Window: Wed 1 Jan 1969, 6 pm to 10 pm."]
 }
 
-test "correcting a report's time off its source takes back the pairing, and says so" {
+test "editing a report's time off its source takes back the pairing, and says so" {
   tab = open_book(busy_book(), address: "/?report=1")
   tab.click("Confirm 1, Dozer")
   tab.click("Edit report")

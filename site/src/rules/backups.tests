@@ -36,9 +36,9 @@ test "a book from before follow-ups could be waived still opens, and comes back 
 type Few = Int where 0 <= it < 4
 
 type Change =
-  | log_run(corrected: Few?, is_blast: Bool, start: Few, length: Few)
+  | log_run(edited: Few?, is_blast: Bool, start: Few, length: Few)
   | remove_run(Few)
-  | save_reading(corrected: Few?, minute: Few)
+  | save_reading(edited: Few?, minute: Few)
   | import_readings(List<Few>)
   | report(start: Few, end: Few, words: Text)
   | confirm(position: Few, run: Few)
@@ -56,15 +56,15 @@ fn run_id(index: Few) -> RunId { RunId(Int(quarry.second_blast) + index) }
 
 fn make(edit kept: Book, change: Change) {
   match change {
-    :log_run(corrected, is_blast, start, length) => {
+    :log_run(edited, is_blast, start, length) => {
       ran = Span { from: minute(start), to: minute(start) + length }
-      kept.save_run(corrected.map(run_id), Run {
+      kept.save_run(edited.map(run_id), Run {
         activity: if is_blast { blasting } else { dozer },
         span: ran,
       })
     }
     :remove_run(index) => kept.remove_run(run_id(index))
-    :save_reading(corrected, offset) => kept.save_reading(corrected.map(minute), reading(offset))
+    :save_reading(edited, offset) => kept.save_reading(edited.map(minute), reading(offset))
     :import_readings(offsets) => kept.add_readings(offsets.map(reading))
     :report(start, end, words) => {
       window = span(9, "00:0{start}", "00:0{end}")

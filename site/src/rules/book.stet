@@ -40,7 +40,7 @@ pub type Book {
   next_id: Int,
 }
   // A confirmed pairing is always with a logged run inside the report's window, whichever of the
-  // two is corrected later.
+  // two is edited later.
   claim every case in @cases { is_pairing_in_window(case, @runs) }
   claim every case in @cases { @homes.has(case.report.home) }
   claim every _, run in @runs { @activities.has(run.activity) }

@@ -35,23 +35,23 @@ test "taking back one rejection leaves the others" {
   expect book.cases[0].rejected == [trucks_evening]
 }
 
-test "correcting a report keeps its replies and its rejections" {
+test "editing a report keeps its replies and its rejections" {
   var book = with_a_pairing()
   (sent, edited) = (Letter { text: "Sorry", facts: "" }, Letter { text: "Also", facts: "" })
   book.reject(0, trucks_evening)
   book.mark_sent(0, sent)
   book.edit_reply(0, edited)
   report = heard(bo, :hum, span(9, "01:00", "02:00"))
-  book.correct_report(0, report)
+  book.edit_report(0, report)
   expect book.cases == [Case { report, rejected: [trucks_evening], edited, sent: [sent] }]
 }
 
-test "a pairing outlasts a correction only while the times still overlap" {
+test "a pairing outlasts an edit only while the times still overlap" {
   var book = with_a_pairing()
-  book.correct_report(0, heard(ann, :beeps, span(1, "21:00", "22:00")))
+  book.edit_report(0, heard(ann, :beeps, span(1, "21:00", "22:00")))
   book.save_run(dozer_night, Run { activity: dozer, span: span(1, "21:30", "04:00") })
   expect book.cases[0].confirmed == dozer_night
-  book.correct_report(0, heard(ann, :beeps, span(1, "21:00", "21:29")))
+  book.edit_report(0, heard(ann, :beeps, span(1, "21:00", "21:29")))
   expect book.cases[0].confirmed is none
 
   book = with_a_pairing()
@@ -59,7 +59,7 @@ test "a pairing outlasts a correction only while the times still overlap" {
   expect book.cases[0].confirmed is none
 }
 
-test "rejecting a run doesn't rule out the activity that it's later corrected to" {
+test "rejecting a run doesn't rule out the activity that it's later changed to" {
   var book = with_a_pairing()
   book.reject(0, dozer_night)
   book.reject(0, trucks_evening)
@@ -110,10 +110,10 @@ test "one event can't be logged twice, but shifts can follow each other" {
 
 test "a reading replaces the one for the same minute" {
   var book = Book()
-  corrected = Reading { at: at(1, "10:00"), wind: Wind { from: 90, speed: 8 } }
-  book.add_readings([Reading { ..corrected, wind: Wind { from: 0, speed: 5 } }])
-  book.add_readings([corrected])
-  expect book.readings == [corrected]
+  newer = Reading { at: at(1, "10:00"), wind: Wind { from: 90, speed: 8 } }
+  book.add_readings([Reading { ..newer, wind: Wind { from: 0, speed: 5 } }])
+  book.add_readings([newer])
+  expect book.readings == [newer]
 }
 
 test "a saved book reads back, unless it pairs a report with a run outside its window" {

@@ -74,7 +74,7 @@ test "wind is read from pasted cells" {
   expect book.readings[0] == Reading { at: at(1, "09:00"), wind: Wind { from: 315, speed: 13 } }
 }
 
-test "a corrected reading counts as new, and replaces the old one" {
+test "a changed reading counts as new, and replaces the old one" {
   var book = Book()
   _ = bring_in(edit book, :wind, "date,time,from,speed\n1/12/26,9:00,N,12")
   expect bring_in(edit book, :wind, "date,time,from,speed\n1/12/26,9:00,S,12")
@@ -214,8 +214,8 @@ test "the wind in the log is the sheet's, less its problems, and what was there 
   }
 
   for reading in before {
-    is_corrected = lines.any(((hour, _)) => reading_at(hour, 0).at == reading.at)
-    expect is_corrected or book.readings.has(reading)
+    is_replaced = lines.any(((hour, _)) => reading_at(hour, 0).at == reading.at)
+    expect is_replaced or book.readings.has(reading)
   }
 
   expect bring_in(edit book, :wind, text).taken == 0
@@ -325,9 +325,9 @@ table Jotting | text: Str {
   closing     | `on 8/12/26"`
 }
 
-type Line = logged(has_date: Bool, note: Jotting) | jotted(Jotting)
+type TypedLine = logged(has_date: Bool, note: Jotting) | jotted(Jotting)
 
-fn cells_of(line: Line, sheet: Sheet, index: Int) -> List<Text> {
+fn cells_of(line: TypedLine, sheet: Sheet, index: Int) -> List<Text> {
   match line {
     :jotted(note) => [note.text]
     :logged(has_date, note) => {
@@ -342,7 +342,7 @@ fn cells_of(line: Line, sheet: Sheet, index: Int) -> List<Text> {
 }
 
 test "no line of a sheet is left out without the preview saying so" (
-  lines: List<Line>,
+  lines: List<TypedLine>,
   sheet: Sheet,
   gap: Gap,
   ending: Ending,
@@ -373,7 +373,7 @@ test "no line of a sheet is left out without the preview saying so" (
 }
 
 // In a sheet that can be read, a cell that's left open goes on to the next line that has a mark.
-fn joins_in(lines: [Line]) -> List<Join> {
+fn joins_in(lines: [TypedLine]) -> List<Join> {
   var joins = List<Join>(), opened: Int? = none
   for index, line in lines {
     note = match line {

@@ -1,5 +1,5 @@
-// The complaints register, which is published. The file is written from `Line`s alone, and the only
-// typed text that a line can hold is its source's name.
+// The complaints register, which is published. The file is written from `RegisterLine`s alone, and
+// the only typed text that a line can hold is its source's name.
 import csv
 import ./book { Book }
 import ./clock { Minute, Span }
@@ -18,7 +18,7 @@ pub table Finding | label: Str {
 }
 
 // Reports are numbered from 1, and an event goes by the lowest number in it.
-pub data Line {
+pub data RegisterLine {
   number: Int,
   window: Span,
   sound: Sound,
@@ -49,11 +49,11 @@ fn first_in_event(book: Book, mysteries: [Mystery], position: Size) -> Size? {
   (try mysteries.first_where(it => it.cases.has(position))).cases.min()
 }
 
-fn line_for(book: Book, mysteries: [Mystery], position: Size) -> Line {
+fn line_for(book: Book, mysteries: [Mystery], position: Size) -> RegisterLine {
   claim result.number == position + 1 and is_true_to(book, book.cases[position], result)
 
   case = book.cases[position]
-  Line {
+  RegisterLine {
     number: position + 1,
     window: case.report.window,
     sound: case.report.sound,
@@ -65,7 +65,7 @@ fn line_for(book: Book, mysteries: [Mystery], position: Size) -> Line {
 }
 
 // A line has its own report's facts, and names a source only if she has confirmed that one.
-spec fn is_true_to(book: Book, case: Case, line: Line) -> Bool {
+spec fn is_true_to(book: Book, case: Case, line: RegisterLine) -> Bool {
   is_reached = any _, run in book.runs { run.span.to >= case.report.window.to }
   finding: Finding = match standing.of(book, case) {
     :paired => :paired
@@ -87,7 +87,7 @@ spec fn is_true_to(book: Book, case: Case, line: Line) -> Bool {
 }
 
 // The mysteries are the whole book's.
-pub fn lines(book: Book, mysteries: [Mystery], period: Period) -> List<Line> {
+pub fn lines(book: Book, mysteries: [Mystery], period: Period) -> List<RegisterLine> {
   // Each of the period's reports has one line, and there are no others.
   claim every position, case in book.cases {
     result.count(line => line.number == position + 1) == Int(period.has(case.report.window.from))
@@ -109,7 +109,7 @@ pub fn lines(book: Book, mysteries: [Mystery], period: Period) -> List<Line> {
     }
   }
 
-  var found = List<Line>()
+  var found = List<RegisterLine>()
   for position, case in book.cases {
     invariant every line in found { line.number <= position }
     invariant every earlier in 0..position {
@@ -136,7 +136,7 @@ fn minute_text(minute: Minute) -> Text {
   "{clock.date_of(minute)} {of_day.hour.zero_pad(2)}:{of_day.minute.zero_pad(2)}"
 }
 
-pub fn csv_text(listed: [Line]) -> Text {
+pub fn csv_text(listed: [RegisterLine]) -> Text {
   var out = csv.Writer.for_people(',')
   out.write_row(["Report", "From", "To", "Sound", "Finding", "Source", "Event", "Reply"])
   for line in listed {

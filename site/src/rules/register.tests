@@ -3,7 +3,7 @@ import ./helpers { days, span }
 import ./quarry { ann, blasting, bo, first_blast, heard }
 import ./records { Activity, Home, Letter, Report, Run }
 
-fn lines_of(book: Book, period: Period) -> List<Line> {
+fn lines_of(book: Book, period: Period) -> List<RegisterLine> {
   lines(book, events.mysteries(book, standing.sort_into_piles(book).unexplained), period)
 }
 
@@ -73,7 +73,7 @@ test "nothing that's typed goes out, but for the name of a confirmed source" (
 
   for id, run in copy book.runs { book.save_run(id, Run { ..run, note: secret }) }
   for position, case in copy book.cases {
-    book.correct_report(position, Report { ..case.report, words: secret })
+    book.edit_report(position, Report { ..case.report, words: secret })
     book.mark_sent(position, letter)
     book.waive_follow_up(position, secret)
     book.edit_reply(position, letter)

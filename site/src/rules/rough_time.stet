@@ -91,7 +91,7 @@ pub fn RoughTime.window(self, date: time.Date) -> Span? {
   }
 }
 
-// The plainest way to say a window, for a form that corrects one.
+// The plainest way to say a window, for a form that edits one.
 pub fn describing(window: Span) -> (time.Date, RoughTime) {
   // Opening a report and saving it again doesn't move its window.
   claim if window.minutes() < day { result.1.window(result.0) == window }

@@ -13,7 +13,7 @@ pub fn reports_lost(now: Version, next: Version) -> List<Report> {
   claim result.size >= cases.size - kept.size
   claim every report in result { cases.any(case => case.report == report) }
 
-  // Within one book a report keeps its position, so taking back a correction loses none.
+  // Within one book a report keeps its position, so taking back an edit loses none.
   claim if next.opening == now.opening {
     result.size == max(0, cases.size - kept.size)
       and every i, report in result { report == cases[kept.size + i].report }

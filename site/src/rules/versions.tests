@@ -7,7 +7,7 @@ fn with_reports(reports: [Report], opening: Int) -> Version {
   Version { book, opening }
 }
 
-test "a report that reads differently is a correction in one book, and is lost between two" {
+test "a report that reads differently is an edit in one book, and is lost between two" {
   (hum, thump) =
     (heard(ann, :hum, span(5, "01:00", "02:00")), heard(bo, :thump, span(5, "01:00", "02:00")))
   now = with_reports([hum, hum], 0)

@@ -53,7 +53,7 @@ spec fn only_reopens(before: [Case], after: [Case], id: RunId) -> Bool {
   }
 }
 
-// A correction that moves a run out of a report's window takes back their pairing. One that gives
+// An edit that moves a run out of a report's window takes back their pairing. One that gives
 // it another activity takes back every decision on it, since those were about the old activity.
 pub fn Book.save_run(edit self, id: RunId?, run: Run) -> ignorable RunId {
   claim have_same_reports(@cases, old @cases)
@@ -279,7 +279,7 @@ pub fn Book.add_readings(edit self, readings: [Reading]) {
   @readings = by_minute.values()
 }
 
-// Corrects the reading that was taken at this minute, or adds one if there's no minute.
+// Edits the reading that was taken at this minute, or adds one if there's no minute.
 pub fn Book.save_reading(edit self, at: Minute?, reading: Reading) {
   claim identical(self, Book { ..old self, readings: @readings })
   claim fails == any other in old @readings { other.at == reading.at and other.at != at }

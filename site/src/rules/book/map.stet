@@ -1,7 +1,7 @@
 // Changes to the map: its homes and its activities.
 part of book
 
-// Each `save_` method corrects the record that has this id, or adds one if there's no id.
+// Each `save_` method edits the record that has this id, or adds one if there's no id.
 pub fn Book.save_home(edit self, id: HomeId?, home: Home) -> ignorable HomeId {
   claim fails == (id is some(asked) and not (old @homes).has(asked))
   claim if fails { identical(self, old self) }

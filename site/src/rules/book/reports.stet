@@ -35,8 +35,8 @@ spec fn only_decides(
     }
 }
 
-// A correction that moves the window off the confirmed run takes back their pairing.
-pub fn Book.correct_report(edit self, position: Size, report: Report) {
+// An edit that moves the window off the confirmed run takes back their pairing.
+pub fn Book.edit_report(edit self, position: Size, report: Report) {
   claim succeeds == (position < old @cases.size and (old @homes).has(report.home))
   claim if fails { identical(self, old self) }
   claim if succeeds {
